@@ -1,0 +1,57 @@
+import ./words { words_of }
+
+fn sentence(motto: Str) -> Text? { parse(words_of(motto)).map(clauses => punctuated(clauses)) }
+
+test "each form makes a sentence by itself" {
+  examples: List<Text> = [
+    "keep love and gold", "seek love not gold", "trust luck before thrift", "home before travel",
+    "gold fades", "love never lies", "romance lasts not", "leave home", "never trust luck",
+    "fear not solitude", "spend gold never", "wander", "never marry", "gamble not", "wait never",
+  ]
+
+  expect examples.size == Form.all.size
+  for i, example in examples {
+    expect parse(words_of(example)) is some([clause]) and clause.form == Form.all[i]
+  }
+}
+
+test "the reader supplies the punctuation" {
+  expect sentence("seek love not gold wander") == "Seek love, not gold; wander."
+  expect sentence("marry but keep gold and go") == "Marry, but keep gold, and go."
+}
+
+test "a verb takes an object if it can, and gives it up if the rest needs it" {
+  expect sentence("leave love") == "Leave love."
+  expect sentence("leave love hurts") == "Leave; love hurts."
+  expect sentence("spend love") == "Spend; love."
+  expect sentence("go travel") == "Go; travel."
+}
+
+test "never belongs to what follows it if it can" {
+  expect sentence("marry never wander") == "Marry; never wander."
+  expect sentence("wander marry never") == "Wander; marry never."
+  expect sentence("marry never but wander") == "Marry never, but wander."
+}
+
+test "these aren't sentences" {
+  expect sentence(
+    each(
+      "",
+      "gold",
+      "keep",
+      "never",
+      "gold keep",
+      "and marry",
+      "marry and",
+      "marry and but go",
+      "never marry never",
+      "never never marry",
+      "not marry",
+      "spend home",
+      "save gold not home",
+      "keep love hurts",
+      "fades",
+      "love before",
+    )
+  ) is none
+}
