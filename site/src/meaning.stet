@@ -1,0 +1,58 @@
+// What a sentence advises.
+import ./grammar { Clause }
+import ./words { Course, Matter }
+
+// The course that the word at `at` stands for in the clause, before any blame or denial.
+fn named_course(clause: Clause, at: Size) -> Course? {
+  word = clause.words[at]
+  match clause.form.slots[at] {
+    :deed => word.deed
+    :thing => word.thing
+    :rival => word.thing.map(course => course.opposite())
+    else => none
+  }
+}
+
+fn blames(clause: Clause) -> Bool {
+  if clause.form.slots.find(:verb) is some(at) { return clause.words[at].verb == :blame }
+  if clause.form.slots.find(:verdict) is some(at) { return clause.words[at].verdict == :blame }
+  false
+}
+
+// What the clause says to do about the matter, or none if it's silent on that.
+pub fn advice_of(clause: Clause, matter: Matter) -> Course? {
+  claim if result is some(course) { course.matter == matter }
+
+  // No clause is taken to speak of a matter unless one of its words is about that matter.
+  claim if result is not none {
+    any word in clause.words { word.deed?.matter == matter or word.thing?.matter == matter }
+  }
+
+  for at in 0..clause.words.size {
+    if named_course(clause, at) is some(course) and course.matter == matter {
+      // Blame and denial cancel out, so "Never fear love" says to marry.
+      return if blames(clause) != clause.form.is_denial { course.opposite() } else { course }
+    }
+  }
+
+  none
+}
+
+// A course, and the position of the clause that advises it.
+pub data Counsel { course: Course, clause: Size }
+
+// Where a sentence contradicts itself, its reader goes by what comes first.
+pub fn counsel_on(clauses: [Clause], matter: Matter) -> Counsel? {
+  claim (result is none) == clauses.all(clause => advice_of(clause, matter) is none)
+  claim if result is some(counsel) {
+    counsel.clause < clauses.size
+      and advice_of(clauses[counsel.clause], matter) == counsel.course
+      and every earlier in 0..counsel.clause { advice_of(clauses[earlier], matter) is none }
+  }
+
+  for at, clause in clauses {
+    if advice_of(clause, matter) is some(course) { return Counsel { course, clause: at } }
+  }
+
+  none
+}

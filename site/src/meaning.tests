@@ -1,0 +1,51 @@
+import ./grammar { parse }
+import ./words { Word, words_of }
+
+// The advice on love, money and home, in that order.
+fn advice(words: [Word]) -> List<Course> {
+  clauses = parse(words) else panic("that isn't a sentence")
+  Matter.all.filter_map(matter => counsel_on(clauses, matter).map(counsel => counsel.course))
+}
+
+fn says(motto: Str) -> List<Course> { advice(words_of(motto)) }
+
+test "each form means what it does in English" {
+  expect says("keep love and gold") == [:marry, :save]
+  expect says("shun love and gold") == [:refuse, :spend]
+  expect says("seek love not gold") == [:marry, :spend]
+  expect says("fear home not luck") == [:spend, :leave]
+  expect says("trust luck before family") == [:spend, :leave]
+  expect says("home before romance") == [:refuse, :stay]
+  expect says("gold fades") == [:spend]
+  expect says("travel heals") == [:leave]
+  expect says("love never lies") == [:marry]
+  expect says("romance lasts not") == [:refuse]
+  expect says("leave home") == [:leave]
+  expect says("go home") == [:stay]
+  expect says("never trust luck") == [:save]
+  expect says("fear not solitude") == [:refuse]
+  expect says("spend gold never") == [:save]
+  expect says("wander") == [:leave]
+  expect says("never marry") == [:refuse]
+  expect says("gamble not") == [:save]
+  expect says("wait never") == [:marry]
+}
+
+test "a verb with an object speaks only of the object" {
+  expect says("leave love") == [:refuse]
+  expect says("love gold") == [:save]
+}
+
+test "the first word on a matter is the one that's heeded" {
+  expect says("wander stay") == [:leave]
+  expect says("stay wander") == [:stay]
+  expect says("keep home and travel") == [:stay]
+}
+
+test "never reverses any command" {
+  var words: List<Word> = [each(Word.all)]
+  if each(false, true) { words.push(each(Word.all)) }
+  if parse(words) is some([clause]) and clause.form is :deed | :order {
+    expect advice([Word.never_] + words) == advice(words).map(course => course.opposite())
+  }
+}
