@@ -1,0 +1,85 @@
+// The lives of a family's heirs, which follow from the work that was done on its ring.
+import ./families { Family, Heir }
+import ./grammar { is_sentence }
+import ./meaning { advice_of }
+import ./reading { Decision, Reading }
+import ./ring { Engraving, Ring, Work }
+import ./words { Matter, Word }
+
+// What an heir makes of an inscription. The bench's forecast and the chronicle both come from here.
+pub type Life {
+  pub readonly heir: Heir,
+  pub readonly circle: List<Word>,
+  pub readonly reading: Reading?,
+}
+  // The heir's reading is a sentence that goes once round the circle, unless there's no such thing.
+  claim if @reading is some(chosen) {
+    chosen.is_of(@circle)
+  } else {
+    every start in 0..@circle.size { not is_sentence(@circle[start..] + @circle[..start]) }
+  }
+
+pub fn Life.new(heir: Heir, inscription: [Engraving]) -> Life {
+  claim result.heir == heir and result.circle == inscription.map(it => it.word)
+
+  circle = inscription.map(it => it.word)
+  Life { heir, circle, reading: heir.temperament.read(circle) }
+}
+
+pub fn Life.decision(self, matter: Matter) -> Decision {
+  claim if result.credit is some(clause) {
+    @reading is some(chosen)
+      and chosen.clauses.has(clause)
+      and advice_of(clause, matter) == result.course
+  }
+
+  @heir.temperament.decide(@reading, matter)
+}
+
+pub fn Life.goes_well(self, matter: Matter) -> Bool {
+  @decision(matter).course == @heir.best_course(matter)
+}
+
+pub fn Life.blessings(self) -> Int { Matter.all.count(matter => @goes_well(matter)) }
+
+// One heir's time with the ring. `before` is the ring as it came to the shop.
+pub type Chapter {
+  pub readonly before: Ring,
+  pub readonly work: Work,
+  pub readonly ring: Ring,
+  pub readonly life: Life,
+}
+  // The ring fits the heir, and it's that ring which they read.
+  claim @ring.girth == @life.heir.girth
+  claim @life.circle == @ring.inscription.map(it => it.word)
+
+pub fn Chapter.new(before: Ring, work: Work, heir: Heir) -> Chapter {
+  ring = before.resized(heir.girth, work, heir.generation)
+  Chapter { before, work, ring, life: Life(heir, ring.inscription) }
+}
+
+pub type Chronicle { pub readonly family: Family, pub readonly chapters: List<Chapter> }
+  // Each heir is handed the very ring that the last one wore.
+  claim every i in 1..@chapters.size { @chapters[i].before == @chapters[i - 1].ring }
+
+// Saved work may have been tampered with, so the chronicle stops at the first that's refused.
+pub fn Chronicle.new(family: Family, works: [Work]) -> Chronicle {
+  var chronicle = Chronicle { family, chapters: [] }
+  for work in works {
+    heir = chronicle.next_heir() else break
+    chronicle.chapters.push(Chapter(chronicle.ring(), work, heir) catch _ { break })
+  }
+
+  chronicle
+}
+
+pub fn Chronicle.ring(self) -> Ring {
+  if @chapters.last() is some(chapter) { chapter.ring } else { @family.wedding_ring() }
+}
+
+pub fn Chronicle.next_heir(self) -> Heir? { @family.heirs().get(@chapters.size) }
+
+pub fn Chronicle.works(self) -> List<Work> { @chapters.map(chapter => chapter.work) }
+
+// How many choices have turned out well.
+pub fn Chronicle.blessings(self) -> Int { @chapters.sum(chapter => chapter.life.blessings()) }
