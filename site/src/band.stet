@@ -1,0 +1,90 @@
+// Where each word and letter goes in a drawing of the ring. Angles are in degrees, clockwise from
+// the top, and the ring's centre is at the origin.
+import ./ring { Engraving, Ring, width_of }
+
+// A length of gold. It holds one word, unless it's bare. `generation` is when the gold was added.
+pub data Piece { engraving: Engraving?, generation: Int, from: F64, to: F64 }
+
+pub fn Piece.middle(self) -> F64 { (@from + @to) / 2.0 }
+
+pub data Band { girth: Int, pieces: List<Piece> }
+
+// Shares `length` millimetres of gold among the words, and spreads what they don't need evenly.
+fn Band.add_gold(edit self, length: Int, words: [Engraving], generation: Int) {
+  degrees_per_mm = 360.0 / F64(@girth)
+  var from = @pieces.last()?.to else 0.0
+  if words.is_empty() {
+    @pieces.push(Piece {
+      engraving: none,
+      generation,
+      from,
+      to: from + F64(length) * degrees_per_mm,
+    })
+
+    return
+  }
+
+  spare = F64(length - width_of(words)) / F64(words.size)
+  for engraving in words {
+    to = from + (F64(engraving.word.width()) + spare) * degrees_per_mm
+    @pieces.push(Piece { engraving, generation: engraving.generation, from, to })
+    from = to
+  }
+}
+
+pub fn Band.of(ring: Ring) -> Band {
+  var band = Band { girth: ring.girth, pieces: [] }
+  band.add_gold(ring.girth, ring.inscription, 0)
+  band
+}
+
+// The radius of the line that the letters sit on.
+pub fn Band.radius(self) -> F64 { 84.0 + 2.9 * F64(@girth) }
+
+pub fn Band.piece_with(self, engraving: Engraving) -> Piece? {
+  @pieces.first_where(piece => piece.engraving == engraving)
+}
+
+pub data Letter { text: Text, angle: F64 }
+
+// Roughly how wide a capital is, so that an I isn't left adrift and an M isn't crowded.
+table breadth(letter: Char) -> F64 {
+  'I'                      => 0.6
+  'F' or 'S'               => 0.87
+  'E' or 'L' or 'T' or 'P' => 0.94
+  'M' or 'W'               => 1.3
+  else                     => 1.06
+}
+
+// A word's letters take a millimetre each on average, in the middle of its piece.
+pub fn Band.letters(self, piece: Piece) -> List<Letter> {
+  engraving = piece.engraving else return []
+  capitals = engraving.word.text.upper_ascii()
+  span = F64(capitals.size) * 360.0 / F64(@girth)
+
+  var whole = 0.0
+  for letter in capitals.chars { whole += breadth(letter) }
+
+  var letters = List<Letter>(), from = piece.middle() - span / 2.0
+  for letter in capitals.chars {
+    share = span * breadth(letter) / whole
+    letters.push(Letter { text: "{letter}", angle: from + share / 2.0 })
+    from += share
+  }
+
+  letters
+}
+
+// A place in a path, as "x y".
+pub fn point(radius: F64, angle: F64) -> Text {
+  radians = angle.to_radians()
+  "{(radius * radians.sin()).to_fixed(2)} {(-radius * radians.cos()).to_fixed(2)}"
+}
+
+// The outline of the piece between two radii. Each arc is drawn in halves, since SVG can't draw a
+// whole circle as one.
+pub fn Piece.outline(self, inner: F64, outer: F64) -> Text {
+  (out, back) = ("A {outer} {outer} 0 0 1", "A {inner} {inner} 0 0 0")
+  "M {point(outer, @from)} {out} {point(outer, @middle())} {out} {point(outer, @to)} "
+    + "L {point(inner, @to)} {back} {point(inner, @middle())} {back} {point(inner, @from)} Z"
+}
