@@ -1,0 +1,101 @@
+// The chronicle in prose. Nothing is decided here: this only puts a Life's decisions into words.
+import ./chronicle { Chapter, Chronicle, Life }
+import ./families { Family, Heir, wedding_year }
+import ./grammar { capitalized, parse, punctuated }
+import ./ring { round_from }
+import ./tales { Tale, tale_for }
+import ./words { Matter, Word, words_of }
+
+fn tale_of(heir: Heir, matter: Matter) -> Tale {
+  tale_for(heir.generation, heir.best_course(matter))
+}
+
+// Where an heir grows up, and who they are to the one who had the ring before.
+pub data Origin { town: Text, kinship: Text }
+
+// The ring goes to an heir's own child, wherever they've settled. If they never married, it's sent
+// back to a niece or a nephew in the town where they grew up.
+pub fn origin_of(heir: Heir, chronicle: Chronicle) -> Origin {
+  family = chronicle.family
+  var town: Text = family.home, elder = "{family.bride} and {family.groom}", is_child = true
+  for chapter in chronicle.chapters[..heir.generation - 1] {
+    life = chapter.life
+    elder = life.heir.name
+    is_child = life.decision(:love).course == :marry
+    if is_child and life.decision(:home).course == :leave {
+      town = tale_of(life.heir, :home).destination else panic("a tale of leaving goes nowhere")
+    }
+  }
+
+  Origin { town, kinship: "{relation(is_child, heir.is_woman())} of {elder}" }
+}
+
+table relation(is_child: Bool, is_woman: Bool) -> Str {
+  true  | true  => "daughter"
+  true  | false => "son"
+  false | true  => "niece"
+  false | false => "nephew"
+}
+
+pub fn wedding_story(family: Family) -> Text {
+  motto = parse(words_of(family.motto)) else panic("the motto isn't a sentence")
+  "{family.groom} {family.surname} marries {family.bride} at {family.home}, with a ring that has "
+    + "these words inside it: “{punctuated(motto)}” The goldsmith forgets to mark where they begin."
+}
+
+pub fn quoted(words: [Word]) -> Text { "“{words.map(word => word.text).join(" ")}”" }
+
+pub fn resizing_story(chapter: Chapter) -> Text {
+  sizes = "from {chapter.before.girth} mm to {chapter.ring.girth} mm"
+  match chapter.work {
+    :cut(_, 0) => "The plain band is taken in {sizes}."
+    :cut(from, count) => {
+      lost = round_from(chapter.before.inscription, from)[..count].map(it => it.word)
+      "The ring is taken in {sizes}, and loses {quoted(lost)}."
+    }
+    :engrave(_, words) => "The ring is let out {sizes}, and gains {quoted(words)}."
+  }
+}
+
+pub fn reading_story(life: Life) -> Text {
+  if life.reading is some(reading) {
+    "Being {life.heir.temperament.name}, {life.heir.they()} starts at {quoted([life.circle[reading.start]])}."
+  } else {
+    "{life.heir.name} turns it round and round, and finds no advice at all."
+  }
+}
+
+pub fn offer_to(heir: Heir, matter: Matter, town: Str) -> Text {
+  tale_of(heir, matter).offer.replace("HOME", town)
+}
+
+// One choice in a life: what was offered, why the heir chose as they did, and what came of it.
+pub data Episode { offer: Text, reason: Text, outcome: Text }
+
+pub fn episode_in(life: Life, matter: Matter, town: Str) -> Episode {
+  tale = tale_of(life.heir, matter)
+  outcome = if life.decision(matter).course.is_yes { tale.if_yes } else { tale.if_no }
+  Episode {
+    offer: offer_to(life.heir, matter, town),
+    reason: reason_for(life, matter),
+    outcome: outcome.replace("HOME", town),
+  }
+}
+
+fn reason_for(life: Life, matter: Matter) -> Text {
+  (heir, decision) = (life.heir, life.decision(matter))
+  (they, their) = (heir.they(), heir.their())
+  clause = decision.credit
+    else return "With no word from the ring on {matter.name}, {they} follows {their} nature."
+
+  advice = "“{capitalized(clause.text())},”"
+  is_welcome = decision.course == heir.temperament.leaning(matter)
+  match (matter, is_welcome) {
+    (:love, true) => "{advice} says the ring, and {they} needs no persuading."
+    (:love, false) => "{advice} says the ring, to {their} great alarm."
+    (:money, true) => "{advice} says the ring, which is just what {they} thought."
+    (:money, false) => "{advice} says the ring, however hard {they} looks at it."
+    (:home, true) => "{advice} says the ring, and {they} is glad to be told."
+    (:home, false) => "{advice} says the ring, against all {their} instincts."
+  }
+}
