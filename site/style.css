@@ -20,7 +20,7 @@
   --ill: #f5a08c;
 }
 
-body { background: var(--velvet); color: var(--ivory); }
+html, body { background: var(--velvet); color: var(--ivory); }
 
 /* Each generation's gold is a different alloy, so the ring shows its history. */
 .gold-0 { --gold: #e3b344; }
@@ -28,5 +28,19 @@ body { background: var(--velvet); color: var(--ivory); }
 .gold-2 { --gold: #e9a48e; }
 .gold-3 { --gold: #b9c67e; }
 .gold-4 { --gold: #c5cb86; }
-.gold-5 { --gold: #e58d52; }
+.gold-5 { --gold: #dd8a4c; }
 .gold-6 { --gold: #d8dad6; }
+
+.eyebrow { margin: 0; color: var(--faint); font-size: 0.72rem; font-weight: 400; letter-spacing: 0.14em; text-transform: uppercase; }
+.how { margin: 0.2rem 0 0.6rem; color: var(--faint); font-size: 0.92rem; line-height: 1.3; }
+
+/* How much of the gold the words take up. Both the saw and the punches have one. */
+.gauge { position: relative; height: 0.5rem; border-radius: 1rem; background: var(--line); }
+.gauge .filled { height: 100%; border-radius: inherit; background: var(--bright); transition: width 0.3s, background 0.3s; }
+.gauge.over .filled { background: var(--ill); }
+.gauge .limit { position: absolute; inset-block: -0.3rem; width: 2px; background: #fff; }
+.measure { margin: 0.45rem 0 0; font-size: 0.95rem; }
+
+@media (prefers-reduced-motion: reduce) {
+  *, ::before, ::after { animation: none !important; transition: none !important; }
+}

@@ -1,13 +1,23 @@
-import ./band { Band }
-import ./band_view { BandDrawing, Lighting }
-import ./families { Family }
+import ./band_view { Lighting }
+import ./bench { Bench }
+import ./shop
+import ./story { origin_of }
 
 view Page() {
-  <main class="dark">
+  <div class="shop dark">
     <Lighting/>
-    <h1>"The Words Inside the Ring"</h1>
-    <svg viewBox="-330 -330 660 660" width="600" role="img" aria-label="The ring">
-      <BandDrawing band={Band.of(Family.ashdown.wedding_ring())}/>
-    </svg>
-  </main>
+    <header class="masthead">
+      <hgroup>
+        <h1>"The Words Inside the Ring"</h1>
+        <p>
+          "You are the goldsmith. Resize the ring for each heir, who will live by whatever it then says."
+        </p>
+      </hgroup>
+    </header>
+    <main>
+      if shop.draft is some(draft) {
+        <Bench draft={draft} origin={origin_of(draft.heir, shop.chronicle)}/>
+      }
+    </main>
+  </div>
 }

@@ -1,7 +1,52 @@
 import test_tabs { css, open_tab }
+import ./steps { engraved_words, text_of }
 
-test "the page opens on the wedding ring" with test_tabs {
+with test_tabs
+
+test "the page opens on the wedding ring, as its first heir would read it" {
   tab = open_tab("/")
-  expect tab.texts(css(".lettering")).map(text => text.replace(" ", "")).join(" ")
-    == "TRUST LOVE NEVER LEAVE HOME KEEP GOLD"
+  expect engraved_words(tab) == "trust love never leave home keep gold"
+  expect text_of(tab, ".heir h2") == "Ada the Timid"
+  expect text_of(tab, ".advice") == "Never leave home; keep gold; trust love."
+  expect tab.texts(css(".readings i")) == [
+    "Trust love; never leave home; keep gold.",
+    "Never leave home; keep gold; trust love.",
+    "Leave home; keep gold; trust love never.",
+    "Keep gold; trust love; never leave home.",
+  ]
+  expect text_of(tab, ".readings .chosen i") == "Never leave home; keep gold; trust love."
+  expect text_of(tab, ".prospect h3") == "Best to marry / Best to save / Best to leave home"
+  expect text_of(tab, ".prospect.well h3") == "Best to marry / Best to save"
+  expect text_of(tab, ".measure") == "The words take 38 mm. Cut at least 2 mm."
+}
+
+test "the pointer is at the word where the heir starts" {
+  tab = open_tab("/")
+
+  // "Trust" and "love" take 11 mm, and two sevenths of the 4 to spare, out of 42.
+  expect tab.attribute(css(".pointer"), "transform") is some(turn)
+    and turn.starts_with("rotate(104.08")
+  expect tab.count(css(".pearl")) == 3
+}
+
+test "sawing a word out changes the reading and the forecast" {
+  tab = open_tab("/")
+  tab.click("Cut never, word 3")
+  expect text_of(tab, ".sawn").replace(" ", "") == "NEVER"
+  expect text_of(tab, ".advice") == "Leave home; keep gold; trust love."
+  expect tab.texts(css(".forecast"))
+    == ["Would marry: “trust love”", "Would save: “keep gold”", "Would leave home: “leave home”"]
+  expect text_of(tab, ".measure") == "The words take 32 mm. They fit."
+
+  tab.click("Clear")
+  expect tab.count(css(".sawn")) == 0 and tab.is_disabled("Clear")
+}
+
+test "a cut that leaves no sentence leaves the heir to her nature" {
+  tab = open_tab("/")
+  tab.press_in("Cut keep, word 6", "enter")
+  expect text_of(tab, ".advice") == "No advice at all."
+  expect tab.count(css(".pointer")) == 0 and tab.count(css(".readings li")) == 0
+  expect tab.texts(css(".forecast"))
+    == ["Would stay single, by nature", "Would save, by nature", "Would stay home, by nature"]
 }

@@ -56,7 +56,10 @@ table breadth(letter: Char) -> F64 {
   else                     => 1.06
 }
 
-// A word's letters take a millimetre each on average, in the middle of its piece.
+// The star ends its piece, just clear of the joint so that a saw never splits it.
+pub fn Band.star_angle(self, piece: Piece) -> F64 { piece.to - 0.25 * 360.0 / F64(@girth) }
+
+// A word's letters take a millimetre each on average, and are centred between two stars.
 pub fn Band.letters(self, piece: Piece) -> List<Letter> {
   engraving = piece.engraving else return []
   capitals = engraving.word.text.upper_ascii()
@@ -65,7 +68,7 @@ pub fn Band.letters(self, piece: Piece) -> List<Letter> {
   var whole = 0.0
   for letter in capitals.chars { whole += breadth(letter) }
 
-  var letters = List<Letter>(), from = piece.middle() - span / 2.0
+  var letters = List<Letter>(), from = piece.middle() - span / 2.0 - (piece.to - @star_angle(piece))
   for letter in capitals.chars {
     share = span * breadth(letter) / whole
     letters.push(Letter { text: "{letter}", angle: from + share / 2.0 })

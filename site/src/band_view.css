@@ -13,3 +13,10 @@
   text-shadow: 0 1px 0 #fff8;
   user-select: none;
 }
+
+.piece { transition: translate 0.3s, opacity 0.3s, filter 0.3s; }
+.piece.sawn {
+  translate: calc(sin(var(--angle)) * 26px) calc(cos(var(--angle)) * -26px);
+  opacity: 0.45;
+  filter: grayscale(0.85);
+}

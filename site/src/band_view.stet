@@ -1,5 +1,6 @@
 // The ring, seen from above: its rim, and the wall inside where the words are.
-import ./band { Band, Piece, point }
+import ./band { Band, Piece }
+import ./ring { Engraving }
 
 // How far the wall reaches on each side of the letters, and how far the rim reaches beyond them.
 pub const wall = 25.0
@@ -41,11 +42,18 @@ pub view Lighting() {
   </svg>
 }
 
-pub view BandDrawing(band: Band) {
+// The pieces whose words are `sawn` are drawn lifted out of the band.
+pub view BandDrawing(band: Band, sawn: [Engraving] = []) {
   <g class="band" aria-hidden="true">
-    for i, piece in band.pieces key i { <Gold band={band} piece={piece}/> }
     for i, piece in band.pieces key i {
-      if piece.engraving is not none { <Lettering band={band} piece={piece}/> }
+      <g
+        class="piece"
+        class.sawn={piece.engraving is some(it) and sawn.has(it)}
+        style.--angle="{piece.middle()}deg"
+      >
+        <Gold band={band} piece={piece}/>
+        if piece.engraving is not none { <Lettering band={band} piece={piece}/> }
+      </g>
     }
   </g>
 }
@@ -68,8 +76,8 @@ view Lettering(band: Band, piece: Piece) {
       <text transform="rotate({letter.angle})" y={11.0 - band.radius()}>{letter.text}</text>
     }
     <path
-      transform="translate({point(band.radius(), piece.to)}) rotate({piece.to})"
-      d="M0 -6 Q1 -1 6 0 Q1 1 0 6 Q-1 1 -6 0 Q-1 -1 0 -6Z"
+      transform="rotate({band.star_angle(piece)}) translate(0 {-band.radius()})"
+      d="M0 -5 Q1 -1 5 0 Q1 1 0 5 Q-1 1 -5 0 Q-1 -1 0 -5Z"
     />
   </g>
 }

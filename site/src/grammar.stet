@@ -116,17 +116,17 @@ pub fn capitalized(text: Str) -> Text {
   if text.is_empty() { "" } else { text[..1].upper_ascii() + text[1..] }
 }
 
-// A ring has no punctuation, so the reader supplies it.
-pub fn punctuated(clauses: [Clause]) -> Text {
-  var text = ""
+// A ring has no punctuation, so the reader supplies it. This gives one phrase for each clause.
+pub fn phrases(clauses: [Clause]) -> List<Text> {
+  var phrases = List<Text>(), lead = ""
   for i, clause in clauses {
-    text.add(clause.text())
-    if clause.link is some(link) {
-      text.add(", {link.text} ")
-    } else {
-      text.add(if i + 1 < clauses.size { "; " } else { "." })
-    }
+    mark = if clause.link is not none { "," } else if i + 1 < clauses.size { ";" } else { "." }
+    phrase = lead + clause.text() + mark
+    phrases.push(if i == 0 { capitalized(phrase) } else { phrase })
+    lead = if clause.link is some(link) { "{link.text} " } else { "" }
   }
 
-  capitalized(text)
+  phrases
 }
+
+pub fn punctuated(clauses: [Clause]) -> Text { phrases(clauses).join(" ") }

@@ -1,0 +1,73 @@
+// The goldsmith's bench, where the ring is resized for the next heir.
+import icons { Icon }
+import ./band { Band }
+import ./chronicle { Life }
+import ./dial { Dial }
+import ./draft { Draft }
+import ./grammar { punctuated }
+import ./heir_view { Prospects }
+import ./reading { readings_of }
+import ./saw_view { SawPanel, SawTargets }
+import ./shop
+import ./story { Origin }
+
+pub view Bench(draft: Draft, origin: Origin) {
+  var turn = 0.0
+  live inscription = draft.inscription()
+  live life = Life(draft.heir, @inscription)
+  live band = Band.of(draft.ring)
+  live sawn = draft.ring.inscription.filter(engraving => not @inscription.has(engraving))
+
+  <div class="bench">
+    <Prospects life={@life} origin={origin}/>
+    <div class="stage">
+      <Dial
+        band={@band}
+        sawn={@sawn}
+        inscription={@inscription}
+        life={@life}
+        turn={@turn}
+        caption="{draft.heir.name} would read"
+      >
+        <SawTargets draft={draft} band={@band}/>
+      </Dial>
+      <div class="turners">
+        <button class="ghost icon" aria-label="Turn the ring left" on.click={@turn -= 60.0}>
+          <Icon name={icons.rotate_ccw}/>
+        </button>
+        <button class="ghost icon" aria-label="Turn the ring right" on.click={@turn += 60.0}>
+          <Icon name={icons.rotate_cw}/>
+        </button>
+      </div>
+    </div>
+    <section class="tools" aria-label="Your work">
+      <SawPanel draft={draft}/>
+      <div class="actions">
+        <button class="ghost" disabled={draft.is_untouched()} on.click={shop.clear_draft()}>
+          "Clear"
+        </button>
+      </div>
+      <Readings life={@life}/>
+    </section>
+  </div>
+}
+
+view Readings(life: Life) {
+  live readings = readings_of(life.circle)
+
+  <h3 class="eyebrow">{@readings.size.with_noun("way", "ways")} " to read it"</h3>
+  if @readings.is_empty() {
+    <p class="how">
+      "There's no place to start that makes a sentence, so {life.heir.name} would be left to {life.heir.their()} nature."
+    </p>
+  }
+  <ul class="readings">
+    for reading in @readings key reading.start {
+      is_chosen = life.reading?.start == reading.start
+      <li class.chosen={is_chosen}>
+        <i>{punctuated(reading.clauses)}</i>
+        if is_chosen { <small>" {life.heir.name}’s choice"</small> }
+      </li>
+    }
+  </ul>
+}

@@ -1,0 +1,71 @@
+// Who the ring is for, what life will offer them, and what they'd do with the words as they stand.
+import icons { Icon }
+import ./cameo { Cameo }
+import ./chronicle { Life }
+import ./families { Heir }
+import ./grammar { capitalized }
+import ./story { Origin, offer_to }
+import ./words { Course, Matter }
+
+pub table phrase_for(course: Course) -> Str {
+  :marry  => "marry"
+  :refuse => "stay single"
+  :spend  => "spend"
+  :save   => "save"
+  :leave  => "leave home"
+  :stay   => "stay home"
+}
+
+pub view MatterIcon(matter: Matter) {
+  match matter {
+    :love => <Icon name={icons.heart}/>
+    :money => <Icon name={icons.coins}/>
+    :home => <Icon name={icons.house}/>
+  }
+}
+
+pub view HeirHeading(heir: Heir, origin: Origin) {
+  <header class="heir">
+    <Cameo heir={heir}/>
+    <hgroup>
+      <p class="eyebrow">"{origin.town}, {heir.year()}"</p>
+      <h2>"{heir.name} the {capitalized(heir.temperament.name)}"</h2>
+      <p class="kinship">{origin.kinship}</p>
+    </hgroup>
+  </header>
+}
+
+pub view Prospects(life: Life, origin: Origin) {
+  heir = life.heir
+
+  <section class="prospects" aria-label="The heir">
+    <HeirHeading heir={heir} origin={origin}/>
+    <p class="nature">
+      "{capitalized(heir.they())} will start reading wherever the ring agrees with {heir.their()} nature, and wants above all to "
+      <strong>{phrase_for(heir.temperament.passion)}</strong>
+      "."
+    </p>
+    <ul>
+      for matter in Matter.all {
+        <Prospect life={life} matter={matter} town={origin.town}/>
+      }
+    </ul>
+  </section>
+}
+
+view Prospect(life: Life, matter: Matter, town: Str) {
+  decision = life.decision(matter)
+  goes_well = life.goes_well(matter)
+
+  <li class="prospect" class.well={goes_well}>
+    <h3><MatterIcon matter={matter}/>"Best to {phrase_for(life.heir.best_course(matter))}"</h3>
+    <p class="offer">{offer_to(life.heir, matter, town)}</p>
+    <p class="forecast">
+      <Icon name={if goes_well { icons.check } else { icons.x }}/>
+      <span>
+        <strong>"Would {phrase_for(decision.course)}"</strong>
+        if decision.credit is some(clause) { ": “{clause.text()}”" } else { ", by nature" }
+      </span>
+    </p>
+  </li>
+}
