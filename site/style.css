@@ -44,3 +44,18 @@ html, body { background: var(--velvet); color: var(--ivory); }
 @media (prefers-reduced-motion: reduce) {
   *, ::before, ::after { animation: none !important; transition: none !important; }
 }
+
+/* Paper has its own inks, under the same names. */
+.paper {
+  --line: #3a200026;
+  --faint: #66573f;
+  --bright: #7a4f06;
+  --well: #1d5c3a;
+  --ill: #96301c;
+  padding: 1.6rem clamp(1rem, 3vw, 2.2rem);
+  border-radius: 3px;
+  background: #f6eeda;
+  box-shadow: inset 0 0 4rem #b8934230, 0 0.8rem 2rem #0006;
+  color: #2b2012;
+}
+.paper h2 { color: inherit; }

@@ -1,7 +1,10 @@
 import ./band_view { Lighting }
 import ./bench { Bench }
+import ./book { Book }
+import ./lineage { Lineage }
 import ./shop
 import ./story { origin_of }
+import ./telling { Telling }
 
 view Page() {
   <div class="shop dark">
@@ -14,10 +17,18 @@ view Page() {
         </p>
       </hgroup>
     </header>
+    <Lineage chronicle={shop.chronicle}/>
     <main>
-      if shop.draft is some(draft) {
-        <Bench draft={draft} origin={origin_of(draft.heir, shop.chronicle)}/>
-      }
+      <Scene/>
+      <Book chronicle={shop.chronicle} chapters={shop.chapters_written}/>
     </main>
   </div>
+}
+
+view Scene() {
+  if shop.chapter_being_told is some(chapter) {
+    <Telling chapter={chapter} chronicle={shop.chronicle}/>
+  } else if shop.draft is some(draft) {
+    <Bench key={draft.heir.name} draft={draft} origin={origin_of(draft.heir, shop.chronicle)}/>
+  }
 }

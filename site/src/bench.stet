@@ -43,6 +43,9 @@ pub view Bench(draft: Draft, origin: Origin) {
     <section class="tools" aria-label="Your work">
       <SawPanel draft={draft}/>
       <div class="actions">
+        <button class="primary" disabled={draft.refusal() is not none} on.click={shop.give_ring()}>
+          "Give it to {draft.heir.name}"
+        </button>
         <button class="ghost" disabled={draft.is_untouched()} on.click={shop.clear_draft()}>
           "Clear"
         </button>

@@ -17,6 +17,10 @@ pub fn Draft.inscription(self) -> List<Engraving> {
 
 pub fn Draft.refusal(self) -> Refusal? { @ring.refusal(@heir.girth, @work) }
 
+pub fn Draft.lay_out(edit self, work: Work) {
+  if @ring.has_place_for(work) { @work = work }
+}
+
 pub fn Draft.is_untouched(self) -> Bool { @work is :cut(_, 0) | :engrave(_, []) }
 
 // Whether the word at this position is in the stretch that's to be cut.

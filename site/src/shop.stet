@@ -16,7 +16,16 @@ live ledger = storage.slot("ledger", Ledger {})
 // The last draft that was touched. It's ignored once another ring or heir is at the bench.
 var touched: Draft? = none
 
+// Whether the page is still telling the life of the heir who was just given the ring.
+var is_telling = false
+
 pub live chronicle = chronicle_of(@ledger.value.family)
+
+pub live chapter_being_told = if @is_telling { @chronicle.chapters.last() } else { none }
+
+// The chapters that have gone into the book.
+pub live chapters_written =
+  @chronicle.chapters.size - (if @chapter_being_told is none { 0 } else { 1 })
 
 // The work in hand, or none when the last heir has had the ring.
 pub live draft = @chronicle.next_heir().map(heir => {
@@ -41,3 +50,26 @@ fn touch(change: fn(edit Draft)) {
 pub fn saw(position: Size) { touch(it => it.saw(position)) }
 
 pub fn clear_draft() { @touched = none }
+
+fn save(works: List<Work>) {
+  name = @chronicle.family.name
+  @ledger.change(it => it.works[name] = copy works)
+}
+
+pub fn give_ring() {
+  finished = @draft else return
+  if finished.refusal() is not none { return }
+  save(@chronicle.works() + [finished.work])
+  (@touched, @is_telling) = (none, true)
+}
+
+pub fn finish_telling() { @is_telling = false }
+
+// Puts the last heir's ring back on the bench, with its work laid out as it was.
+pub fn take_ring_back() {
+  var works = @chronicle.works()
+  work = works.pop() else return
+  save(works)
+  (@touched, @is_telling) = (none, false)
+  touch(it => it.lay_out(work))
+}

@@ -1,0 +1,45 @@
+// The line of heirs, with how things have gone for those who have had the ring.
+import icons { Icon }
+import ./cameo { Cameo }
+import ./chronicle { Chronicle }
+import ./heir_view { MatterIcon }
+import ./shop
+import ./words { Matter }
+
+pub view Lineage(chronicle: Chronicle) {
+  <div class="lineage">
+    <ol aria-label="The {chronicle.family.surname} heirs">
+      for i, heir in chronicle.family.heirs() key i {
+        <li
+          class.future={i > shop.chapters_written}
+          aria-current={if i == shop.chapters_written { "step" }}
+        >
+          <Cameo heir={heir}/>
+          <div class="label">
+            <span class="name">{heir.name}</span>
+            if chronicle.chapters.get(i) is some(chapter) {
+              <span
+                class="luck"
+                role="img"
+                aria-label="{chapter.life.blessings()} of 3 turned out well"
+              >
+                for matter in Matter.all {
+                  <span class.well={chapter.life.goes_well(matter)}>
+                    <MatterIcon matter={matter}/>
+                  </span>
+                }
+              </span>
+            } else {
+              <small>"{heir.temperament.name}, {heir.girth} mm"</small>
+            }
+          </div>
+        </li>
+      }
+    </ol>
+    if chronicle.chapters.last() is some(last) {
+      <button class="ghost small" on.click={shop.take_ring_back()}>
+        <Icon name={icons.undo_2}/>"Take it back from {last.life.heir.name}"
+      </button>
+    }
+  </div>
+}

@@ -1,0 +1,45 @@
+// The life of the heir who has just been given the ring.
+import icons { Icon }
+import ./band { Band }
+import ./book { ChapterText }
+import ./chronicle { Chapter, Chronicle }
+import ./dial { Dial, angle_of }
+import ./shop
+import ./story { origin_of }
+
+pub view Telling(chapter: Chapter, chronicle: Chronicle) {
+  life = chapter.life
+  band = Band.of(chapter.ring)
+  inscription = chapter.ring.inscription
+
+  // The heir turns the ring until their first word is at the top.
+  turn = if life.reading is some(reading) {
+    -angle_of(band, inscription[reading.start])
+  } else {
+    0.0
+  }
+
+  <div class="telling">
+    <div class="worn">
+      <Dial
+        band={band}
+        sawn={[]}
+        inscription={inscription}
+        life={life}
+        turn={turn}
+        caption="{life.heir.name} reads"
+      ></Dial>
+    </div>
+    <section class="paper" aria-label="The life of {life.heir.name}" tabindex="-1" autofocus>
+      <ChapterText chapter={chapter} origin={origin_of(life.heir, chronicle)}/>
+      <button class="primary" on.click={shop.finish_telling()}>
+        if chronicle.next_heir() is some(next) {
+          "Pass it on to {next.name}"
+        } else {
+          "Close the chronicle"
+        }
+        <Icon name={icons.arrow_right}/>
+      </button>
+    </section>
+  </div>
+}

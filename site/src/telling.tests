@@ -1,0 +1,59 @@
+import test_tabs { css, open_tab }
+import ./steps { engraved_words, text_of }
+
+with test_tabs
+
+test "the ring can't be given until it has been cut" {
+  tab = open_tab("/")
+  expect tab.is_disabled("Give it to Ada")
+  tab.click("Cut never, word 3")
+  expect not tab.is_disabled("Give it to Ada")
+}
+
+test "the heir wears the resized ring, and lives as was forecast" {
+  tab = open_tab("/")
+  tab.click("Cut trust, word 1")
+  expect text_of(tab, ".prospect.well h3") == "Best to marry / Best to save"
+  tab.click("Give it to Ada")
+
+  expect engraved_words(tab) == "love never leave home keep gold"
+  expect text_of(tab, "blockquote") == "Never leave home; keep gold; love."
+  expect tab.texts(css(".reason")) == [
+    "“Love,” says the ring, to her great alarm.",
+    "“Keep gold,” says the ring, which is just what she thought.",
+    "“Never leave home,” says the ring, and she is glad to be told.",
+  ]
+  expect text_of(tab, ".verdict") == "well / well / ill"
+  expect tab.texts(css(".outcome"))[2].starts_with("She stays, catches the fever")
+  expect tab.attribute(css(".luck"), "aria-label") == "2 of 3 turned out well"
+}
+
+test "a life goes into the book once, when the ring is passed on" {
+  tab = open_tab("/")
+  tab.click("Cut never, word 3")
+  tab.click("Give it to Ada")
+  expect tab.count(css(".book .chapter")) == 0
+  tab.click("Pass it on to Jasper")
+  expect text_of(tab, ".book .heir h2") == "Ada the Timid"
+  expect text_of(tab, ".bench .heir p") == "Edinburgh, 1849 / son of Ada"
+  expect text_of(tab, "[aria-current] .name") == "Jasper"
+}
+
+test "taking the ring back undoes the life, and lays the work out again" {
+  tab = open_tab("/")
+  tab.click("Cut never, word 3")
+  tab.click("Give it to Ada")
+  tab.click("Take it back from Ada")
+  expect tab.count(css(".chapter")) == 0
+  expect text_of(tab, ".sawn").replace(" ", "") == "NEVER"
+  expect not tab.is_disabled("Give it to Ada")
+}
+
+test "the chronicle outlasts a reload" {
+  tab = open_tab("/")
+  tab.click("Cut never, word 3")
+  tab.click("Give it to Ada")
+  tab.reload()
+  expect text_of(tab, ".book blockquote") == "Leave home; keep gold; trust love."
+  expect text_of(tab, ".bench .heir h2") == "Jasper the Lavish"
+}
