@@ -1,5 +1,6 @@
 // Where each word and letter goes in a drawing of the ring. Angles are in degrees, clockwise from
 // the top, and the ring's centre is at the origin.
+import ./draft { Draft }
 import ./ring { Engraving, Ring, width_of }
 
 // A length of gold. It holds one word, unless it's bare. `generation` is when the gold was added.
@@ -38,11 +39,34 @@ pub fn Band.of(ring: Ring) -> Band {
   band
 }
 
+// The ring as it lies on the bench. Added gold is centred where its joint was, so that the joint
+// which someone chooses opens under their finger.
+pub fn Band.on_bench(draft: Draft) -> Band {
+  closed = Band.of(draft.ring)
+  :engrave(joint, _) = draft.work else return closed
+
+  inscription = draft.inscription()
+  old_words = draft.ring.inscription.size
+  var band = Band { girth: draft.heir.girth, pieces: [] }
+  band.add_gold(draft.ring.girth, inscription[..old_words], 0)
+  band.add_gold(draft.added_gold(), inscription[old_words..], draft.heir.generation)
+
+  turn = closed.pieces[joint].from + 180.0 * F64(draft.added_gold()) / F64(band.girth)
+  for edit piece in band.pieces {
+    piece.from += turn
+    piece.to += turn
+  }
+
+  band
+}
+
 // The radius of the line that the letters sit on.
 pub fn Band.radius(self) -> F64 { 84.0 + 2.9 * F64(@girth) }
 
-pub fn Band.piece_with(self, engraving: Engraving) -> Piece? {
-  @pieces.first_where(piece => piece.engraving == engraving)
+// The angle of the joint before a word.
+pub fn Band.angle_of(self, engraving: Engraving) -> F64 {
+  piece = @pieces.first_where(it => it.engraving == engraving)
+  piece?.from else panic("the word isn't on the band")
 }
 
 pub data Letter { text: Text, angle: F64 }

@@ -6,6 +6,7 @@ import ./dial { Dial }
 import ./draft { Draft }
 import ./grammar { punctuated }
 import ./heir_view { Prospects }
+import ./punch_view { Joints, PunchPanel }
 import ./reading { readings_of }
 import ./saw_view { SawPanel, SawTargets }
 import ./shop
@@ -15,7 +16,7 @@ pub view Bench(draft: Draft, origin: Origin) {
   var turn = 0.0
   live inscription = draft.inscription()
   live life = Life(draft.heir, @inscription)
-  live band = Band.of(draft.ring)
+  live band = Band.on_bench(draft)
   live sawn = draft.ring.inscription.filter(engraving => not @inscription.has(engraving))
 
   <div class="bench">
@@ -29,7 +30,10 @@ pub view Bench(draft: Draft, origin: Origin) {
         turn={@turn}
         caption="{draft.heir.name} would read"
       >
-        <SawTargets draft={draft} band={@band}/>
+        match draft.work {
+          :cut(_, _) => <SawTargets draft={draft} band={@band}/>
+          :engrave(joint, _) => <Joints ring={draft.ring} band={@band} opened={joint}/>
+        }
       </Dial>
       <div class="turners">
         <button class="ghost icon" aria-label="Turn the ring left" on.click={@turn -= 60.0}>
@@ -41,7 +45,10 @@ pub view Bench(draft: Draft, origin: Origin) {
       </div>
     </div>
     <section class="tools" aria-label="Your work">
-      <SawPanel draft={draft}/>
+      match draft.work {
+        :cut(_, _) => <SawPanel draft={draft}/>
+        :engrave(_, words) => <PunchPanel draft={draft} words={words}/>
+      }
       <div class="actions">
         <button class="primary" disabled={draft.refusal() is not none} on.click={shop.give_ring()}>
           "Give it to {draft.heir.name}"

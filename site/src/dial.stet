@@ -6,11 +6,6 @@ import ./grammar { phrases }
 import ./reading { readings_of }
 import ./ring { Engraving }
 
-// The angle at which a word begins, if it's on the band.
-pub fn angle_of(band: Band, engraving: Engraving) -> F64 {
-  band.piece_with(engraving)?.from else panic("the word isn't on the band")
-}
-
 // `inscription` is what the heir reads. The band may also show words that are being sawn out.
 pub view Dial(
   band: Band,
@@ -31,7 +26,7 @@ pub view Dial(
       <g class="turntable" style.rotate="{turn}deg">
         <BandDrawing band={band} sawn={sawn}/>
         for reading in readings_of(life.circle) key reading.start {
-          angle = angle_of(band, inscription[reading.start])
+          angle = band.angle_of(inscription[reading.start])
           if life.reading?.start == reading.start {
             <Pointer radius={inside} angle={angle}/>
           } else {

@@ -49,6 +49,12 @@ fn touch(change: fn(edit Draft)) {
 
 pub fn saw(position: Size) { touch(it => it.saw(position)) }
 
+pub fn open_at(joint: Size) { touch(it => it.open_at(joint)) }
+
+pub fn punch(word: Word) { touch(it => it.punch(word)) }
+
+pub fn rub_out(place: Size) { touch(it => it.rub_out(place)) }
+
 pub fn clear_draft() { @touched = none }
 
 fn save(works: List<Work>) {

@@ -3,7 +3,7 @@ import icons { Icon }
 import ./band { Band }
 import ./book { ChapterText }
 import ./chronicle { Chapter, Chronicle }
-import ./dial { Dial, angle_of }
+import ./dial { Dial }
 import ./shop
 import ./story { origin_of }
 
@@ -14,7 +14,7 @@ pub view Telling(chapter: Chapter, chronicle: Chronicle) {
 
   // The heir turns the ring until their first word is at the top.
   turn = if life.reading is some(reading) {
-    -angle_of(band, inscription[reading.start])
+    -band.angle_of(inscription[reading.start])
   } else {
     0.0
   }
