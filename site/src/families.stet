@@ -56,16 +56,16 @@ pub fn Family.wedding_ring(self) -> Ring {
   Ring(@girth, words_of(@motto)) catch _ { panic("the motto doesn't fit its band") }
 }
 
-// Every family can have all of its choices turn out well, and chronicle.tests shows how.
+// Every family can have all of its choices turn out well, and solutions.tests shows how.
 pub fn Family.heirs(self) -> List<Heir> {
   match self {
     :ashdown => [
       heir(1, "Ada", :timid, 36, [:marry, :save, :leave]),
       heir(2, "Jasper", :lavish, 48, [:marry, :save, :stay]),
-      heir(3, "Lettie", :romantic, 40, [:marry, :save, :leave]),
-      heir(4, "Walter", :thrifty, 53, [:refuse, :save, :stay]),
-      heir(5, "Joan", :aloof, 44, [:refuse, :spend, :stay]),
-      heir(6, "Robin", :restless, 56, [:marry, :spend, :stay]),
+      heir(3, "Lettie", :romantic, 40, [:refuse, :save, :stay]),
+      heir(4, "Walter", :thrifty, 53, [:refuse, :spend, :stay]),
+      heir(5, "Joan", :aloof, 44, [:refuse, :spend, :leave]),
+      heir(6, "Robin", :restless, 56, [:marry, :spend, :leave]),
     ]
     :marrable => [
       heir(1, "Kitty", :restless, 52, [:marry, :save, :leave]),

@@ -5,8 +5,8 @@ import ./ring { Work }
 pub fn solution(family: Family) -> List<Work> {
   match family {
     :ashdown => [
-      :cut(2, 1), :engrave(2, [:never_, :but]), :cut(3, 2),
-      :engrave(1, [:save, :go, :love]), :cut(7, 2), :engrave(2, [:love, :lasts]),
+      :cut(2, 1), :engrave(1, [:not_, :wait, :go]), :cut(3, 2),
+      :engrave(6, [:family, :shun]), :cut(2, 2), :engrave(0, [:love, :heals]),
     ]
     :marrable => [
       :engrave(2, [:wander]), :cut(2, 1), :cut(4, 1),
