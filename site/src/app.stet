@@ -1,6 +1,8 @@
+import widgets/toasts
 import ./band_view { Lighting }
 import ./bench { Bench }
 import ./book { Book }
+import ./ending { Ending }
 import ./lineage { Lineage }
 import ./shop
 import ./story { origin_of }
@@ -22,6 +24,7 @@ view Page() {
       <Scene/>
       <Book chronicle={shop.chronicle} chapters={shop.chapters_written}/>
     </main>
+    <toasts.ToastList/>
   </div>
 }
 
@@ -30,5 +33,7 @@ view Scene() {
     <Telling chapter={chapter} chronicle={shop.chronicle}/>
   } else if shop.draft is some(draft) {
     <Bench key={draft.heir.name} draft={draft} origin={origin_of(draft.heir, shop.chronicle)}/>
+  } else {
+    <Ending chronicle={shop.chronicle}/>
   }
 }

@@ -1,6 +1,7 @@
 // Where each word and letter goes in a drawing of the ring. Angles are in degrees, clockwise from
 // the top, and the ring's centre is at the origin.
 import ./draft { Draft }
+import ./reading { Reading }
 import ./ring { Engraving, Ring, width_of }
 
 // A length of gold. It holds one word, unless it's bare. `generation` is when the gold was added.
@@ -62,6 +63,11 @@ pub fn Band.on_bench(draft: Draft) -> Band {
 
 // The radius of the line that the letters sit on.
 pub fn Band.radius(self) -> F64 { 84.0 + 2.9 * F64(@girth) }
+
+// How far to turn the band to bring the place where a reading starts to the top.
+pub fn Band.turn_to(self, reading: Reading?) -> F64 {
+  if reading is some(chosen) { -@pieces[chosen.start].from } else { 0.0 }
+}
 
 // The angle of the joint before a word.
 pub fn Band.angle_of(self, engraving: Engraving) -> F64 {

@@ -81,5 +81,20 @@ pub fn Chronicle.next_heir(self) -> Heir? { @family.heirs().get(@chapters.size) 
 
 pub fn Chronicle.works(self) -> List<Work> { @chapters.map(chapter => chapter.work) }
 
+// The words of the wedding motto that are still on the ring, in the motto's order.
+pub fn Chronicle.first_words_left(self) -> List<Word> {
+  left = @ring().inscription.filter(it => it.generation == 0)
+  left.sorted_by(it => it.place).map(it => it.word)
+}
+
+pub fn Chronicle.choices(self) -> Int { @chapters.size * Matter.all.size }
+
+// How many choices the ring is credited with.
+pub fn Chronicle.credits(self) -> Int {
+  @chapters.sum(
+    chapter => Matter.all.count(matter => chapter.life.decision(matter).credit is not none)
+  )
+}
+
 // How many choices have turned out well.
 pub fn Chronicle.blessings(self) -> Int { @chapters.sum(chapter => chapter.life.blessings()) }

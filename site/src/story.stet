@@ -37,10 +37,13 @@ table relation(is_child: Bool, is_woman: Bool) -> Str {
   false | false => "nephew"
 }
 
+pub fn motto_of(family: Family) -> Text {
+  punctuated(parse(words_of(family.motto)) else panic("the motto isn't a sentence"))
+}
+
 pub fn wedding_story(family: Family) -> Text {
-  motto = parse(words_of(family.motto)) else panic("the motto isn't a sentence")
   "{family.groom} {family.surname} marries {family.bride} at {family.home}, with a ring that has "
-    + "these words inside it: “{punctuated(motto)}” The goldsmith forgets to mark where they begin."
+    + "these words inside it: “{motto_of(family)}” The goldsmith forgets to mark where they begin."
 }
 
 pub fn quoted(words: [Word]) -> Text { "“{words.map(word => word.text).join(" ")}”" }
@@ -98,4 +101,54 @@ fn reason_for(life: Life, matter: Matter) -> Text {
     (:home, true) => "{advice} says the ring, and {they} is glad to be told."
     (:home, false) => "{advice} says the ring, against all {their} instincts."
   }
+}
+
+pub fn advice_to(life: Life) -> Text {
+  life.reading.map(reading => punctuated(reading.clauses)) else "No advice at all."
+}
+
+table reputation(blessings: Int) -> Str {
+  18      => "The family says that the ring is never wrong, and they have no idea who to thank."
+  15..=17 => "The family calls it the lucky ring, and takes it off only to wash."
+  11..=14 => "The family thinks that the ring means well."
+  7..=10  => "The family might as well have tossed it, and called heads."
+  else    => "The family keeps it in a locked drawer, and warns the children."
+}
+
+pub fn epilogue(chronicle: Chronicle) -> Text {
+  left = chronicle.first_words_left()
+  remains = if left.is_empty() {
+    "Not one word of the wedding motto is left."
+  } else {
+    "What's left of the wedding motto is {quoted(left)}."
+  }
+
+  "Of {chronicle.choices()} choices, the ring decided {chronicle.credits()}, and "
+    + "{chronicle.blessings()} turned out well. {remains} {reputation(chronicle.blessings())}"
+}
+
+// The whole chronicle as plain text, to send to someone.
+pub fn transcript(chronicle: Chronicle) -> Text {
+  family = chronicle.family
+  var paragraphs: List<Text> = [
+    "The Chronicle of the {family.surname}s",
+    "{wedding_year}. {wedding_story(family)}",
+  ]
+
+  for chapter in chronicle.chapters {
+    (life, heir) = (chapter.life, chapter.life.heir)
+    origin = origin_of(heir, chronicle)
+    paragraphs.push(
+      "{heir.year()}. {heir.name}, {origin.kinship}. {resizing_story(chapter)} {reading_story(life)}"
+    )
+
+    if life.reading is not none { paragraphs.push("“{advice_to(life)}”") }
+    for matter in Matter.all {
+      episode = episode_in(life, matter, origin.town)
+      paragraphs.push("{episode.offer} {episode.reason} {episode.outcome}")
+    }
+  }
+
+  paragraphs.push(epilogue(chronicle))
+  paragraphs.join("\n\n")
 }

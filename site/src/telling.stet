@@ -10,23 +10,15 @@ import ./story { origin_of }
 pub view Telling(chapter: Chapter, chronicle: Chronicle) {
   life = chapter.life
   band = Band.of(chapter.ring)
-  inscription = chapter.ring.inscription
-
-  // The heir turns the ring until their first word is at the top.
-  turn = if life.reading is some(reading) {
-    -band.angle_of(inscription[reading.start])
-  } else {
-    0.0
-  }
 
   <div class="telling">
     <div class="worn">
       <Dial
         band={band}
         sawn={[]}
-        inscription={inscription}
+        inscription={chapter.ring.inscription}
         life={life}
-        turn={turn}
+        turn={band.turn_to(life.reading)}
         caption="{life.heir.name} reads"
       ></Dial>
     </div>
