@@ -1,14 +1,19 @@
+import icons { Icon }
+import widgets/dialog
 import widgets/toasts
 import ./band_view { Lighting }
 import ./bench { Bench }
 import ./book { Book }
 import ./ending { Ending }
+import ./family_dialog { FamilyDialog }
 import ./lineage { Lineage }
 import ./shop
 import ./story { origin_of }
 import ./telling { Telling }
 
 view Page() {
+  var is_choosing_family = false
+
   <div class="shop dark">
     <Lighting/>
     <header class="masthead">
@@ -18,22 +23,29 @@ view Page() {
           "You are the goldsmith. Resize the ring for each heir, who will live by whatever it then says."
         </p>
       </hgroup>
+      <nav aria-label="The shop">
+        <button class="ghost" on.click={@is_choosing_family = true}>
+          <Icon name={icons.users}/>"Families"
+        </button>
+      </nav>
     </header>
     <Lineage chronicle={shop.chronicle}/>
     <main>
-      <Scene/>
+      <Scene on.choose_family={@is_choosing_family = true}/>
       <Book chronicle={shop.chronicle} chapters={shop.chapters_written}/>
     </main>
+    if @is_choosing_family { <FamilyDialog on.close={@is_choosing_family = false}/> }
+    <dialog.ConfirmDialog/>
     <toasts.ToastList/>
   </div>
 }
 
-view Scene() {
+view Scene(on.choose_family) {
   if shop.chapter_being_told is some(chapter) {
     <Telling chapter={chapter} chronicle={shop.chronicle}/>
   } else if shop.draft is some(draft) {
     <Bench key={draft.heir.name} draft={draft} origin={origin_of(draft.heir, shop.chronicle)}/>
   } else {
-    <Ending chronicle={shop.chronicle}/>
+    <Ending chronicle={shop.chronicle} on.choose_family={on.choose_family()}/>
   }
 }

@@ -1,5 +1,5 @@
 import test_tabs { css, open_tab }
-import ./steps { engraved_words, text_of }
+import ./steps { engraved_words, play, text_of }
 
 with test_tabs
 
@@ -49,4 +49,30 @@ test "a cut that leaves no sentence leaves the heir to her nature" {
   expect tab.count(css(".pointer")) == 0 and tab.count(css(".readings li")) == 0
   expect tab.texts(css(".forecast"))
     == ["Would stay single, by nature", "Would save, by nature", "Would stay home, by nature"]
+}
+
+test "a draft is dropped when another tab moves the ring on" {
+  (tab, other) = (open_tab("/"), open_tab("/"))
+  tab.click("Cut gold, word 7")
+  play(other, :ashdown, [:cut(2, 1)])
+  expect text_of(tab, ".bench .heir h2") == "Jasper the Lavish"
+  expect engraved_words(tab) == "leave home keep gold trust love"
+  expect tab.is_disabled("Give it to Jasper")
+}
+
+test "saved work that breaks the rules is left out" {
+  tab = open_tab("/")
+  tab.store(
+    :local,
+    "ledger",
+    `{"works":{"ashdown":[{"cut":[2,1]},{"engrave":[0,["solitude","wander"]]}]}}`,
+  )
+  tab.reload()
+  expect text_of(tab, ".bench .heir h2") == "Jasper the Lavish"
+}
+
+test "no run of clicks breaks the page" {
+  set_time_limit(120s)
+  tab = open_tab("/")
+  tab.run_random_steps(150)
 }

@@ -31,7 +31,7 @@ pub view Book(chronicle: Chronicle, chapters: Int) {
   </section>
 }
 
-view SmallRing(ring: Ring) {
+pub view SmallRing(ring: Ring) {
   words = ring.inscription.map(it => it.word.text).join(" ")
 
   <svg

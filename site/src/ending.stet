@@ -16,7 +16,7 @@ action copy_chronicle(text: Text) {
   }
 }
 
-pub view Ending(chronicle: Chronicle) {
+pub view Ending(chronicle: Chronicle, on.choose_family) {
   family = chronicle.family
 
   <div class="ending">
@@ -42,6 +42,7 @@ pub view Ending(chronicle: Chronicle) {
       </ol>
       <p class="epilogue">{epilogue(chronicle)}</p>
       <div class="row">
+        <button class="primary" on.click={on.choose_family()}>"Serve another family"</button>
         <button class="quiet" on.click={copy_chronicle(transcript(chronicle))}>
           <Icon name={icons.clipboard}/>"Copy the chronicle"
         </button>

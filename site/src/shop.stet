@@ -57,16 +57,27 @@ pub fn rub_out(place: Size) { touch(it => it.rub_out(place)) }
 
 pub fn clear_draft() { @touched = none }
 
-fn save(works: List<Work>) {
-  name = @chronicle.family.name
-  @ledger.change(it => it.works[name] = copy works)
+// Saves a family's work, and clears the bench for whatever comes next.
+fn save(family: Family, works: List<Work>) {
+  @ledger.change(it => {
+    it.family = family
+    it.works[family.name] = copy works
+  })
+
+  (@touched, @is_telling) = (none, false)
 }
+
+pub fn serve(family: Family) {
+  if family != @chronicle.family { save(family, chronicle_of(family).works()) }
+}
+
+pub fn begin_again(family: Family) { save(family, []) }
 
 pub fn give_ring() {
   finished = @draft else return
   if finished.refusal() is not none { return }
-  save(@chronicle.works() + [finished.work])
-  (@touched, @is_telling) = (none, true)
+  save(@chronicle.family, @chronicle.works() + [finished.work])
+  @is_telling = true
 }
 
 pub fn finish_telling() { @is_telling = false }
@@ -75,7 +86,6 @@ pub fn finish_telling() { @is_telling = false }
 pub fn take_ring_back() {
   var works = @chronicle.works()
   work = works.pop() else return
-  save(works)
-  (@touched, @is_telling) = (none, false)
+  save(@chronicle.family, works)
   touch(it => it.lay_out(work))
 }

@@ -1,0 +1,83 @@
+// Choosing whose ring to work on. Each family's chronicle is kept while another is at the bench.
+import widgets/dialog
+import ./book { SmallRing }
+import ./chronicle { Chronicle }
+import ./families { Family }
+import ./shop
+import ./story { motto_of }
+
+pub view FamilyDialog(on.close) {
+  <dialog.Dialog class="sheet" aria-labelledby="families-title" on.close={on.close()}>
+    <header>
+      <h2 id="families-title">"Four families, four rings"</h2>
+      <button class="ghost" on.click={on.close()}>"Close"</button>
+    </header>
+    <p class="how">
+      "In each of them, all eighteen choices can turn out well. It takes some thinking ahead."
+    </p>
+    <ul>
+      for family in Family.all {
+        <FamilyRow chronicle={shop.chronicle_of(family)} on.choose={on.close()}/>
+      }
+    </ul>
+  </dialog.Dialog>
+}
+
+fn progress(chronicle: Chronicle) -> Text {
+  if chronicle.chapters.is_empty() { return "Not begun." }
+  score = "{chronicle.blessings()} of {chronicle.choices()} turned out well."
+  if chronicle.next_heir() is some(heir) {
+    "{heir.name} is next. {score}"
+  } else {
+    "Finished. {score}"
+  }
+}
+
+view FamilyRow(chronicle: Chronicle, on.choose) {
+  live family = chronicle.family
+
+  action begin_again() {
+    skip if running
+
+    question = "Begin the {@family.surname}s again?"
+    if await dialog.confirm(
+      question,
+      "Their chronicle will be lost.",
+      accept: "Begin again",
+      is_destructive: true,
+    ) {
+      shop.begin_again(@family)
+      await on.choose()
+    }
+  }
+
+  <li>
+    <SmallRing ring={chronicle.ring()}/>
+    <div>
+      <h3>"The {@family.surname}s of {@family.home}"</h3>
+      <i>{motto_of(@family)}</i>
+      <p class="how progress">{progress(chronicle)}</p>
+      <div class="row">
+        <button
+          class="small"
+          aria-label="Serve the {@family.surname}s"
+          on.click={
+            shop.serve(@family)
+            on.choose()
+          }
+        >
+          "Serve them"
+        </button>
+        if not chronicle.chapters.is_empty() {
+          <button
+            class="ghost small"
+            aria-label="Begin the {@family.surname}s again"
+            on.click={begin_again()}
+          >
+            "Begin again"
+          </button>
+        }
+      </div>
+    </div>
+  </li>
+}
