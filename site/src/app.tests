@@ -76,3 +76,18 @@ test "no run of clicks breaks the page" {
   tab = open_tab("/")
   tab.run_random_steps(150)
 }
+
+test "a hint lays out work in place of the draft, and leaves the giving to you" {
+  tab = open_tab("/")
+  tab.click("Cut gold, word 7")
+  tab.click("Hint")
+  expect text_of(tab, ".sawn").replace(" ", "") == "NEVER"
+  expect tab.count(css(".prospect.well")) == 3 and tab.count(css(".chapter")) == 0
+}
+
+test "a hint owns up when it can't make everything go well" {
+  tab = open_tab("/")
+  play(tab, :ashdown, [:cut(0, 7), :engrave(0, [:gold])])
+  tab.click("Hint")
+  expect tab.has_text(css(".toast"), "can only make 1 of the 3 go well")
+}

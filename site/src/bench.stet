@@ -1,16 +1,30 @@
 // The goldsmith's bench, where the ring is resized for the next heir.
 import icons { Icon }
+import widgets/toasts
 import ./band { Band }
 import ./chronicle { Life }
 import ./dial { Dial }
 import ./draft { Draft }
 import ./grammar { punctuated }
 import ./heir_view { Prospects }
+import ./master { suggestion_for }
 import ./punch_view { Joints, PunchPanel }
 import ./reading { readings_of }
 import ./saw_view { SawPanel, SawTargets }
 import ./shop
 import ./story { Origin }
+
+fn ask_master(draft: Draft) {
+  suggestion = suggestion_for(draft) else panic("every ring can be resized somehow")
+  shop.lay_out(suggestion.work)
+  toasts.show(
+    if suggestion.blessings == 3 {
+      "The old master lays this out for you. He hasn't thought about the heirs to come."
+    } else {
+      "The old master can only make {suggestion.blessings} of the 3 go well. An earlier resizing might have left him more to work with."
+    }
+  )
+}
 
 pub view Bench(draft: Draft, origin: Origin) {
   var turn = 0.0
@@ -56,6 +70,7 @@ pub view Bench(draft: Draft, origin: Origin) {
         <button class="ghost" disabled={draft.is_untouched()} on.click={shop.clear_draft()}>
           "Clear"
         </button>
+        <button class="ghost" on.click={ask_master(draft)}>"Hint"</button>
       </div>
       <Readings life={@life}/>
     </section>

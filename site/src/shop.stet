@@ -55,6 +55,8 @@ pub fn punch(word: Word) { touch(it => it.punch(word)) }
 
 pub fn rub_out(place: Size) { touch(it => it.rub_out(place)) }
 
+pub fn lay_out(work: Work) { touch(it => it.lay_out(work)) }
+
 pub fn clear_draft() { @touched = none }
 
 // Saves a family's work, and clears the bench for whatever comes next.
@@ -87,5 +89,5 @@ pub fn take_ring_back() {
   var works = @chronicle.works()
   work = works.pop() else return
   save(@chronicle.family, works)
-  touch(it => it.lay_out(work))
+  lay_out(work)
 }

@@ -1,0 +1,53 @@
+// The old master's advice: the best work that he can find for the heir who's at the bench. He
+// doesn't think about the heirs to come.
+import ./chronicle { Life }
+import ./draft { Draft }
+import ./ring { Work }
+import ./words { Matter, words_of }
+
+// He uses one short word for each job, and at most two of them, which keeps the search quick.
+const favourites = words_of(
+  "never not marry wait spend save go stay leave love gold luck home keep fear lasts lies but"
+)
+
+// The least drastic work comes first.
+fn works_to_try(draft: Draft) -> List<Work> {
+  size = draft.ring.inscription.size
+  places = max(size, 1)
+  var works = List<Work>()
+  if draft.work is :cut(_, _) {
+    for count in 0..=size {
+      for from in 0..places { works.push(:cut(from, count)) }
+    }
+
+    return works
+  }
+
+  for word in favourites {
+    for joint in 0..places { works.push(:engrave(joint, [word])) }
+  }
+
+  for first in favourites {
+    for second in favourites {
+      for joint in 0..places { works.push(:engrave(joint, [first, second])) }
+    }
+  }
+
+  works
+}
+
+pub data Suggestion { work: Work, blessings: Int }
+
+pub fn suggestion_for(draft: Draft) -> Suggestion? {
+  (ring, heir) = (draft.ring, draft.heir)
+  var best: Suggestion? = none
+  for work in works_to_try(draft) {
+    if ring.refusal(heir.girth, work) is not none { continue }
+    blessings = Life(heir, ring.inscription_after(work, heir.generation)).blessings()
+    if best is some(other) and other.blessings >= blessings { continue }
+    best = Suggestion { work, blessings }
+    if blessings == Matter.all.size { break }
+  }
+
+  best
+}

@@ -1,0 +1,22 @@
+import ./chronicle { Chronicle }
+import ./families { Family }
+
+test "the master cuts the one word that keeps Ada at home" {
+  draft = Draft(Family.ashdown.wedding_ring(), Family.ashdown.heirs()[0])
+  expect suggestion_for(draft) == Suggestion { work: :cut(2, 1), blessings: 3 }
+}
+
+test "his work is always accepted, and does what he says" {
+  set_time_limit(120s)
+  family = each(Family.all)
+  var works = List<Work>(), promised = 0
+  for heir in family.heirs() {
+    suggestion =
+      suggestion_for(Draft(Chronicle(family, works).ring(), heir)) else panic("he's stuck")
+    works.push(suggestion.work)
+    promised += suggestion.blessings
+  }
+
+  chronicle = Chronicle(family, works)
+  expect chronicle.next_heir() is none and chronicle.blessings() == promised
+}
