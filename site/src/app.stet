@@ -6,12 +6,14 @@ import ./bench { Bench }
 import ./book { Book }
 import ./ending { Ending }
 import ./family_dialog { FamilyDialog }
+import ./guide { Guide }
 import ./lineage { Lineage }
 import ./shop
 import ./story { origin_of }
 import ./telling { Telling }
 
 view Page() {
+  var is_reading_guide = false
   var is_choosing_family = false
 
   <div class="shop dark">
@@ -24,6 +26,9 @@ view Page() {
         </p>
       </hgroup>
       <nav aria-label="The shop">
+        <button class="ghost" on.click={@is_reading_guide = true}>
+          <Icon name={icons.book_open}/>"How it works"
+        </button>
         <button class="ghost" on.click={@is_choosing_family = true}>
           <Icon name={icons.users}/>"Families"
         </button>
@@ -34,6 +39,7 @@ view Page() {
       <Scene on.choose_family={@is_choosing_family = true}/>
       <Book chronicle={shop.chronicle} chapters={shop.chapters_written}/>
     </main>
+    if @is_reading_guide { <Guide on.close={@is_reading_guide = false}/> }
     if @is_choosing_family { <FamilyDialog on.close={@is_choosing_family = false}/> }
     <dialog.ConfirmDialog/>
     <toasts.ToastList/>
