@@ -61,6 +61,6 @@ html, body { background: var(--velvet); color: var(--ivory); }
 .paper h2 { color: inherit; }
 
 dialog { border: 1px solid var(--line); background: #142b28; color: var(--ivory); }
-dialog.sheet { width: min(52rem, 100vw - 1.5rem); max-width: none; }
-dialog.sheet header { display: flex; align-items: center; justify-content: space-between; gap: 1rem; }
-dialog.sheet h2 { margin: 0; color: var(--bright); font-size: 1.5rem; font-weight: 400; }
+dialog.roomy { width: min(52rem, 100vw - 1.5rem); max-width: none; }
+dialog.roomy header { display: flex; align-items: center; justify-content: space-between; gap: 1rem; }
+dialog.roomy h2 { margin: 0; color: var(--bright); font-size: 1.5rem; font-weight: 400; }

@@ -7,6 +7,9 @@ test "the page opens on the wedding ring, as its first heir would read it" {
   tab = open_tab("/")
   expect engraved_words(tab) == "trust love never leave home keep gold"
   expect text_of(tab, ".heir h2") == "Ada the Timid"
+  expect text_of(tab, ".nature")
+    .starts_with("By nature she would stay single, save and above all stay home.")
+  expect tab.texts(css(".lineage small"))[4..6] == ["romantic, 40 mm", "best: refuse, save, stay"]
   expect text_of(tab, ".advice") == "Never leave home; keep gold; trust love."
   expect tab.texts(css(".readings i")) == [
     "Trust love; never leave home; keep gold.",

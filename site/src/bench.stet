@@ -19,7 +19,7 @@ fn ask_master(draft: Draft) {
   shop.lay_out(suggestion.work)
   toasts.show(
     if suggestion.blessings == 3 {
-      "The old master lays this out for you. He hasn't thought about the heirs to come."
+      "The old master lays this out for you. He hasn’t thought about the heirs to come."
     } else {
       "The old master can only make {suggestion.blessings} of the 3 go well. An earlier resizing might have left him more to work with."
     }
@@ -83,7 +83,7 @@ view Readings(life: Life) {
   <h3 class="eyebrow">{@readings.size.with_noun("way", "ways")} " to read it"</h3>
   if @readings.is_empty() {
     <p class="how">
-      "There's no place to start that makes a sentence, so {life.heir.name} would be left to {life.heir.their()} nature."
+      "There’s no place to start that makes a sentence, so {life.heir.name} would be left to {life.heir.their()} nature."
     </p>
   }
   <ul class="readings">

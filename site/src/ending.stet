@@ -12,7 +12,7 @@ action copy_chronicle(text: Text) {
   if await Clipboard.write(text) {
     toasts.show("The chronicle is copied.", kind: :success)
   } else {
-    toasts.show("This browser wouldn't copy it.", kind: :error)
+    toasts.show("This browser wouldn’t copy it.", kind: :error)
   }
 }
 

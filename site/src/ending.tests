@@ -21,7 +21,7 @@ test "a whole chronicle ends with everything that the ring has said" {
 
   // Joan's reading says nothing of love, so that one choice was her own.
   expect text_of(tab, ".epilogue").starts_with(
-    "Of 18 choices, the ring decided 17, and 18 turned out well. What's left of the wedding motto is “leave home keep gold”."
+    "Of 18 choices, the ring decided 17, and 18 turned out well. What’s left of the wedding motto is “leave home keep gold”."
   )
 
   // Ada's ring is the second hoop, and starts at her first word.

@@ -7,7 +7,7 @@ import ./shop
 import ./story { motto_of }
 
 pub view FamilyDialog(on.close) {
-  <dialog.Dialog class="sheet" aria-labelledby="families-title" on.close={on.close()}>
+  <dialog.Dialog class="roomy" aria-labelledby="families-title" on.close={on.close()}>
     <header>
       <h2 id="families-title">"Four families, four rings"</h2>
       <button class="ghost" on.click={on.close()}>"Close"</button>
@@ -52,14 +52,14 @@ view FamilyRow(chronicle: Chronicle, on.choose) {
   }
 
   <li>
-    <SmallRing ring={chronicle.ring()}/>
+    <SmallRing ring={@family.wedding_ring()}/>
     <div>
       <h3>"The {@family.surname}s of {@family.home}"</h3>
       <i>{motto_of(@family)}</i>
       <p class="how progress">{progress(chronicle)}</p>
       <div class="row">
         <button
-          class="small"
+          class="primary small"
           aria-label="Serve the {@family.surname}s"
           on.click={
             shop.serve(@family)

@@ -14,7 +14,7 @@ const examples: List<Text> = [
 fn listed(words: [Word]) -> Text { words.map(word => word.text).join(", ") }
 
 pub view Guide(on.close) {
-  <dialog.Dialog class="sheet" aria-labelledby="guide-title" on.close={on.close()}>
+  <dialog.Dialog class="roomy" aria-labelledby="guide-title" on.close={on.close()}>
     <header>
       <h2 id="guide-title">"How it works"</h2>
       <button class="ghost" on.click={on.close()}>"Close"</button>
@@ -45,11 +45,11 @@ view Rules() {
     <li>
       <strong>"They choose where to start. "</strong>
       "An heir reads once round, clockwise. A pearl marks each place that starts a sentence, and the "
-      "arrow marks the one that best suits their nature. If there's none, there's no advice."
+      "arrow marks the one that best suits their nature. If there’s none, there’s no advice."
     </li>
     <li>
       <strong>"They do as it says. "</strong>
-      "On love, money and home, they obey the first thing that their reading says. Where it's silent, "
+      "On love, money and home, they obey the first thing that their reading says. Where it’s silent, "
       "they follow their nature. Only you can see what would be best."
     </li>
   </ol>

@@ -37,13 +37,16 @@ pub view HeirHeading(heir: Heir, origin: Origin) {
 
 pub view Prospects(life: Life, origin: Origin) {
   heir = life.heir
+  passion = heir.temperament.passion
+  lesser_matters = Matter.all.filter(matter => matter != passion.matter)
+  leanings = lesser_matters.map(matter => phrase_for(heir.temperament.leaning(matter)))
 
   <section class="prospects" aria-label="The heir">
     <HeirHeading heir={heir} origin={origin}/>
     <p class="nature">
-      "{capitalized(heir.they())} will start reading wherever the ring agrees with {heir.their()} nature, and wants above all to "
-      <strong>{phrase_for(heir.temperament.passion)}</strong>
-      "."
+      "By nature {heir.they()} would {leanings.join(", ")} and above all "
+      <strong>{phrase_for(passion)}</strong>
+      ". {capitalized(heir.they())} starts reading wherever the ring agrees best."
     </p>
     <ul>
       for matter in Matter.all {

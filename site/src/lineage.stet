@@ -31,13 +31,15 @@ pub view Lineage(chronicle: Chronicle) {
               </span>
             } else {
               <small>"{heir.temperament.name}, {heir.girth} mm"</small>
+              <small class="needs">"best: {heir.best.map(course => course.name).join(", ")}"</small>
             }
           </div>
         </li>
       }
     </ol>
     if chronicle.chapters.last() is some(last) {
-      <button class="ghost small" on.click={shop.take_ring_back()}>
+      // A double click would otherwise undo two lives, and lose the later one's work.
+      <button class="ghost small" on.click={if event.click_count <= 1 { shop.take_ring_back() }}>
         <Icon name={icons.undo_2}/>"Take it back from {last.life.heir.name}"
       </button>
     }

@@ -120,7 +120,7 @@ pub fn epilogue(chronicle: Chronicle) -> Text {
   remains = if left.is_empty() {
     "Not one word of the wedding motto is left."
   } else {
-    "What's left of the wedding motto is {quoted(left)}."
+    "What’s left of the wedding motto is {quoted(left)}."
   }
 
   "Of {chronicle.choices()} choices, the ring decided {chronicle.credits()}, and "

@@ -57,7 +57,7 @@ fn in_1818(best: Course) -> Tale {
 fn in_1849(best: Course) -> Tale {
   match best {
     :marry => Tale {
-      offer: "The printer's widow, who corrects his spelling, lets him know that he may ask.",
+      offer: "The printer’s widow, who corrects his spelling, lets him know that he may ask.",
       if_yes: "He marries her, and is improved in every particular.",
       if_no: "He never asks. He keeps her notes in a drawer, and wears them out with reading.",
     }
@@ -74,7 +74,7 @@ fn in_1849(best: Course) -> Tale {
     :save => Tale {
       offer: "Everyone he knows is buying shares in a railway that nobody has seen.",
       if_yes: "He buys in at the top. The railway consists of a map and a very good lunch.",
-      if_no: "He sits on his money, and after the crash buys his stockbroker's piano.",
+      if_no: "He sits on his money, and after the crash buys his stockbroker’s piano.",
     }
     :leave => Tale {
       offer: "The last works in HOME has shut, and a ship for Halifax needs a clerk.",
@@ -153,7 +153,7 @@ fn in_1921(best: Course) -> Tale {
     :leave => Tale {
       offer: "The doctor says that his lungs want sun, and knows of a fruit farm near Adelaide.",
       if_yes: "He goes, turns brown, and is still up a ladder at eighty-six.",
-      if_no: "He stays in HOME, and coughs through every winter that's left to him.",
+      if_no: "He stays in HOME, and coughs through every winter that’s left to him.",
       destination: "Adelaide",
     }
     :stay => Tale {
@@ -173,24 +173,24 @@ fn in_1958(best: Course) -> Tale {
       if_no: "She says no, and there are some songs that she always has to switch off.",
     }
     :refuse => Tale {
-      offer: "A rising dentist proposes, and mentions that of course she'll give up her work.",
+      offer: "A rising dentist proposes, and mentions that of course she’ll give up her work.",
       if_yes: "She marries him, and stands a good deal at the window with the tap running.",
       if_no: "She refuses him and keeps her work. There is a small moth named after her.",
     }
     :spend => Tale {
-      offer: "A hungry painter downstairs wants a year's savings for a large blue canvas.",
+      offer: "A hungry painter downstairs wants a year’s savings for a large blue canvas.",
       if_yes: "She buys it because she likes it. A museum now borrows it, with two guards.",
       if_no: "She keeps her savings, and later queues in the rain to see it.",
     }
     :save => Tale {
-      offer: "A salesman explains that there's a fortune in breeding chinchillas at home.",
+      offer: "A salesman explains that there’s a fortune in breeding chinchillas at home.",
       if_yes: "She sinks her savings in a breeding pair. They are brothers.",
       if_no: "She puts the money by, and it lets her retire ten years before her knees do.",
     }
     :leave => Tale {
       offer: "A laboratory in Montréal wants someone who can talk to its new computer.",
       if_yes: "She flies out, and some of what she writes there is still running.",
-      if_no: "She stays in HOME, and does the accounts for a man who can't add.",
+      if_no: "She stays in HOME, and does the accounts for a man who can’t add.",
       destination: "Montréal",
     }
     :stay => Tale {
@@ -206,7 +206,7 @@ fn in_1997(best: Course) -> Tale {
   match best {
     :marry => Tale {
       offer: "His flatmate of nine years points out that they already share a toaster and a dog.",
-      if_yes: "He marries, and can't think what he was waiting for.",
+      if_yes: "He marries, and can’t think what he was waiting for.",
       if_no: "He says that he needs space. He gets a great deal of it, and the toaster.",
     }
     :refuse => Tale {
@@ -215,7 +215,7 @@ fn in_1997(best: Course) -> Tale {
       if_no: "He logs off, goes for a walk, and finds that he is very good company.",
     }
     :spend => Tale {
-      offer: "A derelict bakery is for sale, and he can't stop thinking about its ovens.",
+      offer: "A derelict bakery is for sale, and he can’t stop thinking about its ovens.",
       if_yes: "He spends every penny on it, and smells of warm bread ever after.",
       if_no: "He leaves it all in the company pension, and so does the man who steals it.",
     }

@@ -1,5 +1,5 @@
 import test_tabs { css, open_tab }
-import ./steps { engraved_words, text_of }
+import ./steps { engraved_words, play, text_of }
 
 with test_tabs
 
@@ -56,4 +56,12 @@ test "the chronicle outlasts a reload" {
   tab.reload()
   expect text_of(tab, ".book blockquote") == "Leave home; keep gold; trust love."
   expect text_of(tab, ".bench .heir h2") == "Jasper the Lavish"
+}
+
+test "a double click takes the ring back from only one heir" {
+  tab = open_tab("/")
+  play(tab, :ashdown, [:cut(2, 1), :engrave(0, [:go])])
+  tab.double_click("Take it back from Jasper")
+  expect text_of(tab, ".bench .heir h2") == "Jasper the Lavish"
+  expect text_of(tab, ".new-gold button") == "go"
 }
