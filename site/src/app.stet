@@ -16,7 +16,7 @@ view Page() {
   var is_reading_guide = false
   var is_choosing_family = false
 
-  <div class="shop dark">
+  <div id="top" class="shop dark">
     <Lighting/>
     <header class="masthead">
       <hgroup>
@@ -35,7 +35,7 @@ view Page() {
       </nav>
     </header>
     <Lineage chronicle={shop.chronicle}/>
-    <main>
+    <main id="scene" tabindex="-1">
       <Scene on.choose_family={@is_choosing_family = true}/>
       <Book chronicle={shop.chronicle} chapters={shop.chapters_written}/>
     </main>

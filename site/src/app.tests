@@ -1,4 +1,4 @@
-import test_tabs { css, open_tab }
+import test_tabs { css, open_tab, wait }
 import ./steps { engraved_words, play, text_of }
 
 with test_tabs
@@ -93,4 +93,17 @@ test "a hint owns up when it can't make everything go well" {
   play(tab, :ashdown, [:cut(0, 7), :engrave(0, [:gold])])
   tab.click("Hint")
   expect tab.has_text(css(".toast"), "can only make 1 of the 3 go well")
+}
+
+test "every scene fits a phone, and opens at its top" {
+  set_time_limit(120s)
+  tab = open_tab("/")
+  tab.resize(360, 740)
+  expect text_of(tab, ".goals .well") == "marry / save"
+  for step in ["Hint", "Give it to Ada", "Pass it on to Jasper", "Engrave go", "How it works"] {
+    tab.click(step)
+    wait(2s)
+    expect not tab.overflows_horizontally(css("html"))
+    if step == "Pass it on to Jasper" { expect tab.bounding_box(css("h1")).y >= 0.0 }
+  }
 }

@@ -24,6 +24,30 @@
   border-radius: 50%;
   background: currentColor;
 }
+.readings i { display: block; text-wrap: balance; }
 .readings .chosen { color: #fff; }
 .readings .chosen::before { scale: 1.5; }
 .readings small { display: block; color: var(--bright); }
+
+@media (max-width: 66rem) {
+  .bench { grid-template-columns: minmax(0, 1fr) 20rem; }
+  .bench > :global(.prospects) { grid-column: 1 / -1; }
+}
+
+/* On a phone the forecast is off the screen while you work, so a bar keeps the gist of it in view. */
+@media (max-width: 44rem) {
+  .bench { grid-template-columns: minmax(0, 1fr); gap: 0.4rem; }
+  .actions {
+    position: fixed;
+    inset: auto 0 0;
+    z-index: 1;
+    align-items: center;
+    gap: 0;
+    margin: 0;
+    padding: 0.5rem 0.8rem;
+    border-top: 1px solid var(--line);
+    background: #142b28;
+  }
+  .actions button { padding-inline: 0.6rem; font-size: 0.9rem; }
+  .tools h3 { margin-top: 1rem; }
+}

@@ -6,7 +6,7 @@ import ./chronicle { Life }
 import ./dial { Dial }
 import ./draft { Draft }
 import ./grammar { punctuated }
-import ./heir_view { Prospects }
+import ./heir_view { Goals, Prospects }
 import ./master { suggestion_for }
 import ./punch_view { Joints, PunchPanel }
 import ./reading { readings_of }
@@ -71,6 +71,7 @@ pub view Bench(draft: Draft, origin: Origin) {
           "Clear"
         </button>
         <button class="ghost" on.click={ask_master(draft)}>"Hint"</button>
+        <Goals life={@life}/>
       </div>
       <Readings life={@life}/>
     </section>

@@ -15,3 +15,8 @@ blockquote { margin: 0.5rem 0 0.7rem; padding: 0; border: 0; color: var(--bright
 .verdict { display: grid; align-content: start; justify-items: center; padding-top: 0.55rem; color: var(--tone); }
 .verdict small { color: inherit; font-size: 0.62rem; letter-spacing: 0.08em; text-transform: uppercase; }
 .outcome { color: var(--tone); }
+
+@media (max-width: 44rem) {
+  .entry { grid-template-columns: minmax(0, 1fr); gap: 0.8rem; }
+  .entry .small-ring { width: 11rem; margin-inline: auto; }
+}

@@ -10,7 +10,7 @@ svg { display: block; width: 100%; overflow: visible; }
 .pointer circle { fill: #fff; }
 .pointer path { fill: none; stroke: #fff; stroke-width: 2.5; stroke-linecap: round; stroke-linejoin: round; }
 
-/* --hole is the share of the dial's width that the ring leaves open. */
+/* --hole is the share of the dial's width that the ring leaves open. A longer sentence is set smaller. */
 .middle {
   position: absolute;
   inset: 0;
@@ -23,6 +23,6 @@ svg { display: block; width: 100%; overflow: visible; }
   pointer-events: none;
 }
 .middle .eyebrow { font-size: max(0.6rem, 2.3cqw); }
-.advice { font-size: calc(var(--hole) * 9.6cqw); font-style: italic; line-height: 1.15; text-wrap: balance; }
+.advice { font-size: calc(var(--hole) * min(9.6cqw, 27cqw / sqrt(var(--words)))); font-style: italic; line-height: 1.15; text-wrap: balance; }
 .advice span { display: inline-block; }
 .advice.none { color: var(--faint); }

@@ -21,7 +21,7 @@ pub view Dial(
   // The picture grows more slowly than the ring does, so a larger ring looks larger.
   reach = 172.0 + 0.62 * band.radius()
 
-  <div class="dial" style.--hole={inside / reach}>
+  <div class="dial" style.--hole={inside / reach} style.--words={max(inscription.size, 1)}>
     <svg viewBox="{-reach} {-reach} {2.0 * reach} {2.0 * reach}" role="group" aria-label="The ring">
       <g class="turntable" style.rotate="{turn}deg">
         <BandDrawing band={band} sawn={sawn}/>

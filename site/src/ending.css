@@ -12,7 +12,6 @@ text { text-anchor: middle; }
 .score { fill: var(--bright); font-size: 42px; }
 .score-note { fill: var(--faint); font-size: 20px; font-style: italic; }
 
-section { outline: none; }
 h2 { margin: 0; font-size: 1.6rem; font-weight: 400; }
 ol { margin: 0.8rem 0; padding: 0; list-style: none; }
 li { display: grid; grid-template-columns: 8.5rem 1fr; gap: 0.5rem; align-items: baseline; margin: 0; padding: 0.35rem 0; border-top: 1px solid var(--line); }
@@ -21,3 +20,8 @@ i { color: var(--bright); font-size: 1.1rem; line-height: 1.25; }
 .quiet { border: 1px solid #3a200055; background: none; color: inherit; }
 
 @keyframes settle { from { opacity: 0; rotate: 90deg; } }
+
+@media (max-width: 52rem) {
+  .ending { grid-template-columns: minmax(0, 1fr); }
+  li { grid-template-columns: 1fr; gap: 0; }
+}

@@ -26,7 +26,7 @@ pub view Ending(chronicle: Chronicle, on.choose_family) {
         "The wedding ring is innermost. Each heir’s reading starts at the top."
       </figcaption>
     </figure>
-    <section class="paper" aria-label="The end" tabindex="-1" autofocus>
+    <section class="paper" aria-label="The end">
       <h2>"What the ring came to say"</h2>
       <ol>
         <li>

@@ -24,6 +24,28 @@ pub view MatterIcon(matter: Matter) {
   }
 }
 
+// The three matters at a glance. Those that go badly are struck through.
+pub view Luck(life: Life) {
+  <span class="luck" role="img" aria-label="{life.blessings()} of 3 go well">
+    for matter in Matter.all {
+      <span class.ill={not life.goes_well(matter)}><MatterIcon matter={matter}/></span>
+    }
+  </span>
+}
+
+// The gist of the forecast, for a screen that's too small to keep all of it in view.
+pub view Goals(life: Life) {
+  <p class="goals" aria-hidden="true">
+    "Best to"
+    for matter in Matter.all {
+      <span class.well={life.goes_well(matter)}>
+        <Icon name={if life.goes_well(matter) { icons.check } else { icons.x }}/>
+        {phrase_for(life.heir.best_course(matter))}
+      </span>
+    }
+  </p>
+}
+
 pub view HeirHeading(heir: Heir, origin: Origin) {
   <header class="heir">
     <Cameo heir={heir}/>

@@ -17,6 +17,11 @@ li[aria-current] .name { color: var(--bright); font-weight: 700; }
 .label { display: grid; }
 small { color: var(--faint); font-size: 0.74rem; line-height: 1.15; }
 
-.luck { display: flex; gap: 0.2rem; color: var(--ill); font-size: 0.8rem; }
-.luck span { opacity: 0.55; }
-.luck .well { color: var(--well); opacity: 1; }
+@media (max-width: 76rem) {
+  .lineage { grid-template-columns: 1fr; }
+}
+
+@media (max-width: 66rem) {
+  .lineage { grid-template-columns: minmax(0, 1fr); margin: 0.2rem 0 0.7rem; }
+  ol { grid-template-columns: repeat(6, minmax(max-content, 1fr)); gap: 1rem; overflow-x: auto; }
+}

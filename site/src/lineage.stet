@@ -2,9 +2,8 @@
 import icons { Icon }
 import ./cameo { Cameo }
 import ./chronicle { Chronicle }
-import ./heir_view { MatterIcon }
+import ./heir_view { Luck }
 import ./shop
-import ./words { Matter }
 
 pub view Lineage(chronicle: Chronicle) {
   <div class="lineage">
@@ -18,17 +17,7 @@ pub view Lineage(chronicle: Chronicle) {
           <div class="label">
             <span class="name">{heir.name}</span>
             if chronicle.chapters.get(i) is some(chapter) {
-              <span
-                class="luck"
-                role="img"
-                aria-label="{chapter.life.blessings()} of 3 turned out well"
-              >
-                for matter in Matter.all {
-                  <span class.well={chapter.life.goes_well(matter)}>
-                    <MatterIcon matter={matter}/>
-                  </span>
-                }
-              </span>
+              <Luck life={chapter.life}/>
             } else {
               <small>"{heir.temperament.name}, {heir.girth} mm"</small>
               <small class="needs">"best: {heir.best.map(course => course.name).join(", ")}"</small>

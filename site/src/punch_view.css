@@ -48,3 +48,8 @@
 .punch sub { position: static; color: var(--faint); font-size: 0.6rem; }
 .punch:hover { border-color: var(--bright); }
 .punch[aria-disabled="true"] { border-color: transparent; opacity: 0.35; cursor: not-allowed; }
+
+@media (pointer: coarse), (max-width: 44rem) {
+  .drawer { gap: 0.3rem; }
+  .punch { padding: 0.35rem 0.5rem; }
+}

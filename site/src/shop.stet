@@ -59,6 +59,12 @@ pub fn lay_out(work: Work) { touch(it => it.lay_out(work)) }
 
 pub fn clear_draft() { @touched = none }
 
+// The button that changes the scene goes with it, and may have been far down the page.
+fn show_new_scene() {
+  Window.focus("scene")
+  Window.scroll_to("top")
+}
+
 // Saves a family's work, and clears the bench for whatever comes next.
 fn save(family: Family, works: List<Work>) {
   @ledger.change(it => {
@@ -67,6 +73,7 @@ fn save(family: Family, works: List<Work>) {
   })
 
   (@touched, @is_telling) = (none, false)
+  show_new_scene()
 }
 
 pub fn serve(family: Family) {
@@ -82,7 +89,10 @@ pub fn give_ring() {
   @is_telling = true
 }
 
-pub fn finish_telling() { @is_telling = false }
+pub fn finish_telling() {
+  @is_telling = false
+  show_new_scene()
+}
 
 // Puts the last heir's ring back on the bench, with its work laid out as it was.
 pub fn take_ring_back() {

@@ -22,7 +22,7 @@ pub view Telling(chapter: Chapter, chronicle: Chronicle) {
         caption="{life.heir.name} reads"
       ></Dial>
     </div>
-    <section class="paper" aria-label="The life of {life.heir.name}" tabindex="-1" autofocus>
+    <section class="paper" aria-label="The life of {life.heir.name}">
       <ChapterText chapter={chapter} origin={origin_of(life.heir, chronicle)}/>
       <button class="primary" on.click={shop.finish_telling()}>
         if chronicle.next_heir() is some(next) {

@@ -25,7 +25,7 @@ test "the heir wears the resized ring, and lives as was forecast" {
   ]
   expect text_of(tab, ".verdict") == "well / well / ill"
   expect tab.texts(css(".outcome"))[2].starts_with("She stays, catches the fever")
-  expect tab.attribute(css(".luck"), "aria-label") == "2 of 3 turned out well"
+  expect tab.attribute(css(".lineage .luck"), "aria-label") == "2 of 3 go well"
 }
 
 test "a life goes into the book once, when the ring is passed on" {
