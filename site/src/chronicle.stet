@@ -49,6 +49,9 @@ pub type Chapter {
   pub readonly ring: Ring,
   pub readonly life: Life,
 }
+  // Nothing changes the words but work that `Ring.resized` accepts.
+  claim @before.refusal(@ring.girth, @work) is none
+  claim @ring.inscription == @before.inscription_after(@work, @life.heir.generation)
   // The ring fits the heir, and it's that ring which they read.
   claim @ring.girth == @life.heir.girth
   claim @life.circle == @ring.inscription.map(it => it.word)

@@ -5,7 +5,6 @@ import ./ring { Girth, Ring }
 import ./words { Course, Matter, words_of }
 
 pub const wedding_year = 1790
-pub const generations = 6
 
 // The heirs are a woman and a man by turns, in every family.
 const years = [1818, 1849, 1883, 1921, 1958, 1997]

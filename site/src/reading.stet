@@ -80,6 +80,10 @@ fn Temperament.prefers(self, reading: Reading, other: Reading) -> Bool {
   @tie_break(reading) < @tie_break(other)
 }
 
+spec fn Temperament.is_indulged_by(self, reading: Reading) -> Bool {
+  counsel_on(reading.clauses, @passion.matter)?.course == @passion
+}
+
 // The reading that suits them best, or none if the ring has no advice at all.
 pub fn Temperament.read(self, circle: [Word]) -> Reading? {
   claim if result is some(chosen) { chosen.is_of(circle) }
@@ -87,6 +91,11 @@ pub fn Temperament.read(self, circle: [Word]) -> Reading? {
     == every start in 0..circle.size { not is_sentence(circle[start..] + circle[..start]) }
   claim if result is some(chosen) {
     every other in readings_of(circle) { @liking(other) <= @liking(chosen) }
+  }
+
+  // Nobody passes over a reading that grants their passion for one that doesn't.
+  claim if result is some(chosen) {
+    every other in readings_of(circle) { @is_indulged_by(chosen) or not @is_indulged_by(other) }
   }
 
   var best: Reading? = none

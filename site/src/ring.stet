@@ -89,6 +89,9 @@ pub fn Ring.resized(self, girth: Girth, work: Work, generation: Int) -> Ring {
   claim succeeds == (@refusal(girth, work) is none)
   claim if succeeds { result.girth == girth }
 
+  // Resizing always changes the words, unless a plain band is being made smaller.
+  claim if succeeds and not @inscription.is_empty() { result.inscription.size != @inscription.size }
+
   // A smaller band loses one unbroken stretch, and the words after it follow on in their order.
   claim if succeeds and work is :cut(from, count) {
     girth < @girth
@@ -112,6 +115,13 @@ pub fn Ring.resized(self, girth: Girth, work: Work, generation: Int) -> Ring {
   }
 
   Ring { girth, inscription: @inscription_after(work, generation) }
+}
+
+// No earlier work can leave the goldsmith stuck. Every finger that's larger is so by at least the
+// width of "go", which families.tests checks.
+pub proof fn can_always_be_resized(ring: Ring, girth: Girth) {
+  claim if girth < ring.girth { ring.refusal(girth, :cut(0, ring.inscription.size)) is none }
+  claim if girth >= ring.girth + 3 { ring.refusal(girth, :engrave(0, [:go])) is none }
 }
 
 // Whether `survivors` are what you'd meet by walking clockwise round `circle` from `start`.
