@@ -1,6 +1,6 @@
 import test_tabs { css, open_tab }
 import ./solutions { solution }
-import ./steps { play, text_of }
+import ./steps { play, styled, text_of }
 
 with test_tabs
 
@@ -27,6 +27,9 @@ test "a whole chronicle ends with everything that the ring has said" {
   // Ada's ring is the second hoop, and starts at her first word.
   expect tab.texts(css(".hoop"))[1].replace(" ", "") == "LEAVEHOMEKEEPGOLDTRUSTLOVE"
   expect tab.count(css(".hoop")) == 7
+
+  // Jasper starts after "home", which takes 5 mm and a ninth of the 4 to spare, out of 48.
+  expect styled(tab, ".hoop:nth-of-type(3)", "rotate").is_near(-40.83, 0.01)
 }
 
 test "a ring that never makes sense decides nothing, and its chronicle can be copied" {

@@ -34,3 +34,11 @@ pub fn play(tab: BrowserTab, family: Family, works: [Work]) {
     tab.click(css(".telling button"))
   }
 }
+
+// The number in an inline style, such as the 50 in "width: 50%".
+pub fn styled(tab: BrowserTab, selector: Str, property: Str) -> F64 {
+  style = tab.attribute(css(selector), "style") else panic("it has no style")
+  value = style.cut_text("{property}:").1 else panic("it doesn't set that")
+  value.cut(';').0.replace("deg", "").replace("%", "").trim().to_float()
+    else panic("it isn't a number")
+}

@@ -1,5 +1,5 @@
 import test_tabs { css, open_tab }
-import ./steps { engraved_words, play, text_of }
+import ./steps { engraved_words, play, styled, text_of }
 
 with test_tabs
 
@@ -64,4 +64,18 @@ test "a double click takes the ring back from only one heir" {
   tab.double_click("Take it back from Jasper")
   expect text_of(tab, ".bench .heir h2") == "Jasper the Lavish"
   expect text_of(tab, ".new-gold button") == "go"
+}
+
+test "the worn ring is turned to the heir's first word, and the book keeps a picture of it" {
+  tab = open_tab("/")
+  tab.click("Cut trust, word 1")
+  tab.click("Give it to Ada")
+
+  // She starts after "love", which takes 5 mm and a sixth of the 4 to spare, out of 36.
+  expect styled(tab, ".turntable", "rotate").is_near(-56.67, 0.01)
+  expect tab.count(css(".lineage .ill")) == 1 and tab.count(css(".lineage .ill:last-child")) == 1
+
+  tab.click("Pass it on to Jasper")
+  expect tab.attribute(css(".entry:last-child .small-ring"), "aria-label")
+    == "A ring of 36 mm: love never leave home keep gold"
 }

@@ -1,0 +1,50 @@
+import test_tabs { css, open_tab }
+import ./steps { play, styled, text_of }
+
+with test_tabs
+
+test "the gauge shows a cut that's too short, and the ring can't be given until it's longer" {
+  tab = open_tab("/")
+  play(tab, :ashdown, [:cut(2, 1), :engrave(0, [:never_, :marry])])
+
+  // The band is 48 mm, its words take 44, and Lettie needs 40.
+  expect styled(tab, ".gauge .limit", "left").is_near(83.33, 0.01)
+  expect styled(tab, ".gauge .filled", "width").is_near(91.67, 0.01)
+
+  tab.click("Take it back from Jasper")
+  tab.click("Clear")
+  for step in ["Engrave go", "Engrave solitude", "Give it to Jasper", "Pass it on to Lettie"] {
+    tab.click(step)
+  }
+
+  tab.press_in("Cut go, word 7", "space")
+  expect text_of(tab, ".measure") == "The words take 41 mm. Cut 1 mm more."
+  expect tab.is_disabled("Give it to Lettie") and tab.count(css(".gauge.over")) == 1
+
+  tab.press_in("Cut love, word 6", "space")
+  expect text_of(tab, ".measure") == "The words take 36 mm. They fit."
+  expect not tab.is_disabled("Give it to Lettie") and tab.count(css(".gauge.over")) == 0
+}
+
+test "a word has to go even when they'd all fit" {
+  tab = open_tab("/")
+  play(tab, :ashdown, [:cut(2, 1), :engrave(0, [:go])])
+  expect text_of(tab, ".measure") == "The words take 35 mm. The saw must take at least one."
+  expect tab.is_disabled("Give it to Lettie")
+}
+
+test "the ring turns both ways" {
+  tab = open_tab("/")
+  for side in ["right", "right", "left"] { tab.click("Turn the ring {side}") }
+  expect styled(tab, ".turntable", "rotate") == 60.0
+}
+
+test "each + is at its joint" {
+  tab = open_tab("/")
+  play(tab, :ashdown, [:cut(2, 1)])
+
+  // The new gold is at the top, and "leave home keep" is exactly half of the old words.
+  place =
+    tab.attribute("Add the gold before gold, word 4", "transform") else panic("it isn't placed")
+  expect place.replace("-0.00", "0.00") == "translate(0.00 283.20)"
+}
