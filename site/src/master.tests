@@ -20,3 +20,9 @@ test "his work is always accepted, and does what he says" {
   chronicle = Chronicle(family, works)
   expect chronicle.next_heir() is none and chronicle.blessings() == promised
 }
+
+// When he falls short he blames an earlier resizing, and a first heir has had none.
+test "he always does his best by the first heir" {
+  family = each(Family.all)
+  expect suggestion_for(Draft(family.wedding_ring(), family.heirs()[0]))?.blessings == 3
+}
