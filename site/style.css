@@ -64,3 +64,6 @@ dialog { border: 1px solid var(--line); background: #142b28; color: var(--ivory)
 dialog.roomy { width: min(52rem, 100vw - 1.5rem); max-width: none; }
 dialog.roomy header { display: flex; align-items: center; justify-content: space-between; gap: 1rem; }
 dialog.roomy h2 { margin: 0; color: var(--bright); font-size: 1.5rem; font-weight: 400; }
+
+/* The punches are close together, so a tip mustn't stop a click on the one that it covers. */
+.tip { max-width: 17rem; font-size: 0.88rem; pointer-events: none; }

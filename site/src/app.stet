@@ -1,6 +1,7 @@
 import icons { Icon }
 import widgets/dialog
 import widgets/toasts
+import widgets/tooltips
 import ./band_view { Lighting }
 import ./bench { Bench }
 import ./book { Book }
@@ -43,6 +44,7 @@ view Page() {
     if @is_choosing_family { <FamilyDialog on.close={@is_choosing_family = false}/> }
     <dialog.ConfirmDialog/>
     <toasts.ToastList/>
+    <tooltips.Tooltips popup_class="tip"/>
   </div>
 }
 

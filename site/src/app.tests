@@ -9,7 +9,7 @@ test "the page opens on the wedding ring, as its first heir would read it" {
   expect text_of(tab, ".heir h2") == "Ada the Timid"
   expect text_of(tab, ".nature")
     .starts_with("By nature she would stay single, save and above all stay home.")
-  expect tab.texts(css(".lineage small"))[4..6] == ["romantic, 40 mm", "best: refuse, save, stay"]
+  expect tab.texts(css(".lineage small"))[4..6] == ["romantic, 40 mm", "best: single, save, stay"]
   expect text_of(tab, ".advice") == "Never leave home; keep gold; trust love."
   expect tab.texts(css(".readings i")) == [
     "Trust love; never leave home; keep gold.",

@@ -4,6 +4,11 @@ import ./cameo { Cameo }
 import ./chronicle { Chronicle }
 import ./heir_view { Luck }
 import ./shop
+import ./words { Course }
+
+fn short_name(course: Course) -> Text {
+  if course == :refuse { "single" } else { course.name }
+}
 
 pub view Lineage(chronicle: Chronicle) {
   <div class="lineage">
@@ -20,7 +25,7 @@ pub view Lineage(chronicle: Chronicle) {
               <Luck life={chapter.life}/>
             } else {
               <small>"{heir.temperament.name}, {heir.girth} mm"</small>
-              <small class="needs">"best: {heir.best.map(course => course.name).join(", ")}"</small>
+              <small>"best: {heir.best.map(course => short_name(course)).join(", ")}"</small>
             }
           </div>
         </li>

@@ -3,9 +3,10 @@ import icons { Icon }
 import ./band { Band, point }
 import ./band_view { rim }
 import ./draft { Draft }
+import ./heir_view { phrase_for }
 import ./ring { Ring }
 import ./shop
-import ./words { Word }
+import ./words { Attitude, Word }
 
 // A button at each joint where the new gold could go.
 pub view Joints(ring: Ring, band: Band, opened: Size) {
@@ -28,16 +29,16 @@ pub view Joints(ring: Ring, band: Band, opened: Size) {
   }
 }
 
-pub table Drawer | label: Str {
-  deeds          | "Deeds"
-  things         | "Things"
-  verbs          | "Before a thing"
-  verdicts       | "After a thing"
-  small_words    | "Small words"
+table Drawer  | label: Str {
+  deeds       | "Deeds"
+  things      | "Things"
+  verbs       | "Before a thing"
+  verdicts    | "After a thing"
+  small_words | "Small words"
 }
 
 // A word that can play several parts is kept with the first.
-pub fn drawer_of(word: Word) -> Drawer {
+fn drawer_of(word: Word) -> Drawer {
   if word.deed is not none { return :deeds }
   if word.thing is not none { return :things }
   if word.verb is not none { return :verbs }
@@ -47,7 +48,10 @@ pub fn drawer_of(word: Word) -> Drawer {
 
 pub view PunchPanel(draft: Draft, words: [Word]) {
   <h2>"Let it out to {draft.heir.girth} mm"</h2>
-  <p class="how">"Choose words for the new gold, and a + on the ring to move it there."</p>
+  <p class="how">
+    "Choose words for the new gold."
+    if draft.ring.inscription.size > 1 { " Choose a + on the ring to move the gold there." }
+  </p>
   <div
     class="new-gold gold-{draft.heir.generation}"
     role="group"
@@ -82,11 +86,39 @@ pub view PunchPanel(draft: Draft, words: [Word]) {
   </div>
 }
 
+fn side(attitude: Attitude) -> Text {
+  if attitude == :praise { "for" } else { "against" }
+}
+
+// Says what a word does in each part that it can play.
+fn gloss(word: Word) -> Text {
+  var parts = List<Text>()
+  if word.deed is some(course) { parts.push("Alone: {phrase_for(course)}.") }
+  if word.thing is some(course) { parts.push("Whoever prizes it will {phrase_for(course)}.") }
+  if word.verb is some(attitude) {
+    objects = Word.all.filter(other => other.thing is not none and word.can_take(other))
+    object = if objects.size == 1 { "“{objects[0].text}”" } else { "a thing" }
+    parts.push("Before {object}: {side(attitude)} it.")
+  }
+
+  if word.verdict is some(attitude) { parts.push("After a thing: {side(attitude)} it.") }
+  match word {
+    :never_ => parts.push("Reverses the advice after it, or else the advice before.")
+    :not_ => parts.push("Reverses the verb before it, or rejects a second thing.")
+    :and_ | :but => parts.push("Joins its neighbours, so that no reading starts between them.")
+    :before => parts.push("Between two things: prefers the first.")
+    else => {}
+  }
+
+  parts.join(" ")
+}
+
 // A punch that no longer fits isn't `disabled`, since it would lose the focus as it was used.
 view Punch(word: Word, fits: Bool) {
   <button
     class="plain punch"
     aria-label="Engrave {word.text}"
+    data-tip={gloss(word)}
     aria-disabled={not fits}
     on.click={shop.punch(word)}
   >

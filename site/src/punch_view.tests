@@ -52,3 +52,8 @@ test "a band with every word cut away can be engraved afresh" {
   for step in ["Give it to Ada", "Pass it on to Jasper", "Engrave marry"] { tab.click(step) }
   expect engraved_words(tab) == "marry" and text_of(tab, ".advice") == "Marry."
 }
+
+expect gloss(:leave) == "Alone: leave home. Before a thing: against it."
+expect gloss(:save) == "Alone: save. Before “gold”: for it."
+expect gloss(:solitude) == "Whoever prizes it will stay single."
+expect not gloss(each(Word.all)).is_empty()
