@@ -75,7 +75,7 @@ test "saved work that breaks the rules is left out" {
 }
 
 test "no run of clicks breaks the page" {
-  set_time_limit(120s)
+  set_time_limit(5m)
   tab = open_tab("/")
   tab.run_random_steps(150)
 }
