@@ -21,6 +21,7 @@ pub type Life {
 
 pub fn Life.new(heir: Heir, inscription: [Engraving]) -> Life {
   claim result.heir == heir and result.circle == inscription.map(it => it.word)
+  claim result.reading == heir.temperament.read(result.circle)
 
   circle = inscription.map(it => it.word)
   Life { heir, circle, reading: heir.temperament.read(circle) }
@@ -31,6 +32,13 @@ pub fn Life.decision(self, matter: Matter) -> Decision {
     @reading is some(chosen)
       and chosen.clauses.has(clause)
       and advice_of(clause, matter) == result.course
+  }
+
+  claim if result.credit is none {
+    result.course == @heir.temperament.leaning(matter)
+      and if @reading is some(chosen) {
+        every clause in chosen.clauses { advice_of(clause, matter) is none }
+      }
   }
 
   @heir.temperament.decide(@reading, matter)
