@@ -1,3 +1,4 @@
+import ./phrasebook { sayings }
 import ./words { words_of }
 
 fn sentence(motto: Str) -> Text? { parse(words_of(motto)).map(clauses => punctuated(clauses)) }
@@ -54,4 +55,23 @@ test "these aren't sentences" {
       "love before",
     )
   ) is none
+}
+
+// Every run of words that the form's slots admit one by one, whether or not they fit together.
+fn candidates(form: Form) -> List<List<Word>> {
+  var runs: List<List<Word>> = [[]]
+  for slot in form.slots {
+    runs = runs.flat_map(run => Word.all.filter(word => slot.admits(word)).map(word => run + [word]))
+  }
+
+  runs
+}
+
+test "the grammar has the phrasebook's clauses and no others, each in just one form" {
+  clauses = Form.all.flat_map(form => candidates(form).filter(run => form.fits(run)))
+  spelled = clauses.map(run => run.map(word => word.text).join(" "))
+  known = Set.of(sayings.map(saying => saying.words()))
+  expect spelled.filter(clause => not known.has(clause)) == []
+  expect Set.of(spelled).size == known.size and spelled.size == known.size
+  expect known.size == 2799
 }

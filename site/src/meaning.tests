@@ -1,4 +1,5 @@
 import ./grammar { parse }
+import ./phrasebook { sayings }
 import ./words { Word, words_of }
 
 // The advice on love, money and home, in that order.
@@ -47,5 +48,19 @@ test "never reverses any command" {
   if each(false, true) { words.push(each(Word.all)) }
   if parse(words) is some([clause]) and clause.form is :deed | :order {
     expect advice([Word.never_] + words) == advice(words).map(course => course.opposite())
+  }
+}
+
+test "a warning is never taken for encouragement" {
+  expect says("love hurts") == [:refuse]
+  expect says("forget love") == [:refuse]
+  expect says("thrift lasts") == [:save]
+}
+
+test "every clause advises just what the phrasebook says that it does" {
+  for saying in sayings {
+    some([clause]) = parse(words_of(saying.words())) else panic("that isn't one clause")
+    expect (clause.text(), Matter.all.map(matter => advice_of(clause, matter)))
+      == (saying.text, Matter.all.map(matter => saying.advice_on(matter)))
   }
 }
