@@ -61,6 +61,8 @@ pub type Clause {
   pub readonly link: Word?,
 }
   claim @form.fits(@words)
+  // No word that means something is passed off as a link.
+  claim if @link is some(link) { link is :and_ | :but }
 
 fn is_link(word: Word) -> Bool { word is :and_ | :but }
 

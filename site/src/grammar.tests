@@ -61,7 +61,8 @@ test "these aren't sentences" {
 fn candidates(form: Form) -> List<List<Word>> {
   var runs: List<List<Word>> = [[]]
   for slot in form.slots {
-    runs = runs.flat_map(run => Word.all.filter(word => slot.admits(word)).map(word => run + [word]))
+    runs =
+      runs.flat_map(run => Word.all.filter(word => slot.admits(word)).map(word => run + [word]))
   }
 
   runs

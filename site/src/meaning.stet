@@ -1,6 +1,6 @@
 // What a sentence advises.
 import ./grammar { Clause }
-import ./words { Course, Matter }
+import ./words { Attitude, Course, Matter, Word }
 
 // The course that the word at `at` stands for in the clause, before any blame or denial.
 fn named_course(clause: Clause, at: Size) -> Course? {
@@ -19,8 +19,48 @@ fn blames(clause: Clause) -> Bool {
   false
 }
 
+spec fn reversed(course: Course?) -> Course? { course.map(it => it.opposite()) }
+
+spec fn judged(attitude: Attitude?, thing: Word) -> Course? {
+  if attitude == :praise { thing.thing } else { reversed(thing.thing) }
+}
+
+// What each form means: the course that it urges, and for some a second one. `advice_of` is held to
+// this, which makes no use of the forms' slots or of `is_denial`.
+spec fn urged_by(clause: Clause) -> (Course?, Course?) {
+  words = clause.words
+  match clause.form {
+    :both => (judged(words[0].verb, words[1]), judged(words[0].verb, words[3]))
+    :contrast | :preference =>
+      (judged(words[0].verb, words[1]), reversed(judged(words[0].verb, words[3])))
+    :ranking => (words[0].thing, reversed(words[2].thing))
+    :proverb => (judged(words[1].verdict, words[0]), none)
+    :proverb_never => (reversed(judged(words[2].verdict, words[0])), none)
+    :proverb_not => (reversed(judged(words[1].verdict, words[0])), none)
+    :order => (judged(words[0].verb, words[1]), none)
+    :never_order => (reversed(judged(words[1].verb, words[2])), none)
+    :order_not => (reversed(judged(words[0].verb, words[2])), none)
+    :order_never => (reversed(judged(words[0].verb, words[1])), none)
+    :deed => (words[0].deed, none)
+    :never_deed => (reversed(words[1].deed), none)
+    :deed_not | :deed_never => (reversed(words[0].deed), none)
+  }
+}
+
 // What the clause says to do about the matter, or none if it's silent on that.
 pub fn advice_of(clause: Clause, matter: Matter) -> Course? {
+  claim {
+    (first, second) = urged_by(clause)
+    result
+      == if first?.matter == matter {
+        first
+      } else if second?.matter == matter {
+        second
+      } else {
+        none
+      }
+  }
+
   claim if result is some(course) { course.matter == matter }
 
   // No clause is taken to speak of a matter unless one of its words is about that matter.
