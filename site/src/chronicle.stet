@@ -18,10 +18,11 @@ pub type Life {
   } else {
     every start in 0..@circle.size { not is_sentence(@circle[start..] + @circle[..start]) }
   }
+  // It's the one that their own temperament chooses.
+  claim @reading == @heir.temperament.read(@circle)
 
 pub fn Life.new(heir: Heir, inscription: [Engraving]) -> Life {
   claim result.heir == heir and result.circle == inscription.map(it => it.word)
-  claim result.reading == heir.temperament.read(result.circle)
 
   circle = inscription.map(it => it.word)
   Life { heir, circle, reading: heir.temperament.read(circle) }
@@ -65,16 +66,33 @@ pub type Chapter {
   claim @life.circle == @ring.inscription.map(it => it.word)
 
 pub fn Chapter.new(before: Ring, work: Work, heir: Heir) -> Chapter {
+  claim succeeds == (before.refusal(heir.girth, work) is none)
+  claim if succeeds {
+    result.before == before and result.work == work and result.life.heir == heir
+  }
+
   ring = before.resized(heir.girth, work, heir.generation)
   Chapter { before, work, ring, life: Life(heir, ring.inscription) }
 }
 
 pub type Chronicle { pub readonly family: Family, pub readonly chapters: List<Chapter> }
-  // Each heir is handed the very ring that the last one wore.
+  // The first heir is handed the family's wedding ring, and each other the one that the last wore.
+  claim if @chapters.first() is some(first) { first.before == @family.wedding_ring() }
   claim every i in 1..@chapters.size { @chapters[i].before == @chapters[i - 1].ring }
+  // The family's heirs have it in turn. Nobody is skipped, and nobody has it twice.
+  claim @chapters.size <= @family.heirs().size
+  claim every i, chapter in @chapters { chapter.life.heir == @family.heirs()[i] }
 
 // Saved work may have been tampered with, so the chronicle stops at the first that's refused.
 pub fn Chronicle.new(family: Family, works: [Work]) -> Chronicle {
+  claim result.family == family
+  claim result.chapters.size <= works.size and result.works() == works[..result.chapters.size]
+
+  // No good work is lost.
+  claim if works.get(result.chapters.size) is some(work) and result.next_heir() is some(heir) {
+    result.ring().refusal(heir.girth, work) is not none
+  }
+
   var chronicle = Chronicle { family, chapters: [] }
   for work in works {
     heir = chronicle.next_heir() else break

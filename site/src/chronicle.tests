@@ -27,3 +27,38 @@ test "any saved work gives a chronicle" (family: Family, works: List<Work>) {
   chronicle = Chronicle(family, works)
   expect chronicle.works() == works[..chronicle.chapters.size]
 }
+
+test "each family's first heir is handed the wedding ring, and the rest follow in turn" {
+  (family, girth, motto, names) = each(
+    (
+      Family.ashdown,
+      42,
+      "trust love never leave home keep gold",
+      "Ada Jasper Lettie Walter Joan Robin",
+    ),
+    (
+      Family.marrable,
+      41,
+      "keep family and love never follow luck",
+      "Kitty Edmund Flora Cecil Maureen Theo",
+    ),
+    (
+      Family.quill,
+      46,
+      "fear not love travel but never spend gold",
+      "Honora Fintan Agnes Lorcan Nuala Declan",
+    ),
+    (
+      Family.penhallow,
+      38,
+      "love never lies seek home not gold",
+      "Loveday Silas Tamsin Arthur Morwenna Jory",
+    ),
+  )
+
+  chapters = Chronicle(family, solution(family)).chapters
+  expect chapters[0].before.girth == girth
+  expect chapters[0].before.inscription.map(it => it.word.text).join(" ") == motto
+  expect chapters.map(chapter => chapter.life.heir.name).join(" ") == names
+  expect chapters.map(chapter => chapter.life.heir.year()) == [1818, 1849, 1883, 1921, 1958, 1997]
+}
