@@ -102,7 +102,14 @@ pub fn Chronicle.new(family: Family, works: [Work]) -> Chronicle {
   chronicle
 }
 
+// The ring as it stands, which is the one that the next heir will be handed.
 pub fn Chronicle.ring(self) -> Ring {
+  // No earlier work can leave the goldsmith stuck, with any heir of any family.
+  claim if @next_heir() is some(heir) {
+    result.refusal(heir.girth, :cut(0, result.inscription.size)) is none
+      or result.refusal(heir.girth, :engrave(0, [:go])) is none
+  }
+
   if @chapters.last() is some(chapter) { chapter.ring } else { @family.wedding_ring() }
 }
 

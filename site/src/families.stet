@@ -52,6 +52,8 @@ pub fn Heir.their(self) -> Text {
 }
 
 pub fn Family.wedding_ring(self) -> Ring {
+  claim result.girth == @girth and result.inscription.map(it => it.word) == words_of(@motto)
+
   Ring(@girth, words_of(@motto)) catch _ { panic("the motto doesn't fit its band") }
 }
 

@@ -33,6 +33,7 @@ pub fn round_from<T: Copy>(circle: [T], start: Size) -> List<T> {
 fn engraved(words: [Word], generation: Int) -> List<Engraving> {
   claim result.map(it => it.word) == words
   claim result.sum(it => it.word.width()) == words.sum(word => word.width())
+  claim every place, it in result { it.generation == generation and it.place == place }
 
   var engravings = List<Engraving>()
   for place, word in words { engravings.push(Engraving { word, generation, place }) }
@@ -40,6 +41,11 @@ fn engraved(words: [Word], generation: Int) -> List<Engraving> {
 }
 
 pub fn Ring.new(girth: Girth, motto: [Word]) -> Ring {
+  claim succeeds == (motto.sum(word => word.width()) <= girth)
+  claim if succeeds {
+    result.girth == girth and result.inscription.map(it => it.word) == motto
+  }
+
   inscription = engraved(motto, 0)
   if width_of(inscription) > girth { fail Refusal.too_long(width_of(inscription) - girth) }
   Ring { girth, inscription }
@@ -65,6 +71,23 @@ pub fn Ring.inscription_after(self, work: Work, generation: Int) -> List<Engravi
 
 // Says why the work won't bring the ring to this girth, or gives none if it will.
 pub fn Ring.refusal(self, girth: Girth, work: Work) -> Refusal? {
+  // Any work that changes a word and fits is accepted, wherever on the ring it's done.
+  spec size = @inscription.size
+  claim (result is none) == match work {
+    :cut(from, count) => girth < @girth
+      and if size == 0 {
+        from == 0 and count == 0
+      } else {
+        from < size
+          and 1 <= count <= size
+          and (@inscription[from..] + @inscription[..from])[count..].sum(it => it.word.width())
+            <= girth
+      }
+    :engrave(joint, words) => (joint < size or joint == 0)
+      and words.size >= 1
+      and @girth + words.sum(word => word.width()) <= girth
+  }
+
   if not @has_place_for(work) { return :no_such_place }
 
   match work {
@@ -104,6 +127,7 @@ pub fn Ring.resized(self, girth: Girth, work: Work, generation: Int) -> Ring {
     result.inscription.size == @inscription.size + words.size
       and follow_in_order(result.inscription[..@inscription.size], @inscription, joint)
       and result.inscription[@inscription.size..].map(it => it.word) == words
+      and result.inscription[@inscription.size..].all(it => it.generation == generation)
       and words.sum(word => word.width()) <= girth - @girth
   }
 
@@ -117,8 +141,7 @@ pub fn Ring.resized(self, girth: Girth, work: Work, generation: Int) -> Ring {
   Ring { girth, inscription: @inscription_after(work, generation) }
 }
 
-// No earlier work can leave the goldsmith stuck. Every finger that's larger is so by at least the
-// width of "go", which families.tests checks.
+// Any ring can be made smaller, or larger by at least the width of "go".
 pub proof fn can_always_be_resized(ring: Ring, girth: Girth) {
   claim if girth < ring.girth { ring.refusal(girth, :cut(0, ring.inscription.size)) is none }
   claim if girth >= ring.girth + 3 { ring.refusal(girth, :engrave(0, [:go])) is none }
