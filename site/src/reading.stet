@@ -36,6 +36,7 @@ pub spec fn Reading.is_of(self, circle: [Word]) -> Bool {
 
 pub fn readings_of(circle: [Word]) -> List<Reading> {
   claim every reading in result { reading.is_of(circle) }
+  claim every reading in result { parse(round_from(circle, reading.start)) == reading.clauses }
   claim every start in 0..circle.size {
     if is_sentence(circle[start..] + circle[..start]) {
       any reading in result { reading.start == start }
@@ -52,32 +53,50 @@ pub fn readings_of(circle: [Word]) -> List<Reading> {
   readings
 }
 
-// This is 1 if the reading says what they'd have done anyway, -1 if it says the opposite, and 0 if
+// This is 1 if the sentence says what they'd have done anyway, -1 if it says the opposite, and 0 if
 // it's silent.
-fn Temperament.agreement(self, reading: Reading, matter: Matter) -> Int {
-  counsel = counsel_on(reading.clauses, matter) else return 0
+fn Temperament.agreement(self, sentence: [Clause], matter: Matter) -> Int {
+  counsel = counsel_on(sentence, matter) else return 0
   if counsel.course == @leaning(matter) { 1 } else { -1 }
 }
 
-// How well the reading suits them. Their passion outweighs the other two matters together.
-pub fn Temperament.liking(self, reading: Reading) -> Int {
-  4 * @agreement(reading, @passion.matter)
-    + @agreement(reading, :love)
-    + @agreement(reading, :money)
-    + @agreement(reading, :home)
+// How well the sentence suits them. Their passion outweighs the other two matters together.
+pub fn Temperament.liking(self, sentence: [Clause]) -> Int {
+  4 * @agreement(sentence, @passion.matter)
+    + @agreement(sentence, :love)
+    + @agreement(sentence, :money)
+    + @agreement(sentence, :home)
 }
 
-// Of two readings that they like as well, they take the one that comes to their passion sooner.
-// The alphabet settles the rest, since going by `start` would give the circle a beginning.
-fn Temperament.tie_break(self, reading: Reading) -> (Int, Text) {
-  counsel = counsel_on(reading.clauses, @passion.matter)
-  (counsel?.clause else 0, punctuated(reading.clauses))
+// Of two sentences that they like as well, they take the one that comes to their passion sooner.
+// The alphabet settles the rest.
+fn Temperament.tie_break(self, sentence: [Clause]) -> (Int, Text) {
+  counsel = counsel_on(sentence, @passion.matter)
+  (counsel?.clause else 0, punctuated(sentence))
 }
 
-fn Temperament.prefers(self, reading: Reading, other: Reading) -> Bool {
-  (liking, other_liking) = (@liking(reading), @liking(other))
+fn spelling(sentence: [Clause]) -> List<u8> {
+  claim result == words_in(sentence).map(word => u8(Int(word)))
+
+  sentence
+    .flat_map(clause => if clause.link is some(link) {
+      clause.words + [link]
+    } else {
+      clause.words
+    })
+    .map(word => u8(Int(word)))
+}
+
+// This isn't told where the readings start, since going by that would give the circle a beginning.
+fn Temperament.prefers(self, sentence: [Clause], other: [Clause]) -> Bool {
+  (liking, other_liking) = (@liking(sentence), @liking(other))
   if liking != other_liking { return liking > other_liking }
-  @tie_break(reading) < @tie_break(other)
+
+  (key, other_key) = (@tie_break(sentence), @tie_break(other))
+  if key != other_key { return key < other_key }
+
+  // Different words can't tie, even if they should ever be printed alike.
+  spelling(sentence) < spelling(other)
 }
 
 spec fn Temperament.is_indulged_by(self, reading: Reading) -> Bool {
@@ -90,7 +109,7 @@ pub fn Temperament.read(self, circle: [Word]) -> Reading? {
   claim (result is none)
     == every start in 0..circle.size { not is_sentence(circle[start..] + circle[..start]) }
   claim if result is some(chosen) {
-    every other in readings_of(circle) { @liking(other) <= @liking(chosen) }
+    every other in readings_of(circle) { @liking(other.clauses) <= @liking(chosen.clauses) }
   }
 
   // Nobody passes over a reading that grants their passion for one that doesn't.
@@ -98,13 +117,78 @@ pub fn Temperament.read(self, circle: [Word]) -> Reading? {
     every other in readings_of(circle) { @is_indulged_by(chosen) or not @is_indulged_by(other) }
   }
 
+  // The ties are settled too, which `has_no_beginning` relies on.
+  claim if result is some(chosen) {
+    readings_of(circle).has(chosen)
+      and every other in readings_of(circle) { not @prefers(other.clauses, chosen.clauses) }
+  }
+
+  readings = readings_of(circle)
   var best: Reading? = none
-  for reading in readings_of(circle) {
-    if best is some(other) and not @prefers(reading, other) { continue }
+  for at, reading in readings {
+    invariant (best is none) == (at == 0)
+    invariant if best is some(chosen) {
+      readings.has(chosen)
+        and every i in 0..at { not @prefers(readings[i].clauses, chosen.clauses) }
+    }
+
+    if best is some(other) and not @prefers(reading.clauses, other.clauses) { continue }
+    prove if best is not none {
+      every i in 0..at { not @prefers(readings[i].clauses, reading.clauses) }
+    }
+
     best = reading
   }
 
   best
+}
+
+// The circle has no beginning: wherever the stored list starts, an heir finds the same clauses.
+// The page never calls this. It makes the calls itself so that the proof can count on their
+// results.
+pub fn has_no_beginning(temperament: Temperament, circle: [Word], turn: Size) -> Bool {
+  require turn <= circle.size
+  claim result
+
+  turned = round_from(circle, turn)
+  (choice, turned_choice) = (temperament.read(circle), temperament.read(turned))
+
+  // Each choice was on offer in the other list too, so neither can be preferred to the other.
+  _ = (readings_of(circle), readings_of(turned))
+  prove round_from(turned, circle.size - turn) == circle
+  if turned_choice is some(reading) {
+    proof is_on_offer(circle, turn, turned, reading)
+  }
+
+  if choice is some(reading) {
+    proof is_on_offer(turned, circle.size - turn, circle, reading)
+  }
+
+  if choice is some(one) and turned_choice is some(other) {
+    if temperament.prefers(one.clauses, other.clauses) { return false }
+    if temperament.prefers(other.clauses, one.clauses) { return false }
+    prove spelling(one.clauses) == spelling(other.clauses)
+    prove words_in(one.clauses) == words_in(other.clauses)
+  }
+
+  choice?.clauses == turned_choice?.clauses
+}
+
+// Turning the circle doesn't give it any new reading.
+proof fn is_on_offer(circle: [Word], turn: Size, turned: [Word], reading: Reading) {
+  require turn <= circle.size, turned == round_from(circle, turn)
+  require readings_of(circle) returns _, readings_of(turned) returns _
+  require readings_of(turned).has(reading)
+  claim any other in readings_of(circle) { other.clauses == reading.clauses }
+
+  turns_add_up(circle, turn, reading.start)
+}
+
+proof fn turns_add_up(circle: [Word], turn: Size, start: Size) {
+  require turn <= circle.size, start < circle.size
+
+  spec both = if turn + start < circle.size { turn + start } else { turn + start - circle.size }
+  claim round_from(round_from(circle, turn), start) == round_from(circle, both)
 }
 
 // `credit` is the clause that the heir was following, or none if the ring had no part in it.
