@@ -1,3 +1,6 @@
+import random
+import ./grammar { Form }
+import ./plain_reader { course_taken, random_circle, sentence_chosen, sentences_round }
 import ./words { words_of }
 
 fn read_by(temperament: Temperament, motto: Str) -> Text? {
@@ -54,4 +57,49 @@ test "the circle has no beginning" (picks: List<u8>, temperament: Temperament) {
   for start in 0..circle.size {
     expect temperament.read(round_from(circle, start)).map(reading => reading.clauses) == chosen
   }
+}
+
+fn agrees_with_plain_reader(circle: [Word]) {
+  expect readings_of(circle).map(reading => punctuated(reading.clauses))
+    == sentences_round(circle).map(sentence => sentence.printed())
+
+  for temperament in Temperament.all {
+    (reading, sentence) = (temperament.read(circle), sentence_chosen(temperament, circle))
+    expect reading.map(it => punctuated(it.clauses)) == sentence.map(it => it.printed())
+    for matter in Matter.all {
+      decision = temperament.decide(reading, matter)
+      expect decision.course == course_taken(temperament, sentence, matter)
+      expect decision.credit.map(it => it.text()) == sentence?.saying_on(matter)?.text
+    }
+  }
+}
+
+test "every heir reads and decides as the plain reader does, on rings of any size" (seed: u64) {
+  var rng = random.new(seed)
+  agrees_with_plain_reader(random_circle(edit rng))
+}
+
+test "the random rings have every word and every form, and are as long as play can make them" {
+  var rng = random.new(1)
+  circles = List.filled_by(300, _ => random_circle(edit rng))
+  readings = circles.flat_map(circle => readings_of(circle))
+  clauses = readings.flat_map(reading => reading.clauses)
+  expect Word.all.all(word => clauses.any(it => it.words.has(word) or it.link == word))
+  expect Form.all.all(form => clauses.any(it => it.form == form))
+  expect circles.count(circle => readings_of(circle).is_empty()) >= 10
+  expect circles.count(circle => circle.size > 8 and readings_of(circle).size > 1) >= 100
+  expect circles.any(circle => circle.size >= 17)
+  for circle in circles { agrees_with_plain_reader(circle) }
+}
+
+test "the circle has no beginning, however long it is" (seed: u64, temperament: Temperament) {
+  var rng = random.new(seed)
+  circle = random_circle(edit rng)
+  for turn in 0..circle.size { expect has_no_beginning(temperament, circle, turn) }
+}
+
+test "a ring that repeats itself reads the same from anywhere" {
+  circle = each(List.filled(18, Word.go), List.filled(11, Word.love), words_of("go not ".repeat(8)))
+  agrees_with_plain_reader(circle)
+  expect has_no_beginning(each(Temperament.all), circle, each(1, 2, 7))
 }
