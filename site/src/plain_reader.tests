@@ -24,7 +24,11 @@ pub fn Sentence.saying_on(self, matter: Matter) -> Saying? {
 // The longest clause is tried first, but it only takes a "never" that follows it if it has to.
 fn sentence_of(words: [Text]) -> Sentence? {
   sizes = [4, 3, 2, 1].filter(size => size <= words.size)
-  for size in sizes.sorted_by(size => if words[size - 1] == "never" { (1 - size, 1) } else { (-size, 0) }) {
+  for size in sizes.sorted_by(size => if words[size - 1] == "never" {
+    (1 - size, 1)
+  } else {
+    (-size, 0)
+  }) {
     saying = sayings_by_words.get(words[..size].join(" ")) else continue
     if size == words.size { return Sentence { text: saying.text, sayings: [saying] } }
 

@@ -103,6 +103,23 @@ spec fn Temperament.is_indulged_by(self, reading: Reading) -> Bool {
   counsel_on(reading.clauses, @passion.matter)?.course == @passion
 }
 
+spec fn Temperament.is_pleased(self, reading: Reading, matter: Matter) -> Bool {
+  counsel_on(reading.clauses, matter)?.course == @leaning(matter)
+}
+
+spec fn Temperament.is_crossed(self, reading: Reading, matter: Matter) -> Bool {
+  counsel_on(reading.clauses, matter)?.course == @leaning(matter).opposite()
+}
+
+// Whether the reading is at least as welcome as the other on every matter. This makes no use of
+// `liking`, so that a slip in the score can't hide itself.
+spec fn Temperament.is_no_worse(self, reading: Reading, other: Reading) -> Bool {
+  every matter: Matter {
+    (@is_pleased(reading, matter) or not @is_pleased(other, matter))
+      and (@is_crossed(other, matter) or not @is_crossed(reading, matter))
+  }
+}
+
 // The reading that suits them best, or none if the ring has no advice at all.
 pub fn Temperament.read(self, circle: [Word]) -> Reading? {
   claim if result is some(chosen) { chosen.is_of(circle) }
@@ -115,6 +132,23 @@ pub fn Temperament.read(self, circle: [Word]) -> Reading? {
   // Nobody passes over a reading that grants their passion for one that doesn't.
   claim if result is some(chosen) {
     every other in readings_of(circle) { @is_indulged_by(chosen) or not @is_indulged_by(other) }
+  }
+
+  // Nor do they pass over one that's more welcome on some matter, and no less on any.
+  claim if result is some(chosen) {
+    every other in readings_of(circle) {
+      @is_no_worse(chosen, other) or not @is_no_worse(other, chosen)
+    }
+  }
+
+  // Nor one that they like as well, and that comes to their passion sooner.
+  claim if result is some(chosen) and counsel_on(chosen.clauses, @passion.matter) is some(heeded) {
+    every other in readings_of(circle) {
+      if @liking(other.clauses) == @liking(chosen.clauses)
+          and counsel_on(other.clauses, @passion.matter) is some(counsel) {
+        heeded.clause <= counsel.clause
+      }
+    }
   }
 
   // The ties are settled too, which `has_no_beginning` relies on.
@@ -140,7 +174,21 @@ pub fn Temperament.read(self, circle: [Word]) -> Reading? {
     best = reading
   }
 
+  if best is some(chosen) {
+    prove every other in readings {
+      @is_no_worse(chosen, other) or not @is_no_worse(other, chosen)
+    } by {
+      liking_follows_welcome(self, other, chosen)
+    }
+  }
+
   best
+}
+
+proof fn liking_follows_welcome(temperament: Temperament, reading: Reading, other: Reading) {
+  claim if temperament.is_no_worse(reading, other) and not temperament.is_no_worse(other, reading) {
+    temperament.liking(reading.clauses) > temperament.liking(other.clauses)
+  }
 }
 
 // The circle has no beginning: wherever the stored list starts, an heir finds the same clauses.
@@ -202,6 +250,12 @@ pub fn Temperament.decide(self, reading: Reading?, matter: Matter) -> Decision {
     reading is some(chosen)
       and chosen.clauses.has(clause)
       and advice_of(clause, matter) == result.course
+  }
+
+  // It's the first clause on the matter, however the reading may contradict it later.
+  claim if result.credit is some(clause) {
+    reading is some(chosen)
+      and chosen.clauses.first_where(it => advice_of(it, matter) is not none) == clause
   }
 
   // An heir only follows their own nature where their reading is silent.
