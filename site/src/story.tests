@@ -1,3 +1,6 @@
+import ./phrasebook { matter_of }
+import ./plain_reader { nature_of }
+import ./ring { Ring }
 import ./solutions { solution }
 import ./words { Course }
 
@@ -54,3 +57,87 @@ test "a stretch is quoted in its order, though it runs over the end of the list"
 }
 
 expect wedding_story(each(Family.all)).contains("marries")
+
+// The advice, and how a woman takes it if it suits her nature and if it doesn't.
+table reception(course: Course) -> (Str, Str, Str) {
+  :marry  => ("Seek romance", "and she needs no persuading", "to her great alarm")
+  :refuse => ("Love hurts", "and she needs no persuading", "to her great alarm")
+  :spend  => ("Gamble", "which is just what she thought", "however hard she looks at it")
+  :save   => ("Trust thrift", "which is just what she thought", "however hard she looks at it")
+  :leave  => ("Forget family", "and she is glad to be told", "against all her instincts")
+  :stay   => ("Go home", "and she is glad to be told", "against all her instincts")
+}
+
+fn said_of(heir: Heir, text: Str) -> Text {
+  if heir.generation is 1 | 3 | 5 {
+    text
+  } else {
+    text.replace(" she ", " he ").replace(" her ", " his ")
+  }
+}
+
+test "the chronicle says truly how each heir took each piece of advice, or that there was none" {
+  for heir in Family.all.flat_map(family => family.heirs()) {
+    for course in Course.all {
+      (advice, gladly, grudgingly) = reception(course)
+      life = Life(heir, Ring(40, words_of(advice.lower_ascii())).inscription)
+      how = if nature_of(heir.temperament).has(course) { gladly } else { grudgingly }
+      for (matter, name) in [
+        (Matter.love, "love"),
+        (Matter.money, "money"),
+        (Matter.home, "home"),
+      ] {
+        expect episode_in(life, matter, "Rye").reason == said_of(
+          heir,
+          if matter == matter_of(course) {
+            "“{advice},” says the ring, {how}."
+          } else {
+            "With no word from the ring on {name}, she follows her nature."
+          },
+        )
+      }
+    }
+  }
+}
+
+test "a plain band loses no words when it's taken in" {
+  chronicle = Chronicle(:marrable, [:engrave(0, [:go]), :cut(0, 8), :cut(0, 0)])
+  expect resizing_story(chronicle.chapters[2]) == "The plain band is taken in from 42 mm to 35 mm."
+}
+
+test "the ring's reputation follows how many choices went well" {
+  (blessings, name) = each(
+    (0, "locked drawer"),
+    (6, "locked drawer"),
+    (7, "called heads"),
+    (10, "called heads"),
+    (11, "means well"),
+    (14, "means well"),
+    (15, "lucky ring"),
+    (17, "lucky ring"),
+    (18, "never wrong"),
+  )
+
+  expect reputation(blessings).contains(name)
+}
+
+test "the copy of a chronicle tells each life as it was lived" {
+  // Ada is sent to Edinburgh. Jasper can make nothing of "gold gold", and follows his nature.
+  expect transcript(Chronicle(:ashdown, [:cut(2, 1), :engrave(4, [:gold])]))
+      .split_text("\n\n")
+      .list()
+    == [
+      "The Chronicle of the Ashdowns",
+      "1790. Tom Ashdown marries Hester at Rye, with a ring that has these words inside it: “Trust love; never leave home; keep gold.” The goldsmith forgets to mark where they begin.",
+      "1818. Ada, daughter of Hester and Tom. The ring is taken in from 42 mm to 36 mm, and loses “never”. Being timid, she starts at “leave”.",
+      "“Leave home; keep gold; trust love.”",
+      "A ferryman with a leaking boat and a sweet temper asks for her hand. “Trust love,” says the ring, to her great alarm. She marries him, and they laugh at the same four jokes for fifty years.",
+      "A gentleman is selling shares in a canal that will run uphill. “Keep gold,” says the ring, which is just what she thought. She keeps her purse shut, and is the only one in her pew with coal that winter.",
+      "There is fever in Rye, and a cousin writes of a spare room in Edinburgh. “Leave home,” says the ring, against all her instincts. She takes the night coach, sick with nerves, and wakes to the best view of her life.",
+      "1849. Jasper, son of Ada. The ring is let out from 36 mm to 48 mm, and gains “gold”. Jasper turns it round and round, and finds no advice at all.",
+      "The printer’s widow, who corrects his spelling, lets him know that he may ask. With no word from the ring on love, he follows his nature. He marries her, and is improved in every particular.",
+      "Everyone he knows is buying shares in a railway that nobody has seen. With no word from the ring on money, he follows his nature. He buys in at the top. The railway consists of a map and a very good lunch.",
+      "A handbill swears that the streets of San Francisco are gravelled with gold. With no word from the ring on home, he follows his nature. He goes, and digs for six years without finding enough to fill a tooth.",
+      "Of 6 choices, the ring decided 3, and 4 turned out well. What’s left of the wedding motto is “trust love leave home keep gold”. The family keeps it in a locked drawer, and warns the children.",
+    ]
+}
