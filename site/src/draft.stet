@@ -12,6 +12,21 @@ pub fn Draft.new(ring: Ring, heir: Heir) -> Draft {
 }
 
 pub fn Draft.inscription(self) -> List<Engraving> {
+  // The forecast is made from the very words that the heir would be given.
+  claim if @refusal() is none {
+    result == @ring.resized(@heir.girth, @work, @heir.generation).inscription
+  }
+
+  // Every word that isn't marked for the saw is kept, and every word that's kept was unmarked.
+  claim every position, it in @ring.inscription { @is_sawn(position) or result.has(it) }
+  claim if @work is :cut(_, _) {
+    every kept in result {
+      any position in 0..@ring.inscription.size {
+        @ring.inscription[position] == kept and not @is_sawn(position)
+      }
+    }
+  }
+
   @ring.inscription_after(@work, @heir.generation)
 }
 
@@ -32,6 +47,17 @@ pub fn Draft.is_sawn(self, position: Size) -> Bool {
 // Touching a word beside the stretch lengthens it, and touching one of its ends spares that word.
 // Any other word begins a new stretch, since there's only ever one.
 pub fn Draft.saw(edit self, position: Size) {
+  claim @ring == old @ring and @heir == old @heir
+
+  // No word is ever marked for the saw but by touching it.
+  claim every other in 0..@ring.inscription.size {
+    if @is_sawn(other) { other == position or (old self).is_sawn(other) }
+  }
+
+  claim if @work is :cut(_, _) and position < @ring.inscription.size {
+    @is_sawn(position) or (old self).is_sawn(position)
+  }
+
   :cut(from, count) = @work else return
   size = @ring.inscription.size
   if position >= size { return }
@@ -67,6 +93,15 @@ pub fn Draft.open_at(edit self, joint: Size) {
 
 // Adds a word after the others in the new gold, if there's room.
 pub fn Draft.punch(edit self, word: Word) {
+  claim if old @work is :engrave(joint, words) {
+    fits = @ring.girth + words.sum(it => it.width()) + word.width() <= @heir.girth
+    if fits {
+      @work is :engrave(at, now) and at == joint and now == words + [word]
+    } else {
+      @work == old @work
+    }
+  }
+
   :engrave(joint, words) = @work else return
   if word.width() <= @room() { @work = :engrave(joint, words + [word]) }
 }

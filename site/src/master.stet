@@ -39,6 +39,14 @@ fn works_to_try(draft: Draft) -> List<Work> {
 pub data Suggestion { work: Work, blessings: Int }
 
 pub fn suggestion_for(draft: Draft) -> Suggestion? {
+  // His work is always accepted, and goes just as well as he says.
+  claim if result is some(it) {
+    draft.ring.refusal(draft.heir.girth, it.work) is none
+      and it.blessings
+        == Life(draft.heir, draft.ring.inscription_after(it.work, draft.heir.generation))
+          .blessings()
+  }
+
   (ring, heir) = (draft.ring, draft.heir)
   var best: Suggestion? = none
   for work in works_to_try(draft) {
