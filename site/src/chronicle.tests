@@ -1,5 +1,7 @@
 import ./grammar { punctuated }
+import ./plain_game { random_game }
 import ./solutions { solution }
+import ./story { origin_of }
 
 test "every family can have all eighteen choices turn out well" {
   family = each(Family.all)
@@ -61,4 +63,51 @@ test "each family's first heir is handed the wedding ring, and the rest follow i
   expect chapters[0].before.inscription.map(it => it.word.text).join(" ") == motto
   expect chapters.map(chapter => chapter.life.heir.name).join(" ") == names
   expect chapters.map(chapter => chapter.life.heir.year()) == [1818, 1849, 1883, 1921, 1958, 1997]
+}
+
+test "a whole chronicle agrees with the plain game" (family: Family, seed: u64) {
+  turns = random_game(family, seed)
+  chronicle = Chronicle(family, turns.map(turn => turn.work))
+  expect chronicle.chapters.size == 6
+  for i, turn in turns {
+    life = chronicle.chapters[i].life
+    origin = origin_of(life.heir, chronicle)
+    expect (life.circle, origin.town, origin.kinship) == (turn.after, turn.town, turn.kinship)
+    expect life.reading.map(it => punctuated(it.clauses)) == turn.sentence.map(it => it.printed())
+    for matter in Matter.all {
+      expect life.decision(matter).course == turn.courses[Int(matter)]
+      expect life.decision(matter).credit.map(it => it.text()) == turn.credit(matter)
+    }
+  }
+
+  expect chronicle.blessings() == turns.sum(turn => Matter.all.count(it => turn.goes_well(it)))
+  expect chronicle.credits()
+    == turns.sum(turn => Matter.all.count(it => turn.credit(it) is not none))
+}
+
+test "the words that outlast any number of heirs are still in their circular order" (
+  family: Family,
+  seed: u64,
+) {
+  chapters = Chronicle(family, random_game(family, seed).map(turn => turn.work)).chapters
+  for i, earlier in chapters {
+    for later in chapters[i..] {
+      // The bench tells one word from another by its engraving, so no two may be alike.
+      survivors = later.ring.inscription
+      expect Set.of(survivors).size == survivors.size
+
+      // Going once round, their old positions only ever drop back at one place.
+      was = survivors.filter_map(it => earlier.before.inscription.find(it))
+      expect List.filled_by(was.size, at => was[at] > was[(at + 1) % was.size]).count(it => it) <= 1
+      expect was.size == survivors.count(it => it.generation <= i)
+    }
+  }
+}
+
+test "the random games have heirs who find advice and heirs who don't, and long rings and bare ones" {
+  turns =
+    List.filled_by(100, seed => random_game(Family.all[seed % 4], u64(seed))).flat_map(it => it)
+  expect turns.count(turn => turn.sentence is not none) >= 300
+  expect turns.count(turn => turn.sentence is none) >= 30
+  expect turns.any(turn => turn.after.size >= 10) and turns.any(turn => turn.before.is_empty())
 }

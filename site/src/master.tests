@@ -1,5 +1,6 @@
 import ./chronicle { Chronicle }
 import ./families { Family }
+import ./plain_game { random_game }
 
 test "the master cuts the one word that keeps Ada at home" {
   draft = Draft(Family.ashdown.wedding_ring(), Family.ashdown.heirs()[0])
@@ -25,4 +26,12 @@ test "his work is always accepted, and does what he says" {
 test "he always does his best by the first heir" {
   family = each(Family.all)
   expect suggestion_for(Draft(family.wedding_ring(), family.heirs()[0]))?.blessings == 3
+}
+
+// The page counts on this, and panics if he has nothing to suggest.
+test "he finds some work, whatever was done before" (family: Family, seed: u64, served: u8) {
+  works = random_game(family, seed).map(turn => turn.work)
+  chronicle = Chronicle(family, works[..served % 6])
+  heir = chronicle.next_heir() else panic("there are six heirs")
+  expect suggestion_for(Draft(chronicle.ring(), heir)) is not none
 }
