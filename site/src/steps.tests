@@ -3,6 +3,7 @@ import test_tabs { BrowserTab, css }
 import ./chronicle { Chronicle }
 import ./families { Family }
 import ./ring { Work }
+import ./words { Word }
 
 // The words that are drawn on the large ring, clockwise from the top.
 pub fn engraved_words(tab: BrowserTab) -> Text {
@@ -11,25 +12,28 @@ pub fn engraved_words(tab: BrowserTab) -> Text {
 
 pub fn text_of(tab: BrowserTab, selector: Str) -> Text { tab.texts(css(selector)).join(" / ") }
 
-// Does each work by hand, gives the ring to its heir, and moves on.
+// Does the work by hand, on a ring that has these words.
+pub fn do_work(tab: BrowserTab, words: [Word], work: Work) {
+  match work {
+    :cut(from, count) => for step in 0..count {
+      at = (from + step) % words.size
+      tab.press_in("Cut {words[at].text}, word {at + 1}", "enter")
+    }
+    :engrave(joint, new_words) => {
+      // A plain band has no joints to choose from.
+      if words.get(joint) is some(word) {
+        tab.press_in("Add the gold before {word.text}, word {joint + 1}", "enter")
+      }
+
+      for word in new_words { tab.click("Engrave {word.text}") }
+    }
+  }
+}
+
+// Does each work, gives the ring to its heir, and moves on.
 pub fn play(tab: BrowserTab, family: Family, works: [Work]) {
   for chapter in Chronicle(family, works).chapters {
-    words = chapter.before.inscription.map(it => it.word.text)
-    match chapter.work {
-      :cut(from, count) => for step in 0..count {
-        at = (from + step) % words.size
-        tab.press_in("Cut {words[at]}, word {at + 1}", "enter")
-      }
-      :engrave(joint, new_words) => {
-        // A plain band has no joints to choose from.
-        if words.get(joint) is some(word) {
-          tab.press_in("Add the gold before {word}, word {joint + 1}", "enter")
-        }
-
-        for word in new_words { tab.click("Engrave {word.text}") }
-      }
-    }
-
+    do_work(tab, chapter.before.inscription.map(it => it.word), chapter.work)
     tab.click("Give it to {chapter.life.heir.name}")
     tab.click(css(".telling button"))
   }

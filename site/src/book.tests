@@ -1,0 +1,101 @@
+// No claim covers what's drawn, so this reads a whole game back from the page: each forecast, each
+// life as it's told, and then the book.
+import test_tabs { BrowserTab, css, open_tab }
+import ./families { Family }
+import ./phrasebook { matter_of }
+import ./plain_game { Turn, random_game, spelled }
+import ./plain_reader { sentences_round }
+import ./steps { do_work, engraved_words, text_of }
+import ./tales { tale_for }
+import ./words { Course }
+
+with test_tabs
+
+table doing(course: Course) -> Str {
+  :marry  => "marry"
+  :refuse => "stay single"
+  :spend  => "spend"
+  :save   => "save"
+  :leave  => "leave home"
+  :stay   => "stay home"
+}
+
+fn advice(turn: Turn) -> Text {
+  turn.sentence.map(it => it.printed()) else "No advice at all."
+}
+
+fn verdicts(turn: Turn) -> List<Text> {
+  Matter.all.map(matter => if turn.goes_well(matter) { "well" } else { "ill" })
+}
+
+fn expect_forecast(tab: BrowserTab, turn: Turn) {
+  expect text_of(tab, ".bench .advice") == advice(turn)
+  expect tab.texts(css(".readings i")) == sentences_round(turn.after).map(it => it.printed())
+  expect tab.texts(css(".readings .chosen i"))
+    == [turn.sentence].filter_map(it => it.map(s => s.printed()))
+  expect tab.texts(css(".forecast")) == turn.courses.map(course => {
+    if turn.credit(matter_of(course)) is some(clause) {
+      "Would {doing(course)}: “{clause}”"
+    } else {
+      "Would {doing(course)}, by nature"
+    }
+  })
+
+  granted = turn.courses.filter(course => turn.heir.best.has(course))
+  expect tab.texts(css(".prospect.well h3")) == granted.map(course => "Best to {doing(course)}")
+}
+
+// `scope` selects the element that has the chapter.
+fn expect_chapter(tab: BrowserTab, scope: Str, turn: Turn) {
+  expect text_of(tab, "{scope} .heir p") == "{turn.town}, {turn.heir.year()} / {turn.kinship}"
+  expect text_of(tab, "{scope} .heir h2").starts_with("{turn.heir.name} the ")
+  expect text_of(tab, "{scope} blockquote") == (turn.sentence.map(it => it.printed()) else "")
+  expect tab.texts(css("{scope} .verdict")) == verdicts(turn)
+  expect tab.count(css("{scope} .passage.well")) == verdicts(turn).count(it => it == "well")
+
+  (reasons, outcomes) = (tab.texts(css("{scope} .reason")), tab.texts(css("{scope} .outcome")))
+  for i, course in turn.courses {
+    expect reasons[i].lower_ascii().starts_with(
+      if turn.credit(matter_of(course)) is some(clause) {
+        "“{clause},” says the ring"
+      } else {
+        "with no word"
+      }
+    )
+
+    tale = tale_for(turn.heir.generation, turn.heir.best[i])
+    outcome = if course is :marry | :spend | :leave { tale.if_yes } else { tale.if_no }
+    expect outcomes[i] == outcome.replace("HOME", turn.town)
+  }
+}
+
+test "the page shows a random game just as the plain game has it" {
+  set_time_limit(120s)
+  family = each(Family.all)
+  turns = random_game(family, each(1, 2))
+  tab = open_tab("/")
+  tab.click("Families")
+  tab.click("Serve the {family.surname}s")
+  for turn in turns {
+    do_work(tab, turn.before, turn.work)
+    expect_forecast(tab, turn)
+    tab.click("Give it to {turn.heir.name}")
+    expect engraved_words(tab) == spelled(turn.after)
+    expect text_of(tab, ".worn .advice") == advice(turn)
+    expect_chapter(tab, ".telling", turn)
+    tab.click(css(".telling button"))
+  }
+
+  tab.reload()
+  expect tab.texts(css(".ending li i"))[1..] == turns.map(turn => advice(turn))
+  blessings = turns.flat_map(turn => verdicts(turn)).count(it => it == "well")
+  expect text_of(tab, ".score") == "{blessings} of 18"
+  expect tab.count(css(".lineage .ill")) == 18 - blessings
+  for i, turn in turns {
+    // The wedding is the book's first entry.
+    entry = ".book .entry:nth-of-type({i + 2})"
+    expect_chapter(tab, entry, turn)
+    expect tab.attribute(css("{entry} .small-ring"), "aria-label")
+      == "A ring of {turn.heir.girth} mm: {spelled(turn.after)}"
+  }
+}
