@@ -13,6 +13,9 @@ import ./shop
 import ./story { origin_of }
 import ./telling { Telling }
 
+// No handler wipes a family's chronicle without asking.
+claim before shop.begin_again(_) { dialog.confirm returned true }
+
 view Page() {
   var is_reading_guide = false
   var is_choosing_family = false

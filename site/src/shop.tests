@@ -1,0 +1,87 @@
+import random
+import test_tabs { BrowserTab, css, open_tab }
+import ./solutions { solution }
+import ./steps { do_work, play, text_of }
+
+with test_tabs
+
+// Gives the ring to the next heir, of whom `served` have had it, with the work of the solution.
+fn serve_next(tab: BrowserTab, family: Family, served: Size) {
+  if tab.count(css(".telling")) > 0 { tab.click(css(".telling button")) }
+  if not tab.is_disabled("Clear") { tab.click("Clear") }
+  chapter = Chronicle(family, solution(family)).chapters[served]
+  do_work(tab, chapter.before.inscription.map(it => it.word), chapter.work)
+  tab.click("Give it to {chapter.life.heir.name}")
+}
+
+test "two tabs that take turns lose no family's work, and show the same chronicle" {
+  set_time_limit(120s)
+  var rng = random.new(each(1, 2, 3))
+  tabs = [open_tab("/"), open_tab("/")]
+  var family = Family.ashdown, served = [0, 0, 0, 0]
+  for _ in 0..30 {
+    tab = tabs[rng.below(2)]
+    other = Family.all[rng.below(4)]
+    count = served[Int(family)]
+    match rng.below(10) {
+      0 => tab.reload()
+      1 | 2 => {
+        tab.click("Families")
+        tab.click("Serve the {other.surname}s")
+        family = other
+      }
+      3 => if served[Int(other)] > 0 {
+        tab.click("Families")
+        tab.click("Begin the {other.surname}s again")
+        tab.click(css(".confirm .danger"))
+        (family, served[Int(other)]) = (other, 0)
+      }
+      4 => if count > 0 {
+        tab.click("Take it back from {family.heirs()[count - 1].name}")
+        served[Int(family)] -= 1
+      }
+      else => if count < 6 {
+        serve_next(tab, family, count)
+        served[Int(family)] += 1
+      }
+    }
+
+    lived = served[Int(family)]
+    for each_tab in tabs {
+      expect text_of(each_tab, "#book-title") == "The Chronicle of the {family.surname}s"
+      expect each_tab.count(css(".chapter")) == lived
+      expect each_tab.count(css(".chapter .passage.well")) == 3 * lived
+    }
+  }
+
+  tabs[0].click("Families")
+  for i, progress in tabs[0].texts(css(".progress")) {
+    choices = 3 * served[i]
+    expect progress.ends_with(
+      if choices == 0 { "Not begun." } else { " {choices} of {choices} turned out well." }
+    )
+  }
+}
+
+// Only the work is saved, so a change to the rules or to a family would rewrite people's
+// chronicles.
+test "a ledger that's already saved tells the same lives" {
+  tab = open_tab("/")
+  tab.store(
+    :local,
+    "ledger",
+    `{"family":"quill","works":{"quill":[{"cut":[4,2]},{"engrave":[5,["and_","never_"]]}]}}`,
+  )
+  tab.reload()
+  expect tab.texts(css(".book blockquote"))
+    == ["Fear not love; travel; spend gold.", "Fear not love, and never travel; spend gold."]
+}
+
+test "the game goes on when it can't be saved, and says so" {
+  tab = open_tab("/")
+  play(tab, :ashdown, [:cut(2, 1)])
+  tab.set_storage_full(true)
+  for step in ["Engrave go", "Give it to Jasper"] { tab.click(step) }
+  expect text_of(tab, ".telling h2") == "Jasper the Lavish"
+  expect tab.screen().contains("couldn't be saved")
+}
