@@ -104,6 +104,16 @@ test "the words that outlast any number of heirs are still in their circular ord
   }
 }
 
+test "what's left of the motto is the wedding's own words, and none that were added" (
+  family: Family,
+  seed: u64,
+  served: u8,
+) {
+  chronicle = Chronicle(family, random_game(family, seed).map(turn => turn.work)[..served % 7])
+  left = family.wedding_ring().inscription.filter(it => chronicle.ring().inscription.has(it))
+  expect chronicle.first_words_left() == left.map(it => it.word)
+}
+
 test "the random games have heirs who find advice and heirs who don't, and long rings and bare ones" {
   turns =
     List.filled_by(100, seed => random_game(Family.all[seed % 4], u64(seed))).flat_map(it => it)

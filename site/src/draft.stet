@@ -87,6 +87,10 @@ pub fn Draft.room(self) -> Int {
 }
 
 pub fn Draft.open_at(edit self, joint: Size) {
+  claim if old @work is :engrave(_, words) and joint < @ring.inscription.size {
+    @work == :engrave(joint, words)
+  }
+
   :engrave(_, words) = @work else return
   if joint < @ring.inscription.size { @work = :engrave(joint, words) }
 }
@@ -107,6 +111,16 @@ pub fn Draft.punch(edit self, word: Word) {
 }
 
 pub fn Draft.rub_out(edit self, place: Size) {
+  // Just that word goes, and the others stay in their order.
+  claim if old @work is :engrave(joint, words) and place < words.size {
+    @work is :engrave(at, left)
+      and at == joint
+      and left.size == words.size - 1
+      and every i, word in left {
+        word == words[if i < place { i } else { i + 1 }]
+      }
+  }
+
   :engrave(joint, words) = @work else return
   if place < words.size { @work = :engrave(joint, words[..place] + words[place + 1..]) }
 }

@@ -1,7 +1,7 @@
 import random
 import test_tabs { BrowserTab, css, open_tab }
 import ./solutions { solution }
-import ./steps { do_work, play, text_of }
+import ./steps { do_work, engraved_words, play, text_of }
 
 with test_tabs
 
@@ -84,4 +84,14 @@ test "the game goes on when it can't be saved, and says so" {
   for step in ["Engrave go", "Give it to Jasper"] { tab.click(step) }
   expect text_of(tab, ".telling h2") == "Jasper the Lavish"
   expect tab.screen().contains("couldn't be saved")
+}
+
+test "a draft is dropped when another tab changes the ring that it was made on" {
+  (tab, other) = (open_tab("/"), open_tab("/"))
+  play(tab, :ashdown, [:cut(2, 1)])
+  tab.click("Engrave go")
+  for step in ["Take it back from Ada", "Clear"] { other.click(step) }
+  play(other, :ashdown, [:cut(0, 1)])
+  expect text_of(tab, ".bench .heir h2") == "Jasper the Lavish"
+  expect engraved_words(tab) == "love never leave home keep gold"
 }

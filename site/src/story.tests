@@ -141,3 +141,9 @@ test "the copy of a chronicle tells each life as it was lived" {
       "Of 6 choices, the ring decided 3, and 4 turned out well. What’s left of the wedding motto is “trust love leave home keep gold”. The family keeps it in a locked drawer, and warns the children.",
     ]
 }
+
+test "the copy of a chronicle follows the family to its new town" {
+  text = transcript(Chronicle(:ashdown, solution(:ashdown)))
+  expect text.contains("He stays in Edinburgh, and does handsomely")
+    and not text.contains("stays in Rye")
+}
