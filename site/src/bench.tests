@@ -48,3 +48,34 @@ test "each + is at its joint" {
     tab.attribute("Add the gold before gold, word 4", "transform") else panic("it isn't placed")
   expect place.replace("-0.00", "0.00") == "translate(0.00 283.20)"
 }
+
+test "pressing on a word's letters marks that very word" {
+  set_time_limit(120s)
+  tab = open_tab("/")
+  tab.resize(1280, 1000)
+  for i, word in ["trust", "love", "never", "leave", "home", "keep", "gold"] {
+    letter = tab.bounding_box(css(".dial .piece:nth-of-type({i + 1}) text:nth-of-type(2)"))
+    dial = tab.bounding_box(css(".dial"))
+    tab.point_at(
+      css(".dial"),
+      letter.x + letter.width / 2.0 - dial.x,
+      letter.y + letter.height / 2.0 - dial.y,
+    )
+    tab.pointer_down()
+    tab.pointer_up()
+    expect text_of(tab, ".sawn").replace(" ", "").lower_ascii() == word
+    expect tab.attribute(css(`.target[aria-pressed="true"]`), "aria-label")
+      == "Cut {word}, word {i + 1}"
+    tab.click("Clear")
+  }
+}
+
+test "the pointer is at the heir's first word while others are marked for the saw" {
+  tab = open_tab("/")
+  tab.click("Cut never, word 3")
+
+  // She starts at "leave". The three words before it take 17 mm, and 3/7 of the 4 to spare, out
+  // of 42.
+  expect tab.attribute(css(".pointer"), "transform") is some(turn)
+    and turn.starts_with("rotate(160.40")
+}

@@ -28,7 +28,12 @@ fn verdicts(turn: Turn) -> List<Text> {
   Matter.all.map(matter => if turn.goes_well(matter) { "well" } else { "ill" })
 }
 
+fn offers(turn: Turn) -> List<Text> {
+  turn.heir.best.map(best => tale_for(turn.heir.generation, best).offer.replace("HOME", turn.town))
+}
+
 fn expect_forecast(tab: BrowserTab, turn: Turn) {
+  expect tab.texts(css(".offer")) == offers(turn)
   expect text_of(tab, ".bench .advice") == advice(turn)
   expect tab.texts(css(".readings i")) == sentences_round(turn.after).map(it => it.printed())
   expect tab.texts(css(".readings .chosen i"))
@@ -54,7 +59,9 @@ fn expect_chapter(tab: BrowserTab, scope: Str, turn: Turn) {
   expect tab.count(css("{scope} .passage.well")) == verdicts(turn).count(it => it == "well")
 
   (reasons, outcomes) = (tab.texts(css("{scope} .reason")), tab.texts(css("{scope} .outcome")))
+  passages = tab.texts(css("{scope} .passage p"))
   for i, course in turn.courses {
+    expect passages[i] == "{offers(turn)[i]} {reasons[i]} {outcomes[i]}"
     expect reasons[i].lower_ascii().starts_with(
       if turn.credit(matter_of(course)) is some(clause) {
         "“{clause},” says the ring"
@@ -88,6 +95,15 @@ test "the page shows a random game just as the plain game has it" {
 
   tab.reload()
   expect tab.texts(css(".ending li i"))[1..] == turns.map(turn => advice(turn))
+  expect tab.texts(css(".ending li .eyebrow"))[1..]
+    == turns.map(turn => "{turn.heir.name}, {turn.heir.year()}")
+  expect tab.texts(css(".hoop")).map(text => text.replace(" ", "").lower_ascii())
+    == ([turns[0].before] + turns.map(turn => turn.after)).map(
+      words => spelled(words).replace(" ", "")
+    )
+  expect tab.attribute(css(".book .entry:first-of-type .small-ring"), "aria-label")
+    == "A ring of {family.girth} mm: {family.motto}"
+
   blessings = turns.flat_map(turn => verdicts(turn)).count(it => it == "well")
   expect text_of(tab, ".score") == "{blessings} of 18"
   expect tab.count(css(".lineage .ill")) == 18 - blessings
