@@ -7,7 +7,19 @@ test "the guide says what its examples and the words mean" with test_tabs {
     "leave home", "save", "stay single", "spend", "stay home", "marry", "stay single, spend",
     "spend, stay home", "spend, leave home", "stay single, leave home",
   ]
-  expect tab.texts(css(".glossary dd"))[..2] == ["love, marry, romance", "wait, solitude"]
+  expect tab.texts(css(".glossary dd")) == [
+    "love, marry, romance",
+    "wait, solitude",
+    "spend, gamble, luck",
+    "save, gold, thrift",
+    "go, leave, wander, travel",
+    "stay, home, family",
+    "love, save, go, stay, keep, seek, trust, follow, lasts, heals",
+    "spend, leave, fear, shun, forget, fades, lies, hurts",
+  ]
+  expect tab.texts(css(".glossary dt")) == [
+    "marry", "stay single", "spend", "save", "leave home", "stay home", "for a thing", "against it",
+  ]
   tab.press("escape")
   expect tab.count(css("dialog")) == 0
 }

@@ -53,6 +53,27 @@ test "a band with every word cut away can be engraved afresh" {
   expect engraved_words(tab) == "marry" and text_of(tab, ".advice") == "Marry."
 }
 
+test "the joint that's chosen is the one that's marked, and any new word can be rubbed out" {
+  tab = open_at_jasper()
+  tab.press_in("Add the gold before keep, word 3", "space")
+  expect tab.attribute(css(`.joint[aria-pressed="true"]`), "aria-label")
+    == "Add the gold before keep, word 3"
+  for step in ["Engrave go", "Engrave but", "Engrave wait", "Rub out but, new word 2"] {
+    tab.click(step)
+  }
+
+  expect engraved_words(tab) == "keep gold trust love leave home go wait"
+}
+
+test "every word has a punch, which gives its width and its own meaning" {
+  tab = open_at_jasper()
+  punches = tab.texts(css(".punch")).map(text => text.replace(" ", ""))
+  expect punches.sorted() == Word.all.map(word => "{word.text}{word.text.size + 1}").sorted()
+  expect tab.attribute("Engrave hurts", "data-tip") == "After a thing: against it."
+}
+
+expect gloss(:heals) == "After a thing: for it."
+expect gloss(:love) == "Alone: marry. Whoever prizes it will marry. Before a thing: for it."
 expect gloss(:leave) == "Alone: leave home. Before a thing: against it."
 expect gloss(:save) == "Alone: save. Before “gold”: for it."
 expect gloss(:solitude) == "Whoever prizes it will stay single."
