@@ -4,7 +4,7 @@ import test_tabs { BrowserTab, css, open_tab }
 import ./families { Family }
 import ./phrasebook { matter_of }
 import ./plain_game { Turn, random_game, spelled }
-import ./plain_reader { sentences_round }
+import ./plain_reader { nature_of, sentences_round }
 import ./steps { do_work, engraved_words, text_of }
 import ./tales { tale_for }
 import ./words { Course }
@@ -33,6 +33,9 @@ fn offers(turn: Turn) -> List<Text> {
 }
 
 fn expect_forecast(tab: BrowserTab, turn: Turn) {
+  nature = nature_of(turn.heir.temperament).map(course => doing(course))
+  expect text_of(tab, ".nature")
+    .contains("would {nature[1]}, {nature[2]} and above all {nature[0]}.")
   expect tab.texts(css(".offer")) == offers(turn)
   expect text_of(tab, ".bench .advice") == advice(turn)
   expect tab.texts(css(".readings i")) == sentences_round(turn.after).map(it => it.printed())

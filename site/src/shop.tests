@@ -95,3 +95,16 @@ test "a draft is dropped when another tab changes the ring that it was made on" 
   expect text_of(tab, ".bench .heir h2") == "Jasper the Lavish"
   expect engraved_words(tab) == "love never leave home keep gold"
 }
+
+test "a draft is dropped when another tab turns to a family whose ring is just the same" {
+  (tab, other) = (open_tab("/"), open_tab("/"))
+
+  // Both rings end up as plain bands of 40 mm.
+  play(tab, :ashdown, [:cut(0, 7), :engrave(0, [:go]), :cut(0, 1)])
+  for step in ["Families", "Serve the Penhallows"] { tab.click(step) }
+  play(tab, :penhallow, [:engrave(0, [:go]), :cut(0, 8)])
+  tab.click("Engrave go")
+  for step in ["Families", "Serve the Ashdowns"] { other.click(step) }
+  expect text_of(tab, ".bench .heir h2") == "Walter the Thrifty"
+  expect tab.is_disabled("Give it to Walter")
+}
