@@ -31,8 +31,10 @@ fn millimetres(words: [Word]) -> Int { words.sum(word => "{word.text}*".size) }
 // Saved work counts its places from the start of this list, so where that is mustn't change.
 fn worked(words: [Word], work: Work) -> List<Word> {
   match work {
-    :cut(from, count) => List.filled_by(words.size - count, i => words[(from + count + i) % words.size])
-    :engrave(joint, added) => List.filled_by(words.size, i => words[(joint + i) % words.size]) + added
+    :cut(from, count) =>
+      List.filled_by(words.size - count, i => words[(from + count + i) % words.size])
+    :engrave(joint, added) =>
+      List.filled_by(words.size, i => words[(joint + i) % words.size]) + added
   }
 }
 

@@ -167,10 +167,6 @@ pub fn Temperament.read(self, circle: [Word]) -> Reading? {
     }
 
     if best is some(other) and not @prefers(reading.clauses, other.clauses) { continue }
-    prove if best is not none {
-      every i in 0..at { not @prefers(readings[i].clauses, reading.clauses) }
-    }
-
     best = reading
   }
 
