@@ -33,6 +33,7 @@ pub fn Life.decision(self, matter: Matter) -> Decision {
     @reading is some(chosen)
       and chosen.clauses.has(clause)
       and advice_of(clause, matter) == result.course
+      and chosen.clauses.first_where(it => advice_of(it, matter) is not none) == clause
   }
 
   claim if result.credit is none {
