@@ -16,16 +16,33 @@ It's written in Stet, whose pages are experimental, and it has only been tried i
 
 ## The rules it keeps
 
-The proofs are about calls that return. None of them covers what the page draws.
+The proofs are about calls that return. They stop at the values: none covers the prose or what the page draws.
 
 | Rule | Proved | Only tested |
 |-|-|-|
-| The inscription always fits the band. | No ring's words are longer than its band, new words fit in the added gold, and each heir's ring is their size. A larger band (by 3 mm or more) or a smaller one can always be made. | A word's width, and that its letters are drawn on its own piece of gold. |
-| Surviving words keep their circular order. | A cut removes one unbroken stretch and an engraving adds words at one joint. The rest follow on as they did, and each heir is handed the ring that the last one wore. | That the words you touch are the ones that go. |
-| An heir chooses only among readings that form a sentence, or finds no advice. | The chosen reading is a sentence that goes once round the ring, and there's none only if no starting place gives one. No reading scores higher for that temperament, and one that grants their passion is never passed over for one that doesn't. | That the grammar's 15 forms are good English, how ties are settled, and that the choice doesn't depend on where the stored list starts. |
-| Every decision credited to the ring follows from that heir's reading. | A credited decision is what a clause of that reading advises, and that clause has a word about the matter. An heir follows their nature only where the reading is silent. | Which way each form of clause points, and the prose that tells it. |
+| The inscription always fits the band. | No ring's words are longer than its band, new words fit in the added gold, and each heir's ring is their size. Work is accepted just when it's of the right kind, changes a word and fits, though a plain band can be taken in as it is. Whatever was done before, the next heir's ring can be made. | A word's width, and that its letters are drawn on its own piece of gold. |
+| Surviving words keep their circular order. | A cut removes one unbroken stretch and an engraving adds words at one joint. The rest follow on as they did. A touch marks no word for the saw but its own, and just the unmarked words are kept. | That a press lands on the word under it, and that no two engravings on a ring are taken for each other. |
+| The ring goes down the family. | The first heir is handed the family's wedding ring, and each other the ring that the last one wore. Each chapter is for the family's next heir, who reads that ring by their own temperament. Saved work is kept up to the first that's refused. | Where each heir lives, and whose child they are. Saving, and two tabs at once. |
+| An heir chooses only among readings that form a sentence, or finds no advice. | The chosen reading is a sentence that goes once round the ring, and there's none only if no starting place gives one. No reading scores higher. An heir never passes over one that grants their passion for one that doesn't, or one that's more welcome on some matter and no less on any. In a tie they take the one that reaches their passion sooner. | Which clauses the grammar has, how words are divided where there's a choice, each temperament's nature, and the tie-break by the alphabet. |
+| The circle has no beginning. | For a ring of any length and any words, an heir finds the same clauses wherever the stored list starts. | That the pointer is drawn at their first word. |
+| Every decision credited to the ring follows from that heir's reading. | A credited decision is what the reading's first clause on that matter advises, and that clause has a word about the matter. Each of the 15 forms points the way that it should, given what its words mean. An heir follows their nature only where the reading is silent. | What each word means. That each tale tells what was decided, and ends happily just when that was best. How the advice is said to be taken, and the totals at the end. |
 
-A known solution for each family is played through the page in the tests. The hint, saving, two tabs at once and the phone layout are tested too.
+It's also proved that the bench's words are the ones that the heir would be given, and that a hint is accepted and goes as well as it says. That there's always a hint is only tested. So is the rest of the page's state, but for one proof, which rests on Stet's experimental model of a page: "Begin again" never acts without a yes.
+
+Two things are checked as the page runs. Saved work goes through the same refusals as new work. A wedding motto that didn't fit its band, or wasn't a sentence, would stop the page, and the tests try all four.
+
+### The second opinions
+
+No proof can say what an English word or tale means, so the tests have their own account, written by hand. Keep it apart from the code: when you change a word, a tale or a rule, change it there too, and never derive one from the other.
+
+| File | What it has | What's compared with it |
+|-|-|-|
+| phrasebook.tests | All 2,799 clauses, and what each advises | The grammar and the meanings, in every case |
+| tales.tests, story.tests | Notes on all 72 outcomes, and on each way to take advice | The prose, in every case |
+| plain_reader.tests | A slow reader | Every temperament's reading and decisions, on random rings of all 35 words, up to the largest band |
+| plain_game.tests | A slow game | Random chronicles, eight of which are also played through the page and read back |
+
+A known solution for each family is played through the page too, and the phone layout is tested. Nothing checks the icons or the colours, or that the phrasebook is good English.
 
 ## What the brief left open
 
@@ -37,7 +54,7 @@ A known solution for each family is played through the page in the tests. The hi
 
 ## The code
 
-It's all in site/src.
+It's all in site/src. proofs/ only has searches that `stet prove` saved.
 
 | Files | What they have |
 |-|-|
