@@ -1,3 +1,4 @@
+import json
 import random
 import test_tabs { BrowserTab, css, open_tab }
 import ./solutions { solution }
@@ -107,4 +108,38 @@ test "a draft is dropped when another tab turns to a family whose ring is just t
   for step in ["Families", "Serve the Ashdowns"] { other.click(step) }
   expect text_of(tab, ".bench .heir h2") == "Walter the Thrifty"
   expect tab.is_disabled("Give it to Walter")
+}
+
+// Saves this work for the Ashdowns as another tab would, while `tab` is asleep and doesn't hear.
+fn save_unheard(tab: BrowserTab, works: List<Work>) {
+  saved = `{"works":{"ashdown":` + json.encode(works) + "}}"
+  tab.store(:local, "ledger", saved, is_heard: false)
+}
+
+test "a tab that's out of date doesn't wipe a family by serving it" {
+  tab = open_tab("/")
+  for step in ["Families", "Serve the Quills", "Families"] { tab.click(step) }
+  save_unheard(tab, solution(:ashdown))
+  tab.click("Serve the Ashdowns")
+  expect tab.count(css(".book .chapter")) == 6
+}
+
+test "a tab that's out of date catches up, and doesn't give or take back over later lives" {
+  tab = open_tab("/")
+  play(tab, :ashdown, [:cut(2, 1)])
+  tab.click("Engrave go")
+  save_unheard(tab, solution(:ashdown)[..3])
+  tab.click(each("Give it to Jasper", "Take it back from Ada"))
+  expect tab.count(css(".book .chapter")) == 3
+  expect text_of(tab, ".bench .heir h2") == "Walter the Thrifty"
+  expect tab.has_text(css(".toast"), "Another tab has changed this chronicle")
+}
+
+// Another version of the page may have saved it, and may be back.
+test "looking at a family doesn't erase saved work that this version refuses" {
+  tab = open_tab("/")
+  works = `"quill":[{"cut":[4,2]},{"engrave":[5,["solitude","solitude"]]}]`
+  tab.store(:local, "ledger", `{"works":{` + works + "}}")
+  for step in ["Families", "Serve the Quills"] { tab.click(step) }
+  expect tab.stored(:local, "ledger") is some(saved) and saved.contains(works)
 }
