@@ -1,17 +1,13 @@
-// The page's state. Only the work that was done is saved, and the chronicle is worked out from it.
-import json { Json }
+// The page's state.
 import storage
 import ./chronicle { Chronicle }
 import ./draft { Draft }
 import ./families { Family }
+import ./ledger { Ledger }
 import ./ring { Work }
 import ./words { Word }
 
-// `works` has each family's work so far, under the family's name.
-data Ledger { family: Family = :ashdown, works: Map<Text, List<Work>> = Map() }
-Ledger is Json
-
-live ledger = storage.slot("ledger", Ledger {})
+live ledger = storage.slot("ledger", Ledger())
 
 // The last draft that was touched. It's ignored once another ring or heir is at the bench.
 var touched: Draft? = none
@@ -37,9 +33,7 @@ pub live draft = @chronicle.next_heir().map(heir => {
   }
 })
 
-pub fn chronicle_of(family: Family) -> Chronicle {
-  Chronicle(family, @ledger.value.works.get(family.name) else [])
-}
+pub fn chronicle_of(family: Family) -> Chronicle { @ledger.value.chronicle_of(family) }
 
 fn touch(change: fn(edit Draft)) {
   var changed = @draft else return
@@ -65,28 +59,30 @@ fn show_new_scene() {
   Window.scroll_to("top")
 }
 
-// Saves a family's work, and clears the bench for whatever comes next.
-fn save(family: Family, works: List<Work>) {
-  @ledger.change(it => {
-    it.family = family
-    it.works[family.name] = copy works
-  })
-
+fn clear_bench() {
   (@touched, @is_telling) = (none, false)
   show_new_scene()
 }
 
 pub fn serve(family: Family) {
-  if family != @chronicle.family { save(family, chronicle_of(family).works()) }
+  if family == @chronicle.family { return }
+  seen = chronicle_of(family)
+  @ledger.change(it => it.serve(seen))
+  clear_bench()
 }
 
-pub fn begin_again(family: Family) { save(family, []) }
+pub fn begin_again(family: Family) {
+  @ledger.change(it => it.begin_again(family))
+  clear_bench()
+}
 
 pub fn give_ring() {
   finished = @draft else return
   if finished.refusal() is not none { return }
-  save(@chronicle.family, @chronicle.works() + [finished.work])
-  @is_telling = true
+  seen = @chronicle
+  is_given = @ledger.change(it => it.give(seen, finished.work))
+  clear_bench()
+  @is_telling = is_given
 }
 
 pub fn finish_telling() {
@@ -96,8 +92,9 @@ pub fn finish_telling() {
 
 // Puts the last heir's ring back on the bench, with its work laid out as it was.
 pub fn take_ring_back() {
-  var works = @chronicle.works()
-  work = works.pop() else return
-  save(@chronicle.family, works)
-  lay_out(work)
+  seen = @chronicle
+  last = seen.chapters.last() else return
+  is_taken = @ledger.change(it => it.take_back(seen))
+  clear_bench()
+  if is_taken { lay_out(last.work) }
 }
