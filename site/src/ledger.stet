@@ -17,20 +17,23 @@ pub fn Ledger.chronicle_of(self, family: Family) -> Chronicle {
   Chronicle(family, @works_of(family))
 }
 
+fn Ledger.is_as_seen(self, seen: Chronicle) -> Bool {
+  @chronicle_of(seen.family).works() == seen.works()
+}
+
 spec fn Ledger.keeps_others(self, before: Ledger, changed: Family) -> Bool {
   every family: Family {
     family == changed or @works_of(family) == before.works_of(family)
   }
 }
 
-pub fn Ledger.serve(edit self, seen: Chronicle) {
-  claim @family == seen.family
+pub fn Ledger.serve(edit self, family: Family) {
+  claim @family == family
 
   // Turning to a family changes nobody's work.
   claim @works == old @works
 
-  @family = seen.family
-  @works[seen.family.name] = seen.works()
+  @family = family
 }
 
 pub fn Ledger.begin_again(edit self, family: Family) {
@@ -51,6 +54,7 @@ pub fn Ledger.give(edit self, seen: Chronicle, work: Work) -> Bool {
   claim if result { @works_of(seen.family) == lived + [work] } else { @works == old @works }
 
   @family = seen.family
+  if not @is_as_seen(seen) { return false }
   @works[seen.family.name] = seen.works() + [work]
   true
 }
@@ -70,6 +74,7 @@ pub fn Ledger.take_back(edit self, seen: Chronicle) -> Bool {
   }
 
   @family = seen.family
+  if not @is_as_seen(seen) { return false }
   @works[seen.family.name] = seen.works()[..seen.chapters.size - 1]
   true
 }

@@ -1,5 +1,6 @@
 // The page's state.
 import storage
+import widgets/toasts
 import ./chronicle { Chronicle }
 import ./draft { Draft }
 import ./families { Family }
@@ -64,10 +65,13 @@ fn clear_bench() {
   show_new_scene()
 }
 
+fn explain_catching_up() {
+  toasts.show("Another tab has changed this chronicle. Here it is as it now stands.")
+}
+
 pub fn serve(family: Family) {
   if family == @chronicle.family { return }
-  seen = chronicle_of(family)
-  @ledger.change(it => it.serve(seen))
+  @ledger.change(it => it.serve(family))
   clear_bench()
 }
 
@@ -82,7 +86,7 @@ pub fn give_ring() {
   seen = @chronicle
   is_given = @ledger.change(it => it.give(seen, finished.work))
   clear_bench()
-  @is_telling = is_given
+  if is_given { @is_telling = true } else { explain_catching_up() }
 }
 
 pub fn finish_telling() {
@@ -96,5 +100,5 @@ pub fn take_ring_back() {
   last = seen.chapters.last() else return
   is_taken = @ledger.change(it => it.take_back(seen))
   clear_bench()
-  if is_taken { lay_out(last.work) }
+  if is_taken { lay_out(last.work) } else { explain_catching_up() }
 }
