@@ -143,3 +143,29 @@ test "looking at a family doesn't erase saved work that this version refuses" {
   for step in ["Families", "Serve the Quills"] { tab.click(step) }
   expect tab.stored(:local, "ledger") is some(saved) and saved.contains(works)
 }
+
+test "work that's still on the bench outlasts a reload" {
+  tab = open_tab("/")
+  play(tab, :ashdown, [:cut(2, 1)])
+  for step in ["Add the gold before keep, word 3", "Engrave never", "Engrave but"] {
+    tab.click(step)
+  }
+
+  tab.reload()
+  expect engraved_words(tab) == "keep gold trust love leave home never but"
+}
+
+test "going back to look at an earlier heir loses none of the later work" {
+  tab = open_tab("/")
+  play(tab, :ashdown, solution(:ashdown)[..3])
+  tab.click("Engrave go")
+  for name in ["Lettie", "Jasper", "Ada"] { tab.click("Take it back from {name}") }
+  tab.reload()
+  for name in ["Ada", "Jasper", "Lettie"] {
+    expect not tab.is_disabled("Give it to {name}")
+    tab.click("Give it to {name}")
+    tab.click(css(".telling button"))
+  }
+
+  expect tab.count(css(".book .passage.well")) == 9 and text_of(tab, ".new-gold button") == "go"
+}
