@@ -1,6 +1,7 @@
 import json
 import random
 import test_tabs { BrowserTab, css, open_tab }
+import ./plain_game { random_game }
 import ./solutions { solution }
 import ./steps { do_work, engraved_words, play, text_of }
 
@@ -168,4 +169,53 @@ test "going back to look at an earlier heir loses none of the later work" {
   }
 
   expect tab.count(css(".book .passage.well")) == 9 and text_of(tab, ".new-gold button") == "go"
+}
+
+// Wanders off in one of the ways that change no work, and comes back to the same bench.
+fn wander(tab: BrowserTab, edit rng: random.Rng, family: Family, served: Size) {
+  other = Family.all[(Int(family) + 1 + rng.below(3)) % 4]
+  match rng.below(4) {
+    0 => tab.reload()
+    1 => {
+      for step in ["Families", "Serve the {other.surname}s", "Hint"] { tab.click(step) }
+      for step in ["Families", "Serve the {family.surname}s"] { tab.click(step) }
+    }
+    2 => {
+      for step in ["Families", "Serve the {other.surname}s", "Hint"] { tab.click(step) }
+      tab.click("Give it to {other.heirs()[0].name}")
+      for step in ["Families", "Begin the {other.surname}s again", css(".confirm .danger")] {
+        tab.click(step)
+      }
+
+      for step in ["Families", "Serve the {family.surname}s"] { tab.click(step) }
+    }
+    else => {
+      heirs = family.heirs()[rng.below(served + 1)..served]
+      for heir in heirs.reversed() { tab.click("Take it back from {heir.name}") }
+      if rng.chance(0.5) { tab.reload() }
+      for heir in heirs {
+        tab.click("Give it to {heir.name}")
+        tab.click(css(".telling button"))
+      }
+    }
+  }
+}
+
+test "however you wander off in a game, you find the bench and the book as you left them" {
+  set_time_limit(120s)
+  family = each(Family.all)
+  var rng = random.new(u64(Int(family)))
+  tab = open_tab("/")
+  for step in ["Families", "Serve the {family.surname}s"] { tab.click(step) }
+  for served, turn in random_game(family, 3) {
+    do_work(tab, turn.before, turn.work)
+    left = (engraved_words(tab), text_of(tab, ".sawn"), text_of(tab, ".book"))
+    for _ in 0..2 {
+      wander(tab, edit rng, family, served)
+      expect (engraved_words(tab), text_of(tab, ".sawn"), text_of(tab, ".book")) == left
+    }
+
+    tab.click("Give it to {turn.heir.name}")
+    tab.click(css(".telling button"))
+  }
 }
