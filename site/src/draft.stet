@@ -1,11 +1,16 @@
 // Work that's still on the bench, and what each touch of a tool does to it. A draft is always at
-// a place that's on the ring, but it may not fit yet.
+// a place that's on the ring, but a cut may not be long enough yet.
 import ./families { Heir }
 import ./ring { Engraving, Refusal, Ring, Work }
 import ./words { Word }
 
 pub type Draft { pub readonly ring: Ring, pub readonly heir: Heir, pub readonly work: Work }
   claim @ring.has_place_for(@work)
+  // Only a ring that has to shrink is cut, and new words stay within the added gold.
+  claim (@work is :cut(_, _)) == (@heir.girth < @ring.girth)
+  claim if @work is :engrave(_, words) {
+    @ring.girth + words.sum(word => word.width()) <= @heir.girth
+  }
 
 pub fn Draft.new(ring: Ring, heir: Heir) -> Draft {
   Draft { ring, heir, work: if heir.girth < ring.girth { :cut(0, 0) } else { :engrave(0, []) } }
@@ -32,9 +37,20 @@ pub fn Draft.inscription(self) -> List<Engraving> {
 
 pub fn Draft.refusal(self) -> Refusal? { @ring.refusal(@heir.girth, @work) }
 
+// A saved draft may have been tampered with, so work that the tools couldn't have done is ignored.
 pub fn Draft.lay_out(edit self, work: Work) {
-  if @ring.has_place_for(work) { @work = work }
+  claim @work == work or @work == old @work
+  claim if @ring.refusal(@heir.girth, work) is none { @work == work }
+
+  suits_the_gold = match work {
+    :cut(_, _) => @added_gold() < 0
+    :engrave(_, words) => words.sum(word => word.width()) <= @added_gold()
+  }
+
+  if suits_the_gold and @ring.has_place_for(work) { @work = work }
 }
+
+pub fn Draft.clear(edit self) { @work = Draft(@ring, @heir).work }
 
 pub fn Draft.is_untouched(self) -> Bool { @work is :cut(_, 0) | :engrave(_, []) }
 

@@ -19,7 +19,7 @@ test "each of the other families can be played to a perfect end" {
   expect tab.texts(css(".progress"))[Int(family)] == "Finished. 18 of 18 turned out well."
 }
 
-test "a family's chronicle is kept while another is served, and its draft doesn't stray" {
+test "a family's chronicle and draft are kept while another is served, and don't stray" {
   tab = open_tab("/")
   play(tab, :ashdown, [:cut(0, 1)])
   tab.click("Engrave go")
@@ -33,7 +33,7 @@ test "a family's chronicle is kept while another is served, and its draft doesn'
   expect tab.texts(css(".progress"))[..2]
     == ["Jasper is next. 2 of 3 turned out well.", "Not begun."]
   tab.click("Serve the Ashdowns")
-  expect engraved_words(tab) == "love never leave home keep gold"
+  expect engraved_words(tab) == "love never leave home keep gold go"
 }
 
 test "beginning again asks first" {

@@ -10,9 +10,6 @@ import ./words { Word }
 
 live ledger = storage.slot("ledger", Ledger())
 
-// The last draft that was touched. It's ignored once another ring or heir is at the bench.
-var touched: Draft? = none
-
 // Whether the page is still telling the life of the heir who was just given the ring.
 var is_telling = false
 
@@ -26,20 +23,22 @@ pub live chapters_written =
 
 // The work in hand, or none when the last heir has had the ring.
 pub live draft = @chronicle.next_heir().map(heir => {
-  ring = @chronicle.ring()
-  if @touched is some(kept) and kept.ring == ring and kept.heir == heir {
-    kept
-  } else {
-    Draft(ring, heir)
-  }
+  var in_hand = Draft(@chronicle.ring(), heir)
+  if @ledger.value.draft_for(@chronicle) is some(work) { in_hand.lay_out(work) }
+  in_hand
 })
 
 pub fn chronicle_of(family: Family) -> Chronicle { @ledger.value.chronicle_of(family) }
 
+fn explain_catching_up() {
+  toasts.show("Another tab has changed this chronicle. Here it is as it now stands.")
+}
+
 fn touch(change: fn(edit Draft)) {
-  var changed = @draft else return
+  var changed = copy @draft else return
   change(edit changed)
-  @touched = changed
+  (seen, work) = (@chronicle, changed.work)
+  if not @ledger.change(it => it.keep_draft(seen, work)) { explain_catching_up() }
 }
 
 pub fn saw(position: Size) { touch(it => it.saw(position)) }
@@ -52,32 +51,24 @@ pub fn rub_out(place: Size) { touch(it => it.rub_out(place)) }
 
 pub fn lay_out(work: Work) { touch(it => it.lay_out(work)) }
 
-pub fn clear_draft() { @touched = none }
+pub fn clear_draft() { touch(it => it.clear()) }
 
 // The button that changes the scene goes with it, and may have been far down the page.
-fn show_new_scene() {
+fn show_new_scene(is_life_told: Bool = false) {
+  @is_telling = is_life_told
   Window.focus("scene")
   Window.scroll_to("top")
-}
-
-fn clear_bench() {
-  (@touched, @is_telling) = (none, false)
-  show_new_scene()
-}
-
-fn explain_catching_up() {
-  toasts.show("Another tab has changed this chronicle. Here it is as it now stands.")
 }
 
 pub fn serve(family: Family) {
   if family == @chronicle.family { return }
   @ledger.change(it => it.serve(family))
-  clear_bench()
+  show_new_scene()
 }
 
 pub fn begin_again(family: Family) {
   @ledger.change(it => it.begin_again(family))
-  clear_bench()
+  show_new_scene()
 }
 
 pub fn give_ring() {
@@ -85,20 +76,16 @@ pub fn give_ring() {
   if finished.refusal() is not none { return }
   seen = @chronicle
   is_given = @ledger.change(it => it.give(seen, finished.work))
-  clear_bench()
-  if is_given { @is_telling = true } else { explain_catching_up() }
+  if not is_given { explain_catching_up() }
+  show_new_scene(is_life_told: is_given)
 }
 
-pub fn finish_telling() {
-  @is_telling = false
-  show_new_scene()
-}
+pub fn finish_telling() { show_new_scene() }
 
 // Puts the last heir's ring back on the bench, with its work laid out as it was.
 pub fn take_ring_back() {
   seen = @chronicle
-  last = seen.chapters.last() else return
-  is_taken = @ledger.change(it => it.take_back(seen))
-  clear_bench()
-  if is_taken { lay_out(last.work) } else { explain_catching_up() }
+  if seen.chapters.is_empty() { return }
+  if not @ledger.change(it => it.take_back(seen)) { explain_catching_up() }
+  show_new_scene()
 }

@@ -130,7 +130,7 @@ test "a tab that's out of date catches up, and doesn't give or take back over la
   play(tab, :ashdown, [:cut(2, 1)])
   tab.click("Engrave go")
   save_unheard(tab, solution(:ashdown)[..3])
-  tab.click(each("Give it to Jasper", "Take it back from Ada"))
+  tab.click(each("Give it to Jasper", "Take it back from Ada", "Engrave go"))
   expect tab.count(css(".book .chapter")) == 3
   expect text_of(tab, ".bench .heir h2") == "Walter the Thrifty"
   expect tab.has_text(css(".toast"), "Another tab has changed this chronicle")
@@ -218,4 +218,21 @@ test "however you wander off in a game, you find the bench and the book as you l
     tab.click("Give it to {turn.heir.name}")
     tab.click(css(".telling button"))
   }
+}
+
+test "a saved draft that the tools couldn't have made is left off the bench" {
+  work = each(`{"cut":[0,1]}`, `{"engrave":[6,["go"]]}`, `{"engrave":[0,["solitude","love"]]}`)
+  saved = `{"family":"ashdown","after":[{"cut":[2,1]}],"work":` + work + "}"
+  tab = open_tab("/")
+  tab.store(:local, "ledger", `{"works":{"ashdown":[{"cut":[2,1]}]},"drafts":[` + saved + "]}")
+  expect text_of(tab, ".measure") == "12 of 12 mm left. Engrave at least one word."
+}
+
+test "beginning again clears the family's drafts too" {
+  tab = open_tab("/")
+  play(tab, :ashdown, [:cut(2, 1), :engrave(0, [:go])])
+  for step in ["Families", "Begin the Ashdowns again", css(".confirm .danger")] { tab.click(step) }
+  expect tab.is_disabled("Clear")
+  play(tab, :ashdown, [:cut(2, 1)])
+  expect tab.is_disabled("Clear")
 }
