@@ -35,3 +35,18 @@ test "he finds some work, whatever was done before" (family: Family, seed: u64, 
   heir = chronicle.next_heir() else panic("there are six heirs")
   expect suggestion_for(Draft(chronicle.ring(), heir)) is not none
 }
+
+test "he doesn't blame an earlier resizing for a ring that can still go wholly well" {
+  (works, better) = each(
+    ([Work.cut(4, 1), :engrave(0, [:romance, :but]), :cut(7, 2)], Work.engrave(0, [:and_])),
+    (
+      [Work.cut(0, 2), :engrave(0, [:family, :fear]), :cut(5, 2)],
+      Work.engrave(2, [:romance, :not_]),
+    ),
+    ([Work.cut(4, 1), :engrave(5, [:lies]), :cut(2, 2)], Work.engrave(2, [:go, :not_, :gold])),
+  )
+
+  walter = Family.ashdown.heirs()[3]
+  expect Chronicle(:ashdown, works + [better]).chapters[3].life.blessings() == 3
+  expect suggestion_for(Draft(Chronicle(:ashdown, works).ring(), walter))?.blessings == 3
+}
