@@ -36,6 +36,15 @@ fn works_to_try(draft: Draft) -> List<Work> {
   works
 }
 
+// How many of the heir's choices would go well after the work, or none if it would be refused.
+fn blessings_from(draft: Draft, work: Work) -> Int? {
+  claim (result is none) == (draft.ring.refusal(draft.heir.girth, work) is not none)
+
+  (ring, heir) = (draft.ring, draft.heir)
+  if ring.refusal(heir.girth, work) is not none { return none }
+  Life(heir, ring.inscription_after(work, heir.generation)).blessings()
+}
+
 pub data Suggestion { work: Work, blessings: Int }
 
 pub fn suggestion_for(draft: Draft) -> Suggestion? {
@@ -47,11 +56,16 @@ pub fn suggestion_for(draft: Draft) -> Suggestion? {
           .blessings()
   }
 
-  (ring, heir) = (draft.ring, draft.heir)
+  // No work at all would go better, so if he falls short, it's the ring that has to change.
+  claim every work: Work {
+    if blessings_from(draft, work) returns value and value is some(blessings) {
+      result is some(it) and blessings <= it.blessings
+    }
+  }
+
   var best: Suggestion? = none
   for work in works_to_try(draft) {
-    if ring.refusal(heir.girth, work) is not none { continue }
-    blessings = Life(heir, ring.inscription_after(work, heir.generation)).blessings()
+    blessings = blessings_from(draft, work) else continue
     if best is some(other) and other.blessings >= blessings { continue }
     best = Suggestion { work, blessings }
     if blessings == Matter.all.size { break }
