@@ -1,35 +1,127 @@
-// The old master's advice: the best work that he can find for the heir who's at the bench. He
+// The old master's advice: the best work that there is for the heir who's at the bench. He
 // doesn't think about the heirs to come.
 import ./chronicle { Life }
 import ./draft { Draft }
 import ./ring { Work }
-import ./words { Matter, words_of }
+import ./words { Matter, Word }
 
-// He uses one short word for each job, and at most two of them, which keeps the search quick.
-const favourites = words_of(
-  "never not marry wait spend save go stay leave love gold luck home keep fear lasts lies but"
-)
+// Every run of words that takes no more than `room` millimetres, including the empty one. Their
+// number doubles with each millimetre or so, and a test keeps the families' rings within bounds.
+fn runs_within(room: Int) -> List<List<Word>> {
+  claim every words: List<Word> { words.sum(word => word.width()) > room or result.has(words) }
+  decreases room
 
-// The least drastic work comes first.
-fn works_to_try(draft: Draft) -> List<Work> {
-  size = draft.ring.inscription.size
-  places = max(size, 1)
+  var runs: List<List<Word>> = [[]]
+  for at, first in Word.all {
+    invariant every words: List<Word> {
+      words.sum(word => word.width()) > room
+        or (words.size > 0 and Int(words[0]) >= at)
+        or runs.has(words)
+    }
+
+    if first.width() > room { continue }
+    rests = runs_within(room - first.width())
+    longer = rests.map(rest => [first] + rest)
+    prove every words: List<Word> {
+      if words.size > 0 and words[0] == first and words.sum(word => word.width()) <= room {
+        longer.has(words)
+      }
+    } by {
+      if words.size > 0 and words[0] == first and words.sum(word => word.width()) <= room {
+        prove [first] + words[1..] == words
+        prove words[1..].sum(word => word.width()) <= room - first.width()
+        prove rests.has(words[1..])
+      }
+    }
+
+    runs.append(longer)
+  }
+
+  runs
+}
+
+fn cuts(size: Size) -> List<Work> {
+  claim every work: Work {
+    if work is :cut(from, count) and from < max(size, 1) and count <= size { result.has(work) }
+  }
+
   var works = List<Work>()
+  for count in 0..=size {
+    invariant every work: Work {
+      if work is :cut(at, fewer) and at < max(size, 1) and fewer < count { works.has(work) }
+    }
+
+    row = List.filled_by(max(size, 1), from => Work.cut(from, count))
+    prove every work: Work {
+      if work is :cut(at, n) and at < max(size, 1) and n == count {
+        row[at] == work and row.has(work)
+      }
+    }
+
+    works.append(row)
+  }
+
+  works
+}
+
+fn engravings(runs: [List<Word>], joints: Size) -> List<Work> {
+  claim every words in runs {
+    every joint in 0..joints { result.has(:engrave(joint, words)) }
+  }
+
+  var works = List<Work>()
+  for done, words in runs {
+    invariant every i in 0..done {
+      every at in 0..joints { works.has(:engrave(at, runs[i])) }
+    }
+
+    row = List.filled_by(joints, joint => Work.engrave(joint, words))
+    prove every at in 0..joints {
+      row[at] == :engrave(at, words) and row.has(:engrave(at, words))
+    }
+
+    works.append(row)
+  }
+
+  works
+}
+
+// All the work that could be accepted, with the least drastic first.
+fn works_to_try(draft: Draft) -> List<Work> {
+  claim every work: Work {
+    draft.ring.refusal(draft.heir.girth, work) is not none or result.has(work)
+  }
+
+  size = draft.ring.inscription.size
   if draft.work is :cut(_, _) {
-    for count in 0..=size {
-      for from in 0..places { works.push(:cut(from, count)) }
+    works = cuts(size)
+    prove every work: Work {
+      draft.ring.refusal(draft.heir.girth, work) is not none or works.has(work)
+    } by {
+      if draft.ring.refusal(draft.heir.girth, work) is none {
+        prove work is :cut(_, _)
+        if work is :cut(from, count) {
+          prove from < max(size, 1) and count <= size
+          prove works.has(:cut(from, count))
+        }
+      }
     }
 
     return works
   }
 
-  for word in favourites {
-    for joint in 0..places { works.push(:engrave(joint, [word])) }
-  }
-
-  for first in favourites {
-    for second in favourites {
-      for joint in 0..places { works.push(:engrave(joint, [first, second])) }
+  runs = runs_within(draft.added_gold()).sorted_by(run => run.size)
+  works = engravings(runs, max(size, 1))
+  prove every work: Work {
+    draft.ring.refusal(draft.heir.girth, work) is not none or works.has(work)
+  } by {
+    if draft.ring.refusal(draft.heir.girth, work) is none {
+      prove work is :engrave(_, _)
+      if work is :engrave(joint, words) {
+        prove joint < max(size, 1) and words.sum(word => word.width()) <= draft.added_gold()
+        prove runs.has(words)
+        prove works.has(:engrave(joint, words))
+      }
     }
   }
 

@@ -50,3 +50,13 @@ test "he doesn't blame an earlier resizing for a ring that can still go wholly w
   expect Chronicle(:ashdown, works + [better]).chapters[3].life.blessings() == 3
   expect suggestion_for(Draft(Chronicle(:ashdown, works).ring(), walter))?.blessings == 3
 }
+
+// The page waits while he thinks.
+test "no heir's added gold gives him more than 2,500 runs of words to try" {
+  family = each(Family.all)
+  var girth = family.girth
+  for heir in family.heirs() {
+    expect runs_within(heir.girth - girth).size <= 2500
+    girth = heir.girth
+  }
+}
