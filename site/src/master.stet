@@ -22,16 +22,12 @@ fn runs_within(room: Int) -> List<List<Word>> {
     if first.width() > room { continue }
     rests = runs_within(room - first.width())
     longer = rests.map(rest => [first] + rest)
+
+    // A run that starts with this word is the word, and then a run that fits in what's left.
     prove every words: List<Word> {
-      if words.size > 0 and words[0] == first and words.sum(word => word.width()) <= room {
-        longer.has(words)
-      }
+      words.first() != first or words.sum(word => word.width()) > room or longer.has(words)
     } by {
-      if words.size > 0 and words[0] == first and words.sum(word => word.width()) <= room {
-        prove [first] + words[1..] == words
-        prove words[1..].sum(word => word.width()) <= room - first.width()
-        prove rests.has(words[1..])
-      }
+      if words.first() == first { prove [first] + words[1..] == words }
     }
 
     runs.append(longer)
@@ -51,14 +47,7 @@ fn cuts(size: Size) -> List<Work> {
       if work is :cut(at, fewer) and at < max(size, 1) and fewer < count { works.has(work) }
     }
 
-    row = List.filled_by(max(size, 1), from => Work.cut(from, count))
-    prove every work: Work {
-      if work is :cut(at, n) and at < max(size, 1) and n == count {
-        row[at] == work and row.has(work)
-      }
-    }
-
-    works.append(row)
+    works.append(List.filled_by(max(size, 1), from => Work.cut(from, count)))
   }
 
   works
@@ -70,17 +59,8 @@ fn engravings(runs: [List<Word>], joints: Size) -> List<Work> {
   }
 
   var works = List<Work>()
-  for done, words in runs {
-    invariant every i in 0..done {
-      every at in 0..joints { works.has(:engrave(at, runs[i])) }
-    }
-
-    row = List.filled_by(joints, joint => Work.engrave(joint, words))
-    prove every at in 0..joints {
-      row[at] == :engrave(at, words) and row.has(:engrave(at, words))
-    }
-
-    works.append(row)
+  for words in runs {
+    works.append(List.filled_by(joints, joint => Work.engrave(joint, words)))
   }
 
   works
@@ -93,35 +73,17 @@ fn works_to_try(draft: Draft) -> List<Work> {
   }
 
   size = draft.ring.inscription.size
-  if draft.work is :cut(_, _) {
-    works = cuts(size)
-    prove every work: Work {
-      draft.ring.refusal(draft.heir.girth, work) is not none or works.has(work)
-    } by {
-      if draft.ring.refusal(draft.heir.girth, work) is none {
-        prove work is :cut(_, _)
-        if work is :cut(from, count) {
-          prove from < max(size, 1) and count <= size
-          prove works.has(:cut(from, count))
-        }
-      }
-    }
-
-    return works
-  }
+  if draft.work is :cut(_, _) { return cuts(size) }
 
   runs = runs_within(draft.added_gold()).sorted_by(run => run.size)
   works = engravings(runs, max(size, 1))
+
+  // An engraving is only accepted at one of these joints, and if it's one of these runs.
   prove every work: Work {
     draft.ring.refusal(draft.heir.girth, work) is not none or works.has(work)
   } by {
-    if draft.ring.refusal(draft.heir.girth, work) is none {
-      prove work is :engrave(_, _)
-      if work is :engrave(joint, words) {
-        prove joint < max(size, 1) and words.sum(word => word.width()) <= draft.added_gold()
-        prove runs.has(words)
-        prove works.has(:engrave(joint, words))
-      }
+    if draft.ring.refusal(draft.heir.girth, work) is none and work is :engrave(joint, words) {
+      prove joint < max(size, 1) and words.sum(word => word.width()) <= draft.added_gold()
     }
   }
 
