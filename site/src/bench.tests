@@ -79,3 +79,13 @@ test "the pointer is at the heir's first word while others are marked for the sa
   expect tab.attribute(css(".pointer"), "transform") is some(turn)
     and turn.starts_with("rotate(160.40")
 }
+
+test "in a narrow window, the bar of buttons doesn't hide a punch that has the keyboard's focus" {
+  set_time_limit(120s)
+  tab = open_tab("/")
+  tab.resize(390, 700)
+  play(tab, :ashdown, [:cut(2, 1)])
+  tab.focus("Engrave love")
+  while not tab.is_focused("Engrave never") { tab.press("tab") }
+  expect not tab.bounding_box("Engrave never").overlaps(tab.bounding_box(css(".actions")))
+}
