@@ -89,3 +89,18 @@ test "in a narrow window, the bar of buttons doesn't hide a punch that has the k
   while not tab.is_focused("Engrave never") { tab.press("tab") }
   expect not tab.bounding_box("Engrave never").overlaps(tab.bounding_box(css(".actions")))
 }
+
+test "Tab brings every control on the bench into view, in any small window" {
+  set_time_limit(120s)
+  (width, height) = each((320, 568), (640, 400))
+  tab = open_tab("/")
+  tab.resize(width, height)
+  if each(false, true) { play(tab, :ashdown, [:cut(2, 1)]) }
+  bar = tab.bounding_box(css(".actions"))
+  tab.focus("How it works")
+  while tab.count(css(".actions :focus")) == 0 {
+    control = tab.bounding_box(css(":focus"))
+    expect 0.0 < control.y + control.height / 2.0 < bar.y
+    tab.press("tab")
+  }
+}
