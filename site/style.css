@@ -41,6 +41,11 @@ html, body { background: var(--velvet); color: var(--ivory); }
 .gauge .limit { position: absolute; inset-block: -0.3rem; width: 2px; background: #fff; }
 .measure { margin: 0.45rem 0 0; font-size: 0.95rem; }
 
+/* The bench's bar of buttons covers the foot of a narrow window, so the focus has to stop above it. */
+@media (max-width: 44rem) {
+  html { scroll-padding-bottom: 6.5rem; }
+}
+
 @media (prefers-reduced-motion: reduce) {
   *, ::before, ::after { animation: none !important; transition: none !important; }
 }
