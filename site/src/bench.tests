@@ -104,3 +104,12 @@ test "Tab brings every control on the bench into view, in any small window" {
     tab.press("tab")
   }
 }
+
+test "the saw's instructions only speak of words that are on the ring" {
+  tab = open_tab("/")
+  for step in ["Families", "Serve the Marrables"] { tab.click(step) }
+  left = each(0, 1, 2)
+  play(tab, :marrable, [:engrave(0, [:go]), :cut(0, 8 - left)])
+  how = text_of(tab, ".tools h2 + .how")
+  expect (how.contains("Choose a word"), how.contains("neighbours")) == (left > 0, left > 1)
+}
