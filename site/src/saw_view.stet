@@ -29,7 +29,11 @@ pub view SawPanel(draft: Draft) {
 
   <h2>"Take it in to {draft.heir.girth} mm"</h2>
   <p class="how">
-    "Choose a word on the ring to saw it out. Choose its neighbours to take a longer stretch."
+    match draft.ring.inscription.size {
+      0 => "The band is plain, so it can be taken in as it is."
+      1 => "Choose a word on the ring to saw it out."
+      else => "Choose a word on the ring to saw it out. Choose its neighbours to take a longer stretch."
+    }
   </p>
   <div class="gauge" class.over={width > draft.heir.girth} aria-hidden="true">
     <div class="filled" style.width="{F64(width * 100) / F64(draft.ring.girth)}%"></div>
