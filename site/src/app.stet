@@ -8,13 +8,14 @@ import ./book { Book }
 import ./ending { Ending }
 import ./family_dialog { FamilyDialog }
 import ./guide { Guide }
+import ./ledger { Ledger }
 import ./lineage { Lineage }
 import ./shop
 import ./story { origin_of }
 import ./telling { Telling }
 
-// No handler wipes a family's chronicle without asking.
-claim before shop.begin_again(_) { dialog.confirm returned true }
+// No handler begins a family again without asking.
+claim before Ledger.begin_again(_, _) { dialog.confirm returned true }
 
 view Page() {
   var is_reading_guide = false
