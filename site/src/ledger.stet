@@ -79,6 +79,7 @@ pub fn Ledger.begin_again(edit self, family: Family) {
 // `seen` is the chronicle that the goldsmith was looking at. If another tab has changed it since,
 // this changes no work and returns false.
 pub fn Ledger.give(edit self, seen: Chronicle, work: Work) -> Bool {
+  require seen.next_heir() is some(heir) and seen.ring().refusal(heir.girth, work) is none
   spec lived = (old self).chronicle_of(seen.family).works()
   claim @family == seen.family and @keeps_others(old self, seen.family)
   claim result == (lived == seen.works())
