@@ -6,13 +6,20 @@ A word puzzle that writes a family chronicle. You are the goldsmith, and one wed
 - The circle has no beginning, so each heir starts reading wherever it suits their temperament. The bench shows every reading, the one they'd take, and what they'd then do about love, money and home.
 - Give them the ring, read their life, and pass it on. What you leave on the band is what the next heir inherits.
 
-There are four families, and in each all 18 choices can turn out well. You can ask for a hint, take the ring back, and copy a finished chronicle. Your work is saved in the browser.
+There are four families, and in each all 18 choices can turn out well. You can ask for a hint, take the ring back, and copy a finished chronicle. Your work is saved in the browser, including what's still on the bench.
 
 It's written in Stet, whose pages are experimental, and it has only been tried in Chromium.
 
     stet run --watch    # serves it at http://127.0.0.1:8080
     stet prove
     stet test
+
+## Questions for the owner
+
+1. **Should the grammar have "Never leave home and family"?** It has no denial of two things at once. So if you add "and family" after the Ashdowns' "never leave home", Jasper reads "love never; leave home and family", and the plain reading isn't among his choices. Adding it would change what some saved chronicles say, and the four solutions would need checking.
+2. **Should a saved chronicle outlast a change to the rules?** Only the work is saved, so a new size, meaning or form would silently rewrite or shorten it. A test pins one finished chronicle for each family, and can't speak for the rest. The alternative is to save the text too, or to keep the old rules.
+3. **Should the page say when it can't read what's saved?** That takes an edit by hand, or another version of the page. Today all four families show as not begun, and the next save moves the text to the key "ledger.unread". Work that's readable but refused is hidden, and is erased when that family's ring is next given or taken back.
+4. **Should spare gold be engraved later?** Today only newly added gold can be, which is how the brief words it.
 
 ## The rules it keeps
 
@@ -22,14 +29,15 @@ The proofs are about calls that return. They stop at the values: none covers the
 |-|-|-|
 | The inscription always fits the band. | No ring's words are longer than its band, new words fit in the added gold, and each heir's ring is their size. Work is accepted just when it's of the right kind, changes a word and fits, though a plain band can be taken in as it is. Whatever was done before, the next heir's ring can be made. | A word's width, and that its letters are drawn on its own piece of gold. |
 | Surviving words keep their circular order. | A cut removes one unbroken stretch and an engraving adds words at one joint. The rest follow on as they did. A touch marks no word for the saw but its own, and just the unmarked words are kept. | That a press lands on the word under it, and that no two engravings on a ring are taken for each other. |
-| The ring goes down the family. | The first heir is handed the family's wedding ring, and each other the ring that the last one wore. Each chapter is for the family's next heir, who reads that ring by their own temperament. Saved work is kept up to the first that's refused. | Where each heir lives, and whose child they are. Saving, and two tabs at once. |
+| The ring goes down the family. | The first heir is handed the family's wedding ring, and each other the ring that the last one wore. Each chapter is for the family's next heir, who reads that ring by their own temperament. Saved work is kept up to the first that's refused. | Where each heir lives, and whose child they are. |
+| Your work is kept. | Serving a family changes no work. Giving adds one life, and taking back undoes one and keeps its work as a draft. Neither they nor a draft are saved over a chronicle that another tab has changed. No save changes another family's work or another heir's draft, but that beginning again clears its own family's. | That the page makes those saves and shows what was saved, after a reload or in another tab. Two saves within a few milliseconds can still lose one, since a browser's storage has no lock. |
 | An heir chooses only among readings that form a sentence, or finds no advice. | The chosen reading is a sentence that goes once round the ring, and there's none only if no starting place gives one. No reading scores higher. An heir never passes over one that grants their passion for one that doesn't, or one that's more welcome on some matter and no less on any. In a tie they take the one that reaches their passion sooner. | Which clauses the grammar has, how words are divided where there's a choice, each temperament's nature, and the tie-break by the alphabet. |
 | The circle has no beginning. | For a ring of any length and any words, an heir finds the same clauses wherever the stored list starts. | That the pointer is drawn at their first word. |
 | Every decision credited to the ring follows from that heir's reading. | A credited decision is what the reading's first clause on that matter advises, and that clause has a word about the matter. Each of the 15 forms points the way that it should, given what its words mean. An heir follows their nature only where the reading is silent. | What each word means. That each tale tells what was decided, and ends happily just when that was best. How the advice is said to be taken, and the totals at the end. |
 
-It's also proved that the bench's words are the ones that the heir would be given, and that a hint is accepted and goes as well as it says. That there's always a hint is only tested. So is the rest of the page's state, but for one proof, which rests on Stet's experimental model of a page: "Begin again" never acts without a yes.
+It's also proved that the bench's words are the ones that the heir would be given, and that a hint is accepted, goes as well as it says, and can't be bettered for that heir by any other work. The rest of the page's state is only tested, but for one proof, which rests on Stet's experimental model of a page: "Begin again" never acts without a yes.
 
-Two things are checked as the page runs. Saved work goes through the same refusals as new work. A wedding motto that didn't fit its band, or wasn't a sentence, would stop the page, and the tests try all four.
+Some things are checked as the page runs. Work goes through the same refusals when it's given and when it's loaded, and a saved draft that the tools couldn't have made is ignored. A wedding motto that didn't fit its band, or wasn't a sentence, would stop the page, and the tests try all four.
 
 ### The second opinions
 
@@ -42,7 +50,7 @@ No proof can say what an English word or tale means, so the tests have their own
 | plain_reader.tests | A slow reader | Every temperament's reading and decisions, on random rings of all 35 words, up to the largest band |
 | plain_game.tests | A slow game | Random chronicles, eight of which are also played through the page and read back |
 
-A known solution for each family is played through the page too, and the phone layout is tested. Nothing checks the icons or the colours, or that the phrasebook is good English.
+A known solution for each family is played through the page too, and the phone layout is tested, as is that Tab keeps the bench's controls in view. Nothing checks the icons or the colours, or that the phrasebook is good English.
 
 ## What the brief left open
 
@@ -50,6 +58,8 @@ A known solution for each family is played through the page too, and the phone l
 - A sentence is one that the page's small grammar accepts, from its 35 words. Some good English isn't in it, such as "Never fear love and gold."
 - If a reading contradicts itself, the heir obeys what comes first.
 - A temperament likes readings that agree with it, above all on its passion. In a tie it takes the one that reaches that matter sooner, and then goes by the alphabet.
+- Each heir has one draft, which "Hint" and "Clear" replace. Taking the ring back keeps the later heirs' drafts, and each is laid out again if the work before it is the same as it was.
+- All tabs show the same family and the same bench. One that has missed a change catches up at its next press, and says so.
 - An heir who marries leaves the ring to a child, wherever they've settled. Otherwise it goes back to a niece or a nephew.
 
 ## The code
@@ -63,7 +73,7 @@ It's all in site/src. proofs/ only has searches that `stet prove` saved.
 | reading, chronicle | What an heir chooses and does, and the line of heirs |
 | families, tales, story | The people, what life offers them, and the prose |
 | master, band | The hint's search, and the geometry of the drawing |
-| shop | The page's state |
+| ledger, shop | What's saved, and the page's state |
 | app, and the rest | The views |
 
 The page uses Stet's look, icons, dialogs, toasts and tooltips. It leaves out extra/undo, because the saved list of work is already the history and outlasts a reload, and extra/data_table, because the guide's short lists of definitions have nothing to sort or filter.

@@ -51,7 +51,7 @@ spec fn Ledger.keeps_others(self, before: Ledger, changed: Family) -> Bool {
   }
 }
 
-// Whether every draft is still there, but for that of one heir, whom `served` came before.
+// Whether every draft is still there, except the one for the heir who follows `served` others.
 spec fn Ledger.keeps_other_drafts(self, before: Ledger, family: Family, served: Int) -> Bool {
   every it in before.drafts {
     @drafts.has(it) or (it.family == family and it.after.size == served)

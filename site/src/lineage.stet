@@ -32,7 +32,7 @@ pub view Lineage(chronicle: Chronicle) {
       }
     </ol>
     if chronicle.chapters.last() is some(last) {
-      // A double click would otherwise undo two lives, and lose the later one's work.
+      // A double click would otherwise undo two lives.
       <button class="ghost small" on.click={if event.click_count <= 1 { shop.take_ring_back() }}>
         <Icon name={icons.undo_2}/>"Take it back from {last.life.heir.name}"
       </button>

@@ -65,8 +65,7 @@ test "two tabs that take turns lose no family's work, and show the same chronicl
   }
 }
 
-// Only the work is saved, so a change to the rules or to a family would rewrite people's
-// chronicles.
+// ledger.tests pins all four families. This shows that the page loads such a ledger.
 test "a ledger that's already saved tells the same lives" {
   tab = open_tab("/")
   tab.store(
