@@ -74,5 +74,5 @@ test "the grammar has the phrasebook's clauses and no others, each in just one f
   known = Set.of(sayings.map(saying => saying.words()))
   expect spelled.filter(clause => not known.has(clause)) == []
   expect Set.of(spelled).size == known.size and spelled.size == known.size
-  expect known.size == 2799
+  expect known.size == 4265
 }

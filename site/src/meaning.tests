@@ -51,6 +51,31 @@ test "never reverses any command" {
   }
 }
 
+// What the words advise on the matter, or none if they aren't a single clause.
+fn advice_of_one(words: [Word], matter: Matter) -> Course? {
+  some([clause]) = parse(words) else return none
+  advice_of(clause, matter)
+}
+
+test "whatever can be denied of each of two things can be denied of both, and the first decides" {
+  things = Word.all.filter(word => word.thing is not none)
+  for verb in Word.all.filter(word => word.verb is not none) {
+    for denial in [[Word.never_, verb], [verb, Word.not_]] {
+      for first in things.filter(thing => verb.can_take(thing)) {
+        for second in things {
+          both = denial[..] + [first, Word.and_, second]
+          expect (parse(both) is some([_])) == verb.can_take(second)
+          if not verb.can_take(second) { continue }
+          for matter in Matter.all {
+            alone = [first, second].filter_map(thing => advice_of_one(denial[..] + [thing], matter))
+            expect advice_of_one(both, matter) == alone.first()
+          }
+        }
+      }
+    }
+  }
+}
+
 test "a warning is never taken for encouragement" {
   expect says("love hurts") == [:refuse]
   expect says("forget love") == [:refuse]

@@ -97,6 +97,8 @@ fn verb_sayings(verb: Str, is_in_favour: Bool) -> List<Saying> {
     for (other, other_prized) in objects_of(verb) {
       second = taking_sides(is_in_favour, other_prized)
       found.push(saying("{verb} {thing} and {other}", [course, second]))
+      found.push(saying("never {verb} {thing} and {other}", [against(course), against(second)]))
+      found.push(saying("{verb} not {thing} and {other}", [against(course), against(second)]))
       found.push(saying("{verb} {thing}, not {other}", [course, against(second)]))
       found.push(saying("{verb} {thing} before {other}", [course, against(second)]))
     }

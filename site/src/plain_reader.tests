@@ -23,7 +23,7 @@ pub fn Sentence.saying_on(self, matter: Matter) -> Saying? {
 
 // The longest clause is tried first, but it only takes a "never" that follows it if it has to.
 fn sentence_of(words: [Text]) -> Sentence? {
-  sizes = [4, 3, 2, 1].filter(size => size <= words.size)
+  sizes = [5, 4, 3, 2, 1].filter(size => size <= words.size)
   for size in sizes.sorted_by(size => if words[size - 1] == "never" {
     (1 - size, 1)
   } else {
@@ -88,8 +88,8 @@ fn word_spelled(text: Str) -> Word {
   Word.all.first_where(word => word.text == text) else panic("there's no such word")
 }
 
-// The clauses of one word, of two, of three and of four.
-const clauses_by_size: List<List<List<Word>>> = [1, 2, 3, 4].map(size => {
+// The clauses of one word, of two, and so on up to five.
+const clauses_by_size: List<List<List<Word>>> = [1, 2, 3, 4, 5].map(size => {
   clauses = sayings.map(saying => saying.words().words().list().map(text => word_spelled(text)))
   clauses.filter(clause => clause.size == size)
 })
@@ -105,7 +105,7 @@ pub fn random_circle(edit rng: Rng) -> List<Word> {
     words: List<Word> = match rng.below(10) {
       0 => [any_of(edit rng, Word.all)]
       1 => [any_of(edit rng, [Word.and_, :but, :never_]), any_of(edit rng, clauses_by_size[0])[0]]
-      else => any_of(edit rng, clauses_by_size[rng.below(4)])
+      else => any_of(edit rng, clauses_by_size[rng.below(5)])
     }
 
     if words.any(word => word.width() > widest) { continue }
