@@ -16,10 +16,9 @@ It's written in Stet, whose pages are experimental, and it has only been tried i
 
 ## Questions for the owner
 
-1. **Should the grammar have "Never leave home and family"?** It has no denial of two things at once. So if you add "and family" after the Ashdowns' "never leave home", Jasper reads "love never; leave home and family", and the plain reading isn't among his choices. Adding it would change what some saved chronicles say, and the four solutions would need checking.
-2. **Should a saved chronicle outlast a change to the rules?** Only the work is saved, so a new size, meaning or form would silently rewrite or shorten it. A test pins one finished chronicle for each family, and can't speak for the rest. The alternative is to save the text too, or to keep the old rules.
-3. **Should the page say when it can't read what's saved?** That takes an edit by hand, or another version of the page. Today all four families show as not begun, and the next save moves the text to the key "ledger.unread". Work that's readable but refused is hidden, and is erased when that family's ring is next given or taken back.
-4. **Should spare gold be engraved later?** Today only newly added gold can be, which is how the brief words it.
+1. **Should a saved chronicle outlast a change to the rules?** Only the work is saved, so a new size, meaning or form would silently rewrite or shorten it. A test pins one finished chronicle for each family, and can't speak for the rest. The alternative is to save the text too, or to keep the old rules.
+2. **Should the page say when it can't read what's saved?** That takes an edit by hand, or another version of the page. Today all four families show as not begun, and the next save moves the text to the key "ledger.unread". Work that's readable but refused is hidden, and is erased when that family's ring is next given or taken back.
+3. **Should spare gold be engraved later?** Today only newly added gold can be, which is how the brief words it.
 
 ## The rules it keeps
 
@@ -33,7 +32,7 @@ The proofs are about calls that return. They stop at the values: none covers the
 | Your work is kept. | Serving a family changes no work. Giving adds one life, and taking back undoes one and keeps its work as a draft. None of those, and no draft, is saved over a chronicle that another tab has changed. No save changes another family's work or another heir's draft, but that beginning again clears its own family's. | That the page makes those saves and shows what was saved, after a reload or in another tab. Two saves within a few milliseconds can still lose one, since a browser's storage has no lock. |
 | An heir chooses only among readings that form a sentence, or finds no advice. | The chosen reading is a sentence that goes once round the ring, and there's none only if no starting place gives one. No reading scores higher. An heir never passes over one that grants their passion for one that doesn't, or one that's more welcome on some matter and no less on any. In a tie they take the one that reaches their passion sooner. | Which clauses the grammar has, how words are divided where there's a choice, each temperament's nature, and the tie-break by the alphabet. |
 | The circle has no beginning. | For a ring of any length and any words, an heir finds the same clauses wherever the stored list starts. | That the pointer is drawn at their first word. |
-| Every decision credited to the ring follows from that heir's reading. | A credited decision is what the reading's first clause on that matter advises, and that clause has a word about the matter. Each of the 15 forms points the way that it should, given what its words mean. An heir follows their nature only where the reading is silent. | What each word means. That each tale tells what was decided, and ends happily just when that was best. How the advice is said to be taken, and the totals at the end. |
+| Every decision credited to the ring follows from that heir's reading. | A credited decision is what the reading's first clause on that matter advises, and that clause has a word about the matter. Each of the 17 forms points the way that it should, given what its words mean. An heir follows their nature only where the reading is silent. | What each word means. That each tale tells what was decided, and ends happily just when that was best. How the advice is said to be taken, and the totals at the end. |
 
 It's also proved that the bench's words are the ones that the heir would be given, and that a hint is accepted, goes as well as it says, and can't be bettered for that heir by any other work. The rest of the page's state is only tested, but for one proof, which rests on Stet's experimental model of a page: "Begin again" never acts without a yes.
 
@@ -45,7 +44,7 @@ No proof can say what an English word or tale means, so the tests have their own
 
 | File | What it has | What's compared with it |
 |-|-|-|
-| phrasebook.tests | All 2,799 clauses, and what each advises | The grammar and the meanings, in every case |
+| phrasebook.tests | All 4,265 clauses, and what each advises | The grammar and the meanings, in every case |
 | tales.tests, story.tests | Notes on all 72 outcomes, and on each way to take advice | The prose, in every case |
 | plain_reader.tests | A slow reader | Every temperament's reading and decisions, on random rings of all 35 words, up to the largest band |
 | plain_game.tests | A slow game | Random chronicles, eight of which are also played through the page and read back |
@@ -55,7 +54,9 @@ A known solution for each family is played through the page too, and the phone l
 ## What the brief left open
 
 - A letter takes 1 mm, and so does the star after each word. You may cut more than you need to, or leave new gold bare, but must change at least one word. Bare gold can't be engraved later. The drawing spreads it evenly between the words.
-- A sentence is one that the page's small grammar accepts, from its 35 words. Some good English isn't in it, such as "Never fear love and gold."
+- A sentence is one that the page's small grammar accepts, from its 35 words.
+- Two things can be denied at once, as in "Never leave home and family" and "Fear not love and gold". That's one clause, which advises on each thing as it would on that thing alone, and the first decides if both are about one matter. The verb must be able to take both, and takes the second whenever the rest is still a sentence.
+- The grammar still lacks some good English: a "never" that follows two things ("Leave home and family never"), a denied comparison ("Never seek luck before gold"), three things after one verb, and two things before a verdict such as "fades".
 - If a reading contradicts itself, the heir obeys what comes first.
 - A temperament likes readings that agree with it, above all on its passion. In a tie it takes the one that reaches that matter sooner, and then goes by the alphabet.
 - Each heir has one draft, which "Hint" and "Clear" replace. Taking the ring back keeps the later heirs' drafts, and each is laid out again if the work before it is the same as it was.

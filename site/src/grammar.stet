@@ -7,23 +7,25 @@ import ./words { Word }
 pub type Slot = deed | verb | thing | rival | verdict | never_ | not_ | and_ | before
 
 // Where words could be divided in several ways, the earlier form wins. So a verb takes an object if
-// it can, and "never" belongs to what follows it if it can.
-pub table Form  | slots: List<Slot>                | is_denial: Bool {
-  both          | [:verb, :thing, :and_, :thing]   | false
-  contrast      | [:verb, :thing, :not_, :rival]   | false
-  preference    | [:verb, :thing, :before, :rival] | false
-  ranking       | [:thing, :before, :rival]        | false
-  proverb       | [:thing, :verdict]               | false
-  proverb_never | [:thing, :never_, :verdict]      | true
-  proverb_not   | [:thing, :verdict, :not_]        | true
-  order         | [:verb, :thing]                  | false
-  never_order   | [:never_, :verb, :thing]         | true
-  order_not     | [:verb, :not_, :thing]           | true
-  order_never   | [:verb, :thing, :never_]         | true
-  deed          | [:deed]                          | false
-  never_deed    | [:never_, :deed]                 | true
-  deed_not      | [:deed, :not_]                   | true
-  deed_never    | [:deed, :never_]                 | true
+// it can, and a second if it can, and "never" belongs to what follows it if it can.
+pub table Form  | slots: List<Slot>                       | is_denial: Bool {
+  both          | [:verb, :thing, :and_, :thing]          | false
+  never_both    | [:never_, :verb, :thing, :and_, :thing] | true
+  both_not      | [:verb, :not_, :thing, :and_, :thing]   | true
+  contrast      | [:verb, :thing, :not_, :rival]          | false
+  preference    | [:verb, :thing, :before, :rival]        | false
+  ranking       | [:thing, :before, :rival]               | false
+  proverb       | [:thing, :verdict]                      | false
+  proverb_never | [:thing, :never_, :verdict]             | true
+  proverb_not   | [:thing, :verdict, :not_]               | true
+  order         | [:verb, :thing]                         | false
+  never_order   | [:never_, :verb, :thing]                | true
+  order_not     | [:verb, :not_, :thing]                  | true
+  order_never   | [:verb, :thing, :never_]                | true
+  deed          | [:deed]                                 | false
+  never_deed    | [:never_, :deed]                        | true
+  deed_not      | [:deed, :not_]                          | true
+  deed_never    | [:deed, :never_]                        | true
 }
 
 fn Slot.admits(self, word: Word) -> Bool {

@@ -5,7 +5,8 @@ fn sentence(motto: Str) -> Text? { parse(words_of(motto)).map(clauses => punctua
 
 test "each form makes a sentence by itself" {
   examples: List<Text> = [
-    "keep love and gold", "seek love not gold", "trust luck before thrift", "home before travel",
+    "keep love and gold", "never leave home and family", "fear not love and gold",
+    "seek love not gold", "trust luck before thrift", "home before travel",
     "gold fades", "love never lies", "romance lasts not", "leave home", "never trust luck",
     "fear not solitude", "spend gold never", "wander", "never marry", "gamble not", "wait never",
   ]
@@ -26,6 +27,14 @@ test "a verb takes an object if it can, and gives it up if the rest needs it" {
   expect sentence("leave love hurts") == "Leave; love hurts."
   expect sentence("spend love") == "Spend; love."
   expect sentence("go travel") == "Go; travel."
+}
+
+test "a denial takes a second thing if it can, and gives it up if the rest needs it" {
+  expect sentence("never fear gold and love wander") == "Never fear gold and love; wander."
+  expect sentence("never fear gold and love hurts") == "Never fear gold, and love hurts."
+  expect sentence("fear not gold and love travel") == "Fear not gold and love; travel."
+  expect sentence("fear not gold and love home") == "Fear not gold, and love home."
+  expect sentence("go not home and travel") == "Go not home, and travel."
 }
 
 test "never belongs to what follows it if it can" {
@@ -53,6 +62,11 @@ test "these aren't sentences" {
       "keep love hurts",
       "fades",
       "love before",
+      "leave home and family never",
+      "never leave home and family and gold",
+      "never seek luck before gold",
+      "never seek luck not gold",
+      "gold and luck fades",
     )
   ) is none
 }

@@ -9,6 +9,7 @@ import ./words { Course, Matter, Word, words_of }
 const examples: List<Text> = [
   "wander", "keep gold", "fear love", "gold fades", "never leave home", "love never lies",
   "seek luck not love", "home before gold", "shun gold and home", "marry not but travel",
+  "never leave home and family", "fear not love and gold",
 ]
 
 fn listed(words: [Word]) -> Text { words.map(word => word.text).join(", ") }

@@ -5,8 +5,10 @@ test "the guide says what its examples and the words mean" with test_tabs {
   tab.click("How it works")
   expect tab.texts(css(".examples dd")) == [
     "leave home", "save", "stay single", "spend", "stay home", "marry", "stay single, spend",
-    "spend, stay home", "spend, leave home", "stay single, leave home",
+    "spend, stay home", "spend, leave home", "stay single, leave home", "stay home", "marry, save",
   ]
+  expect tab.texts(css(".examples dt"))[10..]
+    == ["Never leave home and family.", "Fear not love and gold."]
   expect tab.texts(css(".glossary dd")) == [
     "love, marry, romance",
     "wait, solitude",

@@ -38,7 +38,10 @@ test "he finds some work, whatever was done before" (family: Family, seed: u64, 
 
 test "he doesn't blame an earlier resizing for a ring that can still go wholly well" {
   (works, better) = each(
-    ([Work.cut(4, 1), :engrave(0, [:romance, :but]), :cut(7, 2)], Work.engrave(0, [:and_])),
+    (
+      [Work.cut(0, 1), :engrave(2, [:shun, :thrift]), :cut(0, 2)],
+      Work.engrave(0, [:not_, :gold, :and_]),
+    ),
     (
       [Work.cut(0, 2), :engrave(0, [:family, :fear]), :cut(5, 2)],
       Work.engrave(2, [:romance, :not_]),

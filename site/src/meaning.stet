@@ -31,6 +31,10 @@ spec fn urged_by(clause: Clause) -> (Course?, Course?) {
   words = clause.words
   match clause.form {
     :both => (judged(words[0].verb, words[1]), judged(words[0].verb, words[3]))
+    :never_both =>
+      (reversed(judged(words[1].verb, words[2])), reversed(judged(words[1].verb, words[4])))
+    :both_not =>
+      (reversed(judged(words[0].verb, words[2])), reversed(judged(words[0].verb, words[4])))
     :contrast | :preference =>
       (judged(words[0].verb, words[1]), reversed(judged(words[0].verb, words[3])))
     :ranking => (words[0].thing, reversed(words[2].thing))
