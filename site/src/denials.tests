@@ -28,6 +28,8 @@ test "“never leave home and family” keeps Jasper at home" {
 
   tab.click("Give it to Jasper")
   expect text_of(tab, ".telling .verdict") == "well / well / well"
+  expect text_of(tab, ".telling .resizing")
+    .ends_with(" Though he is lavish, every reading tells him to save. He starts at “keep”.")
 }
 
 test "work that was saved before the grammar could deny two things is read by today's" {
@@ -40,6 +42,8 @@ test "work that was saved before the grammar could deny two things is read by to
   expect tab.texts(css(".book blockquote"))
     == ["Never leave home; keep gold; love.", "Keep gold; love; never leave home and family."]
   expect tab.count(css(".entry:last-child .passage.well")) == 3
+  expect text_of(tab, ".entry:last-child .resizing")
+    .ends_with(" Though he is lavish, every reading tells him to save. He starts at “keep”.")
   expect engraved_words(tab) == "keep gold love never leave home and family"
   expect text_of(tab, ".sawn").replace(" ", "") == "LOVE"
 }

@@ -25,7 +25,7 @@ test "new words go in at the joint that's chosen, and move with it" {
 
   tab.click("Give it to Jasper")
   expect text_of(tab, ".telling .resizing")
-    == "The ring is let out from 36 mm to 48 mm, and gains “never but”. Being lavish, he starts at “leave”."
+    == "The ring is let out from 36 mm to 48 mm, and gains “never but”. Though he is lavish, every reading tells him to save. He starts at “leave”."
   expect tab.count(css(".dial .gold-2")) == 2 and tab.count(css(".dial .gold-0")) == 6
 }
 

@@ -32,7 +32,8 @@ test "only a tale about leaving home has a destination" {
 test "an episode quotes the clause that decided it" {
   chapter = Chronicle(:ashdown, [:cut(2, 1)]).chapters[0]
   expect resizing_story(chapter) == "The ring is taken in from 42 mm to 36 mm, and loses “never”."
-  expect reading_story(chapter.life) == "Being timid, she starts at “leave”."
+  expect reading_story(chapter.life)
+    == "Though she is timid, every reading tells her to leave home. She starts at “leave”."
   expect episode_in(chapter.life, :home, "Rye") == Episode {
     offer: "There is fever in Rye, and a cousin writes of a spare room in Edinburgh.",
     reason: "“Leave home,” says the ring, against all her instincts.",
@@ -129,7 +130,7 @@ test "the copy of a chronicle tells each life as it was lived" {
     == [
       "The Chronicle of the Ashdowns",
       "1790. Tom Ashdown marries Hester at Rye, with a ring that has these words inside it: “Trust love; never leave home; keep gold.” The goldsmith forgets to mark where they begin.",
-      "1818. Ada, daughter of Hester and Tom. The ring is taken in from 42 mm to 36 mm, and loses “never”. Being timid, she starts at “leave”.",
+      "1818. Ada, daughter of Hester and Tom. The ring is taken in from 42 mm to 36 mm, and loses “never”. Though she is timid, every reading tells her to leave home. She starts at “leave”.",
       "“Leave home; keep gold; trust love.”",
       "A ferryman with a leaking boat and a sweet temper asks for her hand. “Trust love,” says the ring, to her great alarm. She marries him, and they laugh at the same four jokes for fifty years.",
       "A gentleman is selling shares in a canal that will run uphill. “Keep gold,” says the ring, which is just what she thought. She keeps her purse shut, and is the only one in her pew with coal that winter.",

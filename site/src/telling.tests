@@ -17,6 +17,7 @@ test "the heir wears the resized ring, and lives as was forecast" {
   tab.click("Give it to Ada")
 
   expect engraved_words(tab) == "love never leave home keep gold"
+  expect text_of(tab, ".resizing").ends_with(" Being timid, she starts at “never”.")
   expect text_of(tab, "blockquote") == "Never leave home; keep gold; love."
   expect tab.texts(css(".reason")) == [
     "“Love,” says the ring, to her great alarm.",
@@ -26,6 +27,15 @@ test "the heir wears the resized ring, and lives as was forecast" {
   expect text_of(tab, ".verdict") == "well / well / ill"
   expect tab.texts(css(".outcome"))[2].starts_with("She stays, catches the fever")
   expect tab.attribute(css(".lineage .luck"), "aria-label") == "2 of 3 go well"
+}
+
+test "Ada's timidity isn't said to choose the advice that she dreads" {
+  tab = open_tab("/")
+  for step in ["Cut never, word 3", "Give it to Ada"] { tab.click(step) }
+  expect text_of(tab, ".resizing")
+    == "The ring is taken in from 42 mm to 36 mm, and loses “never”. Though she is timid, every reading tells her to leave home. She starts at “leave”."
+  expect text_of(tab, "blockquote") == "Leave home; keep gold; trust love."
+  expect text_of(tab, ".verdict") == "well / well / well"
 }
 
 test "a life goes into the book once, when the ring is passed on" {
