@@ -2,23 +2,14 @@
 // life as it's told, and then the book.
 import test_tabs { BrowserTab, css, open_tab }
 import ./families { Family }
-import ./phrasebook { matter_of }
+import ./phrasebook { doing, matter_of }
 import ./plain_game { Turn, random_game, spelled }
 import ./plain_reader { nature_of, sentences_round }
 import ./steps { do_work, engraved_words, text_of }
 import ./tales { tale_for }
-import ./words { Course }
+import ./words { Matter }
 
 with test_tabs
-
-table doing(course: Course) -> Str {
-  :marry  => "marry"
-  :refuse => "stay single"
-  :spend  => "spend"
-  :save   => "save"
-  :leave  => "leave home"
-  :stay   => "stay home"
-}
 
 fn advice(turn: Turn) -> Text {
   turn.sentence.map(it => it.printed()) else "No advice at all."

@@ -40,6 +40,16 @@ pub table matter_of(course: Course) -> Matter {
   :leave or :stay   => :home
 }
 
+// What the page calls each course.
+pub table doing(course: Course) -> Str {
+  :marry  => "marry"
+  :refuse => "stay single"
+  :spend  => "spend"
+  :save   => "save"
+  :leave  => "leave home"
+  :stay   => "stay home"
+}
+
 pub fn against(course: Course) -> Course {
   Course.all.first_where(other => other != course and matter_of(other) == matter_of(course))
     else panic("every matter has two courses")

@@ -2,6 +2,8 @@
 import ./chronicle { Chapter, Chronicle, Life }
 import ./families { Family, Heir, wedding_year }
 import ./grammar { capitalized, parse, punctuated }
+import ./meaning { counsel_on }
+import ./reading { readings_of }
 import ./ring { round_from }
 import ./tales { Tale, tale_for }
 import ./words { Matter, Word, words_of }
@@ -61,6 +63,14 @@ pub fn resizing_story(chapter: Chapter) -> Text {
 }
 
 pub fn reading_story(life: Life) -> Text {
+  // The story begins with "Though" just when every reading goes against the heir's passion.
+  spec passion = life.heir.temperament.passion
+  claim if life.reading is not none {
+    result.starts_with("Though ") == every reading in readings_of(life.circle) {
+      counsel_on(reading.clauses, passion.matter)?.course == passion.opposite()
+    }
+  }
+
   if life.reading is some(reading) {
     "Being {life.heir.temperament.name}, {life.heir.they()} starts at {quoted([life.circle[reading.start]])}."
   } else {

@@ -1,5 +1,6 @@
-import ./phrasebook { matter_of }
-import ./plain_reader { nature_of }
+import random
+import ./phrasebook { against, doing, matter_of }
+import ./plain_reader { nature_of, random_circle, sentence_chosen, sentences_round }
 import ./ring { Ring }
 import ./solutions { solution }
 import ./words { Course }
@@ -99,6 +100,45 @@ test "the chronicle says truly how each heir took each piece of advice, or that 
       }
     }
   }
+}
+
+// Why the heir starts where they do, going by all of the plain reader's sentences.
+fn expect_true_reading_story(heir: Heir, circle: [Word]) {
+  chosen = sentence_chosen(heir.temperament, circle) else return
+  start = chosen.sayings[0].words().cut(' ').0
+  dreaded = against(nature_of(heir.temperament)[0])
+  matter = matter_of(dreaded)
+  is_cornered =
+    sentences_round(circle).all(it => it.saying_on(matter)?.advice_on(matter) == dreaded)
+  (they, them, opening) = if heir.generation is 1 | 3 | 5 {
+    ("she", "her", "She")
+  } else {
+    ("he", "him", "He")
+  }
+
+  nature = heir.temperament.name
+  expect reading_story(Life(heir, Ring(56, circle).inscription))
+    == if is_cornered {
+      "Though {they} is {nature}, every reading tells {them} to {doing(dreaded)}. {opening} starts at “{start}”."
+    } else {
+      "Being {nature}, {they} starts at “{start}”."
+    }
+}
+
+test "the story says truly why each heir starts where they do, whatever they're advised" {
+  (advice, _, _) = reception(each(Course.all))
+  for heir in Family.all.flat_map(family => family.heirs()) {
+    expect_true_reading_story(heir, words_of(advice.lower_ascii()))
+  }
+}
+
+test "the story says that every reading tells them just when every reading does" (
+  family: Family,
+  seed: u64,
+) {
+  var rng = random.new(seed)
+  circle = random_circle(edit rng)
+  for heir in family.heirs() { expect_true_reading_story(heir, circle) }
 }
 
 test "a plain band loses no words when it's taken in" {
