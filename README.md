@@ -22,7 +22,7 @@ It's written in Stet, whose pages are experimental, and it has only been tried i
 
 ## The rules it keeps
 
-The proofs are about calls that return. They stop at the values: none covers the prose or what the page draws.
+The proofs are about calls that return. They stop at the values: none covers what the page draws, and just one the prose.
 
 | Rule | Proved | Only tested |
 |-|-|-|
@@ -33,6 +33,7 @@ The proofs are about calls that return. They stop at the values: none covers the
 | An heir chooses only among readings that form a sentence, or finds no advice. | The chosen reading is a sentence that goes once round the ring, and there's none only if no starting place gives one. No reading scores higher. An heir never passes over one that grants their passion for one that doesn't, or one that's more welcome on some matter and no less on any. In a tie they take the one that reaches their passion sooner. | Which clauses the grammar has, how words are divided where there's a choice, each temperament's nature, and the tie-break by the alphabet. |
 | The circle has no beginning. | For a ring of any length and any words, an heir finds the same clauses wherever the stored list starts. | That the pointer is drawn at their first word. |
 | Every decision credited to the ring follows from that heir's reading. | A credited decision is what the reading's first clause on that matter advises, and that clause has a word about the matter. Each of the 17 forms points the way that it should, given what its words mean. An heir follows their nature only where the reading is silent. | What each word means. That each tale tells what was decided, and ends happily just when that was best. How the advice is said to be taken, and the totals at the end. |
+| The story says that every reading tells an heir to do something only when every reading does. | For an heir who finds advice, the story of their reading begins with "Though" just when every reading of the ring goes against their passion. | The rest of the sentence, including the course that it names, and that the page and the copy have it. |
 
 It's also proved that the bench's words are the ones that the heir would be given, and that a hint is accepted, goes as well as it says, and can't be bettered for that heir by any other work. The rest of the page's state is only tested, but for one proof, which rests on Stet's experimental model of a page: "Begin again" never acts without a yes.
 
@@ -59,6 +60,7 @@ A known solution for each family is played through the page too, and the phone l
 - The grammar still lacks some good English: a "never" that follows two things ("Leave home and family never"), a denied comparison ("Never seek luck before gold"), three things after one verb, and two things before a verdict such as "fades".
 - If a reading contradicts itself, the heir obeys what comes first.
 - A temperament likes readings that agree with it, above all on its passion. In a tie it takes the one that reaches that matter sooner, and then goes by the alphabet.
+- Where an heir's reading goes against their passion, the story says so: "Though she is timid, every reading tells her to leave home. She starts at “leave”." If it agrees or is silent, the story is "Being timid, she starts at…".
 - Each heir has one draft, which "Hint" and "Clear" replace. Taking the ring back keeps the later heirs' drafts, and each is laid out again if the work before it is the same as it was.
 - All tabs show the same family and the same bench. One that has missed a change catches up at its next save, and says so if it had to ignore the press.
 - An heir who marries leaves the ring to a child, wherever they've settled. Otherwise it goes back to a niece or a nephew.

@@ -47,6 +47,10 @@ pub fn Heir.they(self) -> Text {
   if @is_woman() { "she" } else { "he" }
 }
 
+pub fn Heir.them(self) -> Text {
+  if @is_woman() { "her" } else { "him" }
+}
+
 pub fn Heir.their(self) -> Text {
   if @is_woman() { "her" } else { "his" }
 }

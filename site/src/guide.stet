@@ -2,8 +2,9 @@
 // guide can't drift away from them.
 import widgets/dialog
 import ./grammar { parse, punctuated }
-import ./heir_view { MatterIcon, phrase_for }
+import ./heir_view { MatterIcon }
 import ./meaning { counsel_on }
+import ./story { phrase_for }
 import ./words { Course, Matter, Word, words_of }
 
 const examples: List<Text> = [

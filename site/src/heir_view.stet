@@ -4,17 +4,8 @@ import ./cameo { Cameo }
 import ./chronicle { Life }
 import ./families { Heir }
 import ./grammar { capitalized }
-import ./story { Origin, offer_to }
-import ./words { Course, Matter }
-
-pub table phrase_for(course: Course) -> Str {
-  :marry  => "marry"
-  :refuse => "stay single"
-  :spend  => "spend"
-  :save   => "save"
-  :leave  => "leave home"
-  :stay   => "stay home"
-}
+import ./story { Origin, offer_to, phrase_for }
+import ./words { Matter }
 
 pub view MatterIcon(matter: Matter) {
   match matter {

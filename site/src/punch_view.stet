@@ -3,9 +3,9 @@ import icons { Icon }
 import ./band { Band, point }
 import ./band_view { rim }
 import ./draft { Draft }
-import ./heir_view { phrase_for }
 import ./ring { Ring }
 import ./shop
+import ./story { phrase_for }
 import ./words { Attitude, Word }
 
 // A button at each joint where the new gold could go.

@@ -6,7 +6,7 @@ import ./meaning { counsel_on }
 import ./reading { readings_of }
 import ./ring { round_from }
 import ./tales { Tale, tale_for }
-import ./words { Matter, Word, words_of }
+import ./words { Course, Matter, Word, words_of }
 
 fn tale_of(heir: Heir, matter: Matter) -> Tale {
   tale_for(heir.generation, heir.best_course(matter))
@@ -62,20 +62,35 @@ pub fn resizing_story(chapter: Chapter) -> Text {
   }
 }
 
+pub table phrase_for(course: Course) -> Str {
+  :marry  => "marry"
+  :refuse => "stay single"
+  :spend  => "spend"
+  :save   => "save"
+  :leave  => "leave home"
+  :stay   => "stay home"
+}
+
 pub fn reading_story(life: Life) -> Text {
   // The story begins with "Though" just when every reading goes against the heir's passion.
-  spec passion = life.heir.temperament.passion
+  spec dreaded = life.heir.temperament.passion.opposite()
   claim if life.reading is not none {
     result.starts_with("Though ") == every reading in readings_of(life.circle) {
-      counsel_on(reading.clauses, passion.matter)?.course == passion.opposite()
+      counsel_on(reading.clauses, dreaded.matter)?.course == dreaded
     }
   }
 
-  if life.reading is some(reading) {
-    "Being {life.heir.temperament.name}, {life.heir.they()} starts at {quoted([life.circle[reading.start]])}."
-  } else {
-    "{life.heir.name} turns it round and round, and finds no advice at all."
-  }
+  (heir, temperament) = (life.heir, life.heir.temperament)
+  reading =
+    life.reading else return "{heir.name} turns it round and round, and finds no advice at all."
+
+  (they, start) = (heir.they(), quoted([life.circle[reading.start]]))
+  course = life.decision(temperament.passion.matter).course
+  if course == temperament.passion { return "Being {temperament.name}, {they} starts at {start}." }
+
+  // An heir only takes a reading that goes against their passion if they have no other kind.
+  "Though {they} is {temperament.name}, every reading tells {heir.them()} to {phrase_for(course)}. "
+    + "{capitalized(they)} starts at {start}."
 }
 
 pub fn offer_to(heir: Heir, matter: Matter, town: Str) -> Text {
