@@ -1,6 +1,6 @@
 import json
 import random
-import test_tabs { BrowserTab, css, open_tab }
+import test_tabs { BrowserTab, css, open_blank_tab, open_tab, role }
 import ./plain_game { random_game }
 import ./solutions { solution }
 import ./steps { do_work, engraved_words, play, text_of }
@@ -234,4 +234,30 @@ test "beginning again clears the family's drafts too" {
   expect tab.is_disabled("Clear")
   play(tab, :ashdown, [:cut(2, 1)])
   expect tab.is_disabled("Clear")
+}
+
+const unreadable_ledger = `{"works":{"ashdown":[{"cut":[2,1]},{"engrave":[0,["banana"]]}]}}`
+
+const unreadable_notice =
+  "Your saved work couldn’t be read, and hasn’t been erased. You can play on."
+
+fn open_with(ledger: Str) -> BrowserTab {
+  tab = open_blank_tab()
+  tab.store(:local, "ledger", ledger)
+  tab.visit("/")
+  tab
+}
+
+fn notices(tab: BrowserTab) -> List<Text> { tab.texts(role(:alert)) }
+
+test "saved work that can't be read gets a notice, and is set aside at the next save" {
+  tab = open_with(unreadable_ledger)
+  expect text_of(tab, ".bench .heir h2") == "Ada the Timid"
+  expect notices(tab) == [unreadable_notice]
+  tab.reload()
+  expect notices(tab) == [unreadable_notice]
+
+  tab.click("Cut never, word 3")
+  expect notices(tab) == []
+  expect tab.stored(:local, "ledger.unread") == unreadable_ledger
 }
