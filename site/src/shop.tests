@@ -1,6 +1,6 @@
 import json
 import random
-import test_tabs { BrowserTab, css, open_blank_tab, open_tab, role }
+import test_tabs { BrowserTab, css, open_blank_tab, open_tab, role, wait }
 import ./plain_game { random_game }
 import ./solutions { solution }
 import ./steps { do_work, engraved_words, play, text_of }
@@ -260,4 +260,48 @@ test "saved work that can't be read gets a notice, and is set aside at the next 
   tab.click("Cut never, word 3")
   expect notices(tab) == []
   expect tab.stored(:local, "ledger.unread") == unreadable_ledger
+}
+
+test "whatever can't be read, every tab says so until something is saved, and the text is kept" {
+  set_time_limit(120s)
+  text = each("", "null", `{"works":{"ashdown":[{"cut":[2,`, `{"family":"smith"}`, `{"drafts":[3]}`)
+  (tab, other) = (open_with(text), open_tab("/"))
+
+  // None of this saves anything.
+  for step in ["How it works", "Close", "Families", "Serve the Ashdowns", "Turn the ring left"] {
+    tab.click(step)
+  }
+
+  wait(1m)
+  expect notices(tab) == [unreadable_notice] and notices(other) == [unreadable_notice]
+  expect tab.stored(:local, "ledger") == text
+
+  for step in each(["Cut gold, word 7"][..], ["Hint"][..], ["Families", "Serve the Quills"][..]) {
+    tab.click(step)
+  }
+
+  expect notices(tab) == [] and notices(other) == []
+  tab.reload()
+  expect notices(tab) == [] and tab.stored(:local, "ledger.unread") == text
+}
+
+test "a ledger that becomes unreadable while the page is open gets the notice too" {
+  tab = open_tab("/")
+  play(tab, :ashdown, [:cut(2, 1)])
+  tab.store(:local, "ledger", unreadable_ledger)
+  expect notices(tab) == [unreadable_notice]
+}
+
+test "a save that fails leaves the unread text where it was, and the notice with it" {
+  tab = open_with(unreadable_ledger)
+  tab.set_storage_full(true)
+  tab.click("Cut never, word 3")
+  expect tab.stored(:local, "ledger") == unreadable_ledger
+  expect notices(tab).has(unreadable_notice) and not tab.is_disabled("Give it to Ada")
+}
+
+test "a first visit has no notice, and nor has a ledger that can be read, even if its work is refused" {
+  expect notices(open_tab("/")) == []
+  text = each("\{}", `{"works":{"quill":[{"cut":[4,2]}]}}`, `{"works":{"ashdown":[{"cut":[9,9]}]}}`)
+  expect notices(open_with(text)) == []
 }
