@@ -17,8 +17,7 @@ It's written in Stet, whose pages are experimental, and it has only been tried i
 ## Questions for the owner
 
 1. **Should a saved chronicle outlast a change to the rules?** Only the work is saved, so a new size, meaning or form would silently rewrite or shorten it. A test pins one finished chronicle for each family, and can't speak for the rest. The alternative is to save the text too, or to keep the old rules.
-2. **Should the page say when it can't read what's saved?** That takes an edit by hand, or another version of the page. Today all four families show as not begun, and the next save moves the text to the key "ledger.unread". Work that's readable but refused is hidden, and is erased when that family's ring is next given or taken back.
-3. **Should spare gold be engraved later?** Today only newly added gold can be, which is how the brief words it.
+2. **Should spare gold be engraved later?** Today only newly added gold can be, which is how the brief words it.
 
 ## The rules it keeps
 
@@ -29,7 +28,7 @@ The proofs are about calls that return. They stop at the values: none covers wha
 | The inscription always fits the band. | No ring's words are longer than its band, new words fit in the added gold, and each heir's ring is their size. Work is accepted just when it's of the right kind, changes a word and fits, though a plain band can be taken in as it is. Whatever was done before, the next heir's ring can be made. | A word's width, and that its letters are drawn on its own piece of gold. |
 | Surviving words keep their circular order. | A cut removes one unbroken stretch and an engraving adds words at one joint. The rest follow on as they did. A touch marks no word for the saw but its own, and just the unmarked words are kept. | That a press lands on the word under it, and that no two engravings on a ring are taken for each other. |
 | The ring goes down the family. | The first heir is handed the family's wedding ring, and each other the ring that the last one wore. Each chapter is for the family's next heir, who reads that ring by their own temperament. Saved work is kept up to the first that's refused. | Where each heir lives, and whose child they are. |
-| Your work is kept. | Serving a family changes no work. Giving adds one life, and taking back undoes one and keeps its work as a draft. None of those, and no draft, is saved over a chronicle that another tab has changed. No save changes another family's work or another heir's draft, but that beginning again clears its own family's. | That the page makes those saves and shows what was saved, after a reload or in another tab. Two saves within a few milliseconds can still lose one, since a browser's storage has no lock. |
+| Your work is kept. | Serving a family changes no work. Giving adds one life, and taking back undoes one and keeps its work as a draft. None of those, and no draft, is saved over a chronicle that another tab has changed. No save changes another family's work or another heir's draft, but that beginning again clears its own family's. | That the page makes those saves and shows what was saved, after a reload or in another tab. That a ledger which can't be read gets a notice and is set aside. Two saves within a few milliseconds can still lose one, since a browser's storage has no lock. |
 | An heir chooses only among readings that form a sentence, or finds no advice. | The chosen reading is a sentence that goes once round the ring, and there's none only if no starting place gives one. No reading scores higher. An heir never passes over one that grants their passion for one that doesn't, or one that's more welcome on some matter and no less on any. In a tie they take the one that reaches their passion sooner. | Which clauses the grammar has, how words are divided where there's a choice, each temperament's nature, and the tie-break by the alphabet. |
 | The circle has no beginning. | For a ring of any length and any words, an heir finds the same clauses wherever the stored list starts. | That the pointer is drawn at their first word. |
 | Every decision credited to the ring follows from that heir's reading. | A credited decision is what the reading's first clause on that matter advises, and that clause has a word about the matter. Each of the 17 forms points the way that it should, given what its words mean. An heir follows their nature only where the reading is silent. | What each word means. That each tale tells what was decided, and ends happily just when that was best. How the advice is said to be taken, and the totals at the end. |
@@ -62,6 +61,8 @@ A known solution for each family is played through the page too, and the phone l
 - A temperament likes readings that agree with it, above all on its passion. In a tie it takes the one that reaches that matter sooner, and then goes by the alphabet.
 - Where an heir's reading goes against their passion, the story says so: "Though she is timid, every reading tells her to leave home. She starts at “leave”." If it agrees or is silent, the story is "Being timid, she starts at…".
 - Each heir has one draft, which "Hint" and "Clear" replace. Taking the ring back keeps the later heirs' drafts, and each is laid out again if the work before it is the same as it was.
+- If the ledger can't be read, the families show as not begun, and a notice says that the saved work couldn't be read and hasn't been erased. You can play on. The notice stays until the next save, which moves the unread text to the key "ledger.unread".
+- Saved work that can be read but is refused gets no notice. It's hidden, and is erased when that family's ring is next given or taken back.
 - All tabs show the same family and the same bench. One that has missed a change catches up at its next save, and says so if it had to ignore the press.
 - An heir who marries leaves the ring to a child, wherever they've settled. Otherwise it goes back to a niece or a nephew.
 

@@ -4,6 +4,8 @@
 .masthead h1 { margin: 0; color: var(--bright); font-size: 1.8rem; font-weight: 400; letter-spacing: 0; }
 .masthead p { margin: 0; color: var(--faint); font-size: 0.95rem; }
 
+.alert { margin: 0.7rem 0 0; }
+
 main { outline: none; }
 
 @media (max-width: 44rem) {

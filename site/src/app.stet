@@ -39,6 +39,11 @@ view Page() {
         </button>
       </nav>
     </header>
+    if shop.is_ledger_unreadable {
+      <p class="alert warning" role="alert">
+        "Your saved work couldn’t be read, and hasn’t been erased. You can play on."
+      </p>
+    }
     <Lineage chronicle={shop.chronicle}/>
     <main id="scene" tabindex="-1">
       <Scene on.choose_family={@is_choosing_family = true}/>

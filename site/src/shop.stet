@@ -10,6 +10,9 @@ import ./words { Word }
 
 live ledger = storage.slot("ledger", Ledger())
 
+// Whether there's saved text that isn't a ledger. The next save sets it aside, as "ledger.unread".
+pub live is_ledger_unreadable = @ledger.is_unreadable
+
 // Whether the page is still telling the life of the heir who was just given the ring.
 var is_telling = false
 
