@@ -33,6 +33,7 @@ The proofs are about calls that return. They stop at the values: none covers wha
 | The circle has no beginning. | For a ring of any length and any words, an heir finds the same clauses wherever the stored list starts. | That the pointer is drawn at their first word. |
 | Every decision credited to the ring follows from that heir's reading. | A credited decision is what the reading's first clause on that matter advises, and that clause has a word about the matter. Each of the 17 forms points the way that it should, given what its words mean. An heir follows their nature only where the reading is silent. | What each word means. That each tale tells what was decided, and ends happily just when that was best. How the advice is said to be taken, and the totals at the end. |
 | The story says that every reading tells an heir to do something only when every reading does. | For an heir who finds advice, the story of their reading begins with "Though" just when every reading of the ring goes against their passion. | The rest of the sentence, including the course that it names, and that the page and the copy have it. |
+| The bench ticks just those choices that would go well. | | Each tick and cross, on the bench and in the phone's line by the buttons, and the heart, coins and house beside them. |
 
 It's also proved that the bench's words are the ones that the heir would be given, and that a hint is accepted, goes as well as it says, and can't be bettered for that heir by any other work. The rest of the page's state is only tested, but for one proof, which rests on Stet's experimental model of a page: "Begin again" never acts without a yes.
 
@@ -49,7 +50,7 @@ No proof can say what an English word or tale means, so the tests have their own
 | plain_reader.tests | A slow reader | Every temperament's reading and decisions, on random rings of all 35 words, up to the largest band |
 | plain_game.tests | A slow game | Random chronicles, eight of which are also played through the page and read back |
 
-A known solution for each family is played through the page too, and the phone layout is tested, as is that Tab keeps the bench's controls in view. Nothing checks the icons or the colours, or that the phrasebook is good English.
+A known solution for each family is played through the page too, and the phone layout is tested, as is that Tab keeps the bench's controls in view. Nothing checks the colours, the icons outside the bench's forecast, or that the phrasebook is good English.
 
 ## What the brief left open
 

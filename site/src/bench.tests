@@ -1,5 +1,5 @@
 import test_tabs { css, open_tab }
-import ./steps { play, styled, text_of }
+import ./steps { icons_in, play, styled, text_of }
 
 with test_tabs
 
@@ -112,4 +112,25 @@ test "the saw's instructions only speak of words that are on the ring" {
   play(tab, :marrable, [:engrave(0, [:go]), :cut(0, 8 - left)])
   how = text_of(tab, ".tools h2 + .how")
   expect (how.contains("Choose a word"), how.contains("neighbours")) == (left > 0, left > 1)
+}
+
+test "each choice on the bench has its matter's picture, and a tick just if it would go well" {
+  tab = open_tab("/")
+  play(tab, :ashdown, [:cut(2, 1)])
+  expect text_of(tab, ".prospect h3") == "Best to marry / Best to save / Best to stay home"
+  expect [1, 2, 3].flat_map(n => icons_in(tab, ".prospect:nth-child({n}) h3"))
+    == ["heart", "coins", "house"]
+  expect [1, 2, 3].flat_map(n => icons_in(tab, ".prospect:nth-child({n}) .forecast"))
+    == ["tick", "tick", "cross"]
+}
+
+test "on a phone, the line by the buttons ticks just the choices that would go well" {
+  set_time_limit(120s)
+  tab = open_tab("/")
+  tab.resize(360, 740)
+  play(tab, :ashdown, [:cut(2, 1)])
+  expect tab.is_visible(css(".actions .goals"))
+  expect text_of(tab, ".goals span") == "marry / save / stay home"
+  expect [1, 2, 3].flat_map(n => icons_in(tab, ".goals span:nth-of-type({n})"))
+    == ["tick", "tick", "cross"]
 }

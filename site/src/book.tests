@@ -5,11 +5,14 @@ import ./families { Family }
 import ./phrasebook { doing, matter_of }
 import ./plain_game { Turn, random_game, spelled }
 import ./plain_reader { nature_of, sentences_round }
-import ./steps { do_work, engraved_words, text_of }
+import ./steps { do_work, engraved_words, icons_in, text_of }
 import ./tales { tale_for }
 import ./words { Matter }
 
 with test_tabs
+
+// For love, money and home.
+const pictures = ["heart", "coins", "house"]
 
 fn advice(turn: Turn) -> Text {
   turn.sentence.map(it => it.printed()) else "No advice at all."
@@ -42,6 +45,11 @@ fn expect_forecast(tab: BrowserTab, turn: Turn) {
 
   granted = turn.courses.filter(course => turn.heir.best.has(course))
   expect tab.texts(css(".prospect.well h3")) == granted.map(course => "Best to {doing(course)}")
+  for i, matter in Matter.all {
+    mark = if turn.goes_well(matter) { "tick" } else { "cross" }
+    expect icons_in(tab, ".prospect:nth-child({i + 1})") == [mark, pictures[i]]
+    expect icons_in(tab, ".goals span:nth-of-type({i + 1})") == [mark]
+  }
 }
 
 // `scope` selects the element that has the chapter.

@@ -46,3 +46,17 @@ pub fn styled(tab: BrowserTab, selector: Str, property: Str) -> F64 {
   value.cut(';').0.replace("deg", "").replace("%", "").trim().to_float()
     else panic("it isn't a number")
 }
+
+// An icon has no name on the page, so it's known by how its outline begins. If a new release of the
+// icons redraws one, look at a picture of the bench before you change its line here.
+const outlines: List<(Text, Text)> = [
+  ("tick", "M20 6 9 17"), ("cross", "M18 6 6 18"),
+  ("heart", "M2 9.5a"), ("coins", "M13.744 17.736a"), ("house", "M15 21v-8a"),
+]
+
+// What the icons in the selected element are pictures of, in the order of the list above.
+pub fn icons_in(tab: BrowserTab, selector: Str) -> List<Text> {
+  outlines.flat_map(((name, outline)) => {
+    List.filled(tab.count(css("{selector} svg path[d^='{outline}']")), name)
+  })
+}
