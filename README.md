@@ -14,11 +14,6 @@ It's written in Stet, whose pages are experimental, and it has only been tried i
     stet prove
     stet test
 
-## Questions for the owner
-
-1. **Should a saved chronicle outlast a change to the rules?** Only the work is saved, so a new size, meaning or form would silently rewrite or shorten it. A test pins one finished chronicle for each family, and can't speak for the rest. The alternative is to save the text too, or to keep the old rules.
-2. **Should spare gold be engraved later?** Today only newly added gold can be, which is how the brief words it.
-
 ## The rules it keeps
 
 The proofs are about calls that return. They stop at the values: none covers what the page draws, and just one the prose.
@@ -54,7 +49,7 @@ A known solution for each family is played through the page too, and the phone l
 
 ## What the brief left open
 
-- A letter takes 1 mm, and so does the star after each word. You may cut more than you need to, or leave new gold bare, but must change at least one word. Bare gold can't be engraved later. The drawing spreads it evenly between the words.
+- A letter takes 1 mm, and so does the star after each word. You may cut more than you need to, or leave new gold bare, but must change at least one word. Only newly added gold can be engraved, so spare gold can't be engraved later. The drawing spreads it evenly between the words.
 - A sentence is one that the page's small grammar accepts, from its 35 words.
 - Two things can be denied at once, as in "Never leave home and family" and "Fear not love and gold". That's one clause, which advises on each thing as it would on that thing alone, and the first decides if both are about one matter. The verb must be able to take both, and takes the second whenever the rest is still a sentence.
 - The grammar still lacks some good English: a "never" that follows two things ("Leave home and family never"), a denied comparison ("Never seek luck before gold"), three things after one verb, and two things before a verdict such as "fades".
@@ -62,6 +57,7 @@ A known solution for each family is played through the page too, and the phone l
 - A temperament likes readings that agree with it, above all on its passion. In a tie it takes the one that reaches that matter sooner, and then goes by the alphabet.
 - Where an heir's reading goes against their passion, the story says so: "Though she is timid, every reading tells her to leave home. She starts at “leave”." If it agrees or is silent, the story is "Being timid, she starts at…".
 - Each heir has one draft, which "Hint" and "Clear" replace. Taking the ring back keeps the later heirs' drafts, and each is laid out again if the work before it is the same as it was.
+- Only the work is saved, and heirs read it by today's grammar. So a new form may change what a saved life says and how it goes, but every saved chronicle and draft still opens, with all of its lives and the same words on every ring.
 - If the ledger can't be read, the families show as not begun, and a notice says that the saved work couldn't be read and hasn't been erased. You can play on. The notice stays until the next save, which moves the unread text to the key "ledger.unread".
 - Saved work that can be read but is refused gets no notice. It's hidden, and is erased when that family's ring is next given or taken back.
 - All tabs show the same family and the same bench. One that has missed a change catches up at its next save, and says so if it had to ignore the press.

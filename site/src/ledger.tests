@@ -1,6 +1,6 @@
 // Only the work is saved, so a change to a size, a temperament, a word or the grammar would
-// silently rewrite or shorten people's chronicles. If this fails, think of them before you change
-// the test.
+// silently rewrite or shorten people's chronicles. The owner accepts that a new form may rewrite a
+// life, but none may be lost. If this fails, think of those people before you change the test.
 import json
 import ./story { advice_to }
 
