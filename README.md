@@ -8,11 +8,28 @@ A word puzzle that writes a family chronicle. You are the goldsmith, and one wed
 
 There are four families, and in each all 18 choices can turn out well. You can ask for a hint, take the ring back, and copy a finished chronicle. Your work is saved in the browser, including what's still on the bench.
 
+You can also found a family of your own, and send it to a friend.
+
 It's written in Stet, whose pages are experimental, and it has only been tried in Chromium.
 
     stet run --watch    # serves it at http://127.0.0.1:8080
     stet prove
     stet test
+
+## Families of your own
+
+**Founding.** Under "Families", press "Found a family". Type a surname, a bride, a groom and a town, each 1 to 30 characters once trimmed, and punch a motto of up to 56 mm. It must be a sentence from its first word. If it isn't, the form points out the first word that no sentence could have there, or says that it's unfinished. The wedding ring is as long as the motto, or 34 mm if that's more.
+
+**The heirs.** Each founding deals six afresh, in the usual years, a woman and a man by turns. Their names differ, and each temperament comes once. Each size is 34 to 56 mm, and 6 to 13 mm from the ring before, and exactly three need the saw. Each heir has a best course that's against their nature, and no two in a row have the same three. The family is listed after the four, and plays as they do.
+
+**Sending.** "Copy their link" gives a link with the family and its heirs, and none of your chronicle. Opening it saves nothing until "Serve them", which adds the family, or returns you to it if you have it. A link that has lost its end, or whose family breaks a rule, can't be read and changes nothing.
+
+**Forgetting.** "Forget them" asks first, and removes the family, its chronicle and its drafts. If they were at the bench, the Ashdowns take their place. No work in a tab that missed this brings them back, but their link does, unplayed. The four can't be forgotten.
+
+These must always hold:
+- In every family, founded here or received, all 18 choices can turn out well.
+- A founded family's motto and heirs never change, and are the same for everyone who has its link.
+- Founding, receiving or forgetting one family loses no other's work, in any tab, and everything that was saved before still opens.
 
 ## The rules it keeps
 
@@ -62,6 +79,9 @@ A known solution for each family is played through the page too, and the phone l
 - Saved work that can be read but is refused gets no notice. It's hidden, and is erased when that family's ring is next given or taken back.
 - All tabs show the same family and the same bench. One that has missed a change catches up at its next save, and says so if it had to ignore the press.
 - An heir who marries leaves the ring to a child, wherever they've settled. Otherwise it goes back to a niece or a nephew.
+- No heir is offered a move to the town where they live, however it's capitalized, and with or without its accents. The tale names another place, so an heir in Edinburgh is asked to Durham.
+- Names appear as typed, trimmed. A character is what a reader would count as one, so an accent adds nothing. A surname that ends in s, x, z, ch or sh, in either case, takes "es" in the plural.
+- Two families are the same one only if their names, town, motto and heirs are all the same. Any others keep their work apart.
 
 ## The code
 
