@@ -1,4 +1,5 @@
 import test_tabs { css, open_tab, wait }
+import ./families { ashdowns }
 import ./steps { engraved_words, play, text_of }
 
 with test_tabs
@@ -57,7 +58,7 @@ test "a cut that leaves no sentence leaves the heir to her nature" {
 test "a draft is dropped when another tab moves the ring on" {
   (tab, other) = (open_tab("/"), open_tab("/"))
   tab.click("Cut gold, word 7")
-  play(other, :ashdown, [:cut(2, 1)])
+  play(other, ashdowns, [:cut(2, 1)])
   expect text_of(tab, ".bench .heir h2") == "Jasper the Lavish"
   expect engraved_words(tab) == "leave home keep gold trust love"
   expect tab.is_disabled("Give it to Jasper")
@@ -90,7 +91,7 @@ test "a hint lays out work in place of the draft, and leaves the giving to you" 
 
 test "a hint owns up when it can't make everything go well" {
   tab = open_tab("/")
-  play(tab, :ashdown, [:cut(0, 7), :engrave(0, [:gold])])
+  play(tab, ashdowns, [:cut(0, 7), :engrave(0, [:gold])])
   tab.click("Hint")
   expect tab.has_text(css(".toast"), "can only make 1 of the 3 go well")
 }

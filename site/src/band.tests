@@ -1,4 +1,4 @@
-import ./families { Family }
+import ./families { Family, ashdowns }
 import ./words { Word, words_of }
 
 fn spans(band: Band) -> List<Text> {
@@ -13,7 +13,7 @@ test "spare gold is shared evenly among the words" {
 
 test "added gold is centred on its joint, and takes its share of the circle" {
   // Jasper's 48 mm is 12 more than this ring, which is a quarter of the circle.
-  var draft = Draft(Ring(36, words_of("go wander love")), Family.ashdown.heirs()[1])
+  var draft = Draft(Ring(36, words_of("go wander love")), ashdowns.heirs[1])
   draft.open_at(1)
   band = Band.on_bench(draft)
   expect spans(band) == ["145 to 250", "250 to 340", "340 to 415", "415 to 505"]

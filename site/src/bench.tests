@@ -1,11 +1,12 @@
 import test_tabs { css, open_tab }
+import ./families { ashdowns, marrables }
 import ./steps { icons_in, play, styled, text_of }
 
 with test_tabs
 
 test "the gauge shows a cut that's too short, and the ring can't be given until it's longer" {
   tab = open_tab("/")
-  play(tab, :ashdown, [:cut(2, 1), :engrave(0, [:never_, :marry])])
+  play(tab, ashdowns, [:cut(2, 1), :engrave(0, [:never_, :marry])])
 
   // The band is 48 mm, its words take 44, and Lettie needs 40.
   expect styled(tab, ".gauge .limit", "left").is_near(83.33, 0.01)
@@ -28,7 +29,7 @@ test "the gauge shows a cut that's too short, and the ring can't be given until 
 
 test "a word has to go even when they'd all fit" {
   tab = open_tab("/")
-  play(tab, :ashdown, [:cut(2, 1), :engrave(0, [:go])])
+  play(tab, ashdowns, [:cut(2, 1), :engrave(0, [:go])])
   expect text_of(tab, ".measure") == "The words take 35 mm. The saw must take at least one."
   expect tab.is_disabled("Give it to Lettie")
 }
@@ -41,7 +42,7 @@ test "the ring turns both ways" {
 
 test "each + is at its joint" {
   tab = open_tab("/")
-  play(tab, :ashdown, [:cut(2, 1)])
+  play(tab, ashdowns, [:cut(2, 1)])
 
   // The new gold is at the top, and "leave home keep" is exactly half of the old words.
   place =
@@ -84,7 +85,7 @@ test "in a narrow window, the bar of buttons doesn't hide a punch that has the k
   set_time_limit(120s)
   tab = open_tab("/")
   tab.resize(390, 700)
-  play(tab, :ashdown, [:cut(2, 1)])
+  play(tab, ashdowns, [:cut(2, 1)])
   tab.focus("Engrave love")
   while not tab.is_focused("Engrave never") { tab.press("tab") }
   expect not tab.bounding_box("Engrave never").overlaps(tab.bounding_box(css(".actions")))
@@ -95,7 +96,7 @@ test "Tab brings every control on the bench into view, in any small window" {
   (width, height) = each((320, 568), (640, 400))
   tab = open_tab("/")
   tab.resize(width, height)
-  if each(false, true) { play(tab, :ashdown, [:cut(2, 1)]) }
+  if each(false, true) { play(tab, ashdowns, [:cut(2, 1)]) }
   bar = tab.bounding_box(css(".actions"))
   tab.focus("How it works")
   while tab.count(css(".actions :focus")) == 0 {
@@ -109,14 +110,14 @@ test "the saw's instructions only speak of words that are on the ring" {
   tab = open_tab("/")
   for step in ["Families", "Serve the Marrables"] { tab.click(step) }
   left = each(0, 1, 2)
-  play(tab, :marrable, [:engrave(0, [:go]), :cut(0, 8 - left)])
+  play(tab, marrables, [:engrave(0, [:go]), :cut(0, 8 - left)])
   how = text_of(tab, ".tools h2 + .how")
   expect (how.contains("Choose a word"), how.contains("neighbours")) == (left > 0, left > 1)
 }
 
 test "each choice on the bench has its matter's picture, and a tick just if it would go well" {
   tab = open_tab("/")
-  play(tab, :ashdown, [:cut(2, 1)])
+  play(tab, ashdowns, [:cut(2, 1)])
   expect text_of(tab, ".prospect h3") == "Best to marry / Best to save / Best to stay home"
   expect [1, 2, 3].flat_map(n => icons_in(tab, ".prospect:nth-child({n}) h3"))
     == ["heart", "coins", "house"]
@@ -128,7 +129,7 @@ test "on a phone, the line by the buttons ticks just the choices that would go w
   set_time_limit(120s)
   tab = open_tab("/")
   tab.resize(360, 740)
-  play(tab, :ashdown, [:cut(2, 1)])
+  play(tab, ashdowns, [:cut(2, 1)])
   expect tab.is_visible(css(".actions .goals"))
   expect text_of(tab, ".goals span") == "marry / save / stay home"
   expect [1, 2, 3].flat_map(n => icons_in(tab, ".goals span:nth-of-type({n})"))

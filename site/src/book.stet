@@ -14,7 +14,7 @@ pub view Book(chronicle: Chronicle, chapters: Int) {
   family = chronicle.family
 
   <section class="book paper" aria-labelledby="book-title">
-    <h2 id="book-title">"The Chronicle of the {family.surname}s"</h2>
+    <h2 id="book-title">"The Chronicle of the {family.plural()}"</h2>
     <article class="entry">
       <SmallRing ring={family.wedding_ring()}/>
       <div>

@@ -1,7 +1,7 @@
 // No claim covers what's drawn, so this reads a whole game back from the page: each forecast, each
 // life as it's told, and then the book.
 import test_tabs { BrowserTab, css, open_tab }
-import ./families { Family }
+import ./families { Family, the_four }
 import ./phrasebook { doing, matter_of }
 import ./plain_game { Turn, random_game, spelled }
 import ./plain_reader { nature_of, sentences_round }
@@ -80,7 +80,7 @@ fn expect_chapter(tab: BrowserTab, scope: Str, turn: Turn) {
 
 test "the page shows a random game just as the plain game has it" {
   set_time_limit(120s)
-  family = each(Family.all)
+  family = each(the_four)
   turns = random_game(family, each(1, 2))
   tab = open_tab("/")
   tab.click("Families")
@@ -104,7 +104,7 @@ test "the page shows a random game just as the plain game has it" {
       words => spelled(words).replace(" ", "")
     )
   expect tab.attribute(css(".book .entry:first-of-type .small-ring"), "aria-label")
-    == "A ring of {family.girth} mm: {family.motto}"
+    == "A ring of {family.girth} mm: {spelled(family.motto)}"
 
   blessings = turns.flat_map(turn => verdicts(turn)).count(it => it == "well")
   expect text_of(tab, ".score") == "{blessings} of 18"

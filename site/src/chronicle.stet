@@ -81,8 +81,8 @@ pub type Chronicle { pub readonly family: Family, pub readonly chapters: List<Ch
   claim if @chapters.first() is some(first) { first.before == @family.wedding_ring() }
   claim every i in 1..@chapters.size { @chapters[i].before == @chapters[i - 1].ring }
   // The family's heirs have it in turn. Nobody is skipped, and nobody has it twice.
-  claim @chapters.size <= @family.heirs().size
-  claim every i, chapter in @chapters { chapter.life.heir == @family.heirs()[i] }
+  claim @chapters.size <= @family.heirs.size
+  claim every i, chapter in @chapters { chapter.life.heir == @family.heirs[i] }
 
 // Saved work may have been tampered with, so the chronicle stops at the first that's refused.
 pub fn Chronicle.new(family: Family, works: [Work]) -> Chronicle {
@@ -114,7 +114,7 @@ pub fn Chronicle.ring(self) -> Ring {
   if @chapters.last() is some(chapter) { chapter.ring } else { @family.wedding_ring() }
 }
 
-pub fn Chronicle.next_heir(self) -> Heir? { @family.heirs().get(@chapters.size) }
+pub fn Chronicle.next_heir(self) -> Heir? { @family.heirs.get(@chapters.size) }
 
 pub fn Chronicle.works(self) -> List<Work> { @chapters.map(chapter => chapter.work) }
 

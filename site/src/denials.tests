@@ -1,7 +1,7 @@
 // Denying two things at once, as the player meets it on the bench and in the book.
 import test_tabs { BrowserTab, css, open_tab }
 import ./chronicle { Chronicle }
-import ./families { Family }
+import ./families { Family, ashdowns, marrables, quills }
 import ./ring { Work }
 import ./steps { do_work, engraved_words, play, text_of }
 
@@ -17,7 +17,7 @@ fn bench_with(family: Family, earlier: [Work], work: Work) -> BrowserTab {
 }
 
 test "“never leave home and family” keeps Jasper at home" {
-  tab = bench_with(:ashdown, [:cut(0, 1)], :engrave(4, [:and_, :family]))
+  tab = bench_with(ashdowns, [:cut(0, 1)], :engrave(4, [:and_, :family]))
   expect text_of(tab, ".readings .chosen i") == "Keep gold; love; never leave home and family."
   expect tab.is_visible("4 ways to read it")
   expect tab.texts(css(".forecast")) == [
@@ -49,7 +49,7 @@ test "work that was saved before the grammar could deny two things is read by to
 }
 
 test "“fear not love and gold” is one clause, and gives Fintan some advice" {
-  tab = bench_with(:quill, [:cut(4, 2)], :engrave(5, [:and_, :gold]))
+  tab = bench_with(quills, [:cut(4, 2)], :engrave(5, [:and_, :gold]))
   expect text_of(tab, ".readings .chosen i") == "Travel; spend gold; fear not love and gold."
   expect tab.is_visible("3 ways to read it")
   expect tab.texts(css(".forecast")) == [
@@ -63,7 +63,7 @@ test "“fear not love and gold” is one clause, and gives Fintan some advice" 
 }
 
 test "a denial takes a second thing that could have stood alone" {
-  tab = bench_with(:marrable, [], :engrave(0, [:and_, :love]))
+  tab = bench_with(marrables, [], :engrave(0, [:and_, :love]))
   expect tab.texts(css(".readings i")) == [
     "Keep family and love; never follow luck and love.",
     "Never follow luck and love; keep family and love.",
@@ -73,7 +73,7 @@ test "a denial takes a second thing that could have stood alone" {
 }
 
 test "a denial leaves a second thing that its verb can't take" {
-  tab = bench_with(:quill, [:cut(3, 2)], :engrave(3, [:and_, :love]))
+  tab = bench_with(quills, [:cut(3, 2)], :engrave(3, [:and_, :love]))
   tab.click("Give it to Fintan")
   expect text_of(tab, ".telling blockquote") == "Fear not love; never spend gold, and love."
   expect text_of(tab, ".telling .resizing").ends_with(" Being restless, he starts at “fear”.")

@@ -1,16 +1,14 @@
-import ./families { Family }
+import ./families { Family, ashdowns, marrables }
 
 // The Ashdowns' ring has seven words, and has to shrink for Ada.
 fn sawn(touches: [Size]) -> Work {
-  var draft = Draft(Family.ashdown.wedding_ring(), Family.ashdown.heirs()[0])
+  var draft = Draft(ashdowns.wedding_ring(), ashdowns.heirs[0])
   for position in touches { draft.saw(position) }
   draft.work
 }
 
 // The Marrables' ring has to grow by 11 mm for Kitty.
-fn opened() -> Draft {
-  Draft(Family.marrable.wedding_ring(), Family.marrable.heirs()[0])
-}
+fn opened() -> Draft { Draft(marrables.wedding_ring(), marrables.heirs[0]) }
 
 test "a stretch grows at either end, right round the circle" {
   expect sawn([2, 3, 1]) == :cut(1, 3)
@@ -30,7 +28,7 @@ test "touching any other word starts again from there" {
 }
 
 test "the words that are shown as sawn are the ones that go" (touches: List<u8>) {
-  var draft = Draft(Family.ashdown.wedding_ring(), Family.ashdown.heirs()[0])
+  var draft = Draft(ashdowns.wedding_ring(), ashdowns.heirs[0])
   for touch in touches { draft.saw(touch % 7) }
   for position, engraving in draft.ring.inscription {
     expect draft.is_sawn(position) != draft.inscription().has(engraving)

@@ -1,4 +1,5 @@
 import test_tabs { css, open_tab }
+import ./families { ashdowns }
 import ./solutions { solution }
 import ./steps { play, styled, text_of }
 
@@ -6,7 +7,7 @@ with test_tabs
 
 test "a whole chronicle ends with everything that the ring has said" {
   tab = open_tab("/")
-  play(tab, :ashdown, solution(:ashdown))
+  play(tab, ashdowns, solution(ashdowns))
   expect tab.texts(css(".ending li i")) == [
     "Trust love; never leave home; keep gold.",
     "Leave home; keep gold; trust love.",
@@ -34,7 +35,7 @@ test "a whole chronicle ends with everything that the ring has said" {
 
 test "a ring that never makes sense decides nothing, and its chronicle can be copied" {
   tab = open_tab("/")
-  play(tab, :ashdown, [
+  play(tab, ashdowns, [
     :cut(0, 7),
     :engrave(0, [:and_, :but]),
     :cut(0, 1),

@@ -1,22 +1,41 @@
 // The families whose rings come to the shop.
-import json { Json }
+import ./grammar { parse }
 import ./reading { Temperament }
 import ./ring { Girth, Ring }
-import ./words { Course, Matter, words_of }
+import ./words { Course, Matter, Word, words_of }
 
 pub const wedding_year = 1790
 
 // The heirs are a woman and a man by turns, in every family.
 const years = [1818, 1849, 1883, 1921, 1958, 1997]
 
-pub table Family | surname: Str | bride: Str | groom: Str | home: Str | girth: Girth | motto: Str {
-  ashdown        | "Ashdown"    | "Hester"   | "Tom"      | "Rye"     | 42           | "trust love never leave home keep gold"
-  marrable       | "Marrable"   | "Susannah" | "Ned"      | "Ludlow"  | 41           | "keep family and love never follow luck"
-  quill          | "Quill"      | "Bridget"  | "Con"      | "Kinsale" | 46           | "fear not love travel but never spend gold"
-  penhallow      | "Penhallow"  | "Jenifer"  | "Digory"   | "Fowey"   | 38           | "love never lies seek home not gold"
+// The `where` has what the page relies on, whoever made the family.
+pub data Family {
+  surname: Text,
+  bride: Text,
+  groom: Text,
+  home: Text,
+  girth: Girth,
+  motto: List<Word>,
+  heirs: List<Heir>,
 }
+  where motto.sum(word => word.width()) <= girth
+    and parse(motto) is not none
+    and is_line_of_heirs(girth, heirs)
 
-pub Family is Json
+// Six generations in turn, each with a size that's 6 to 13 mm from the ring before, and with a best
+// course in each matter.
+fn is_line_of_heirs(girth: Girth, heirs: [Heir]) -> Bool {
+  if heirs.size != years.size { return false }
+
+  for i, it in heirs {
+    before = if i == 0 { girth } else { heirs[i - 1].girth }
+    if it.generation != i + 1 or (it.girth - before).abs() is not 6..=13 { return false }
+    if Matter.all.any(matter => it.best_course(matter).matter != matter) { return false }
+  }
+
+  true
+}
 
 // `best` has the courses that would turn out well for them, which only the goldsmith can see.
 pub data Heir {
@@ -56,45 +75,82 @@ pub fn Heir.their(self) -> Text {
 }
 
 pub fn Family.wedding_ring(self) -> Ring {
-  claim result.girth == @girth and result.inscription.map(it => it.word) == words_of(@motto)
+  claim result.girth == @girth and result.inscription.map(it => it.word) == @motto
 
-  Ring(@girth, words_of(@motto)) catch _ { panic("the motto doesn't fit its band") }
+  Ring(@girth, @motto) catch _ { panic("the motto doesn't fit its band") }
 }
 
-// Every family can have all of its choices turn out well, and solutions.tests shows how.
-pub fn Family.heirs(self) -> List<Heir> {
-  match self {
-    :ashdown => [
-      heir(1, "Ada", :timid, 36, [:marry, :save, :leave]),
-      heir(2, "Jasper", :lavish, 48, [:marry, :save, :stay]),
-      heir(3, "Lettie", :romantic, 40, [:refuse, :save, :stay]),
-      heir(4, "Walter", :thrifty, 53, [:refuse, :spend, :stay]),
-      heir(5, "Joan", :aloof, 44, [:refuse, :spend, :leave]),
-      heir(6, "Robin", :restless, 56, [:marry, :spend, :leave]),
-    ]
-    :marrable => [
-      heir(1, "Kitty", :restless, 52, [:marry, :save, :leave]),
-      heir(2, "Edmund", :aloof, 42, [:marry, :spend, :leave]),
-      heir(3, "Flora", :lavish, 35, [:marry, :spend, :stay]),
-      heir(4, "Cecil", :timid, 46, [:marry, :spend, :leave]),
-      heir(5, "Maureen", :thrifty, 56, [:refuse, :spend, :leave]),
-      heir(6, "Theo", :romantic, 45, [:refuse, :save, :stay]),
-    ]
-    :quill => [
-      heir(1, "Honora", :aloof, 38, [:marry, :spend, :leave]),
-      heir(2, "Fintan", :restless, 50, [:marry, :spend, :stay]),
-      heir(3, "Agnes", :thrifty, 41, [:refuse, :spend, :stay]),
-      heir(4, "Lorcan", :romantic, 34, [:refuse, :save, :stay]),
-      heir(5, "Nuala", :timid, 45, [:marry, :save, :leave]),
-      heir(6, "Declan", :lavish, 56, [:refuse, :spend, :leave]),
-    ]
-    :penhallow => [
-      heir(1, "Loveday", :romantic, 49, [:marry, :save, :leave]),
-      heir(2, "Silas", :thrifty, 40, [:refuse, :save, :leave]),
-      heir(3, "Tamsin", :restless, 52, [:marry, :save, :leave]),
-      heir(4, "Arthur", :timid, 43, [:marry, :spend, :stay]),
-      heir(5, "Morwenna", :lavish, 35, [:refuse, :spend, :stay]),
-      heir(6, "Jory", :aloof, 47, [:marry, :save, :stay]),
-    ]
-  }
+// The surname in the plural.
+pub fn Family.plural(self) -> Text { "{@surname}s" }
+
+// The families that everyone has. In each, all of the choices can turn out well, and
+// solutions.tests shows how.
+pub const the_four: List<Family> = [ashdowns, marrables, quills, penhallows]
+
+pub const ashdowns = Family {
+  surname: "Ashdown",
+  bride: "Hester",
+  groom: "Tom",
+  home: "Rye",
+  girth: 42,
+  motto: words_of("trust love never leave home keep gold"),
+  heirs: [
+    heir(1, "Ada", :timid, 36, [:marry, :save, :leave]),
+    heir(2, "Jasper", :lavish, 48, [:marry, :save, :stay]),
+    heir(3, "Lettie", :romantic, 40, [:refuse, :save, :stay]),
+    heir(4, "Walter", :thrifty, 53, [:refuse, :spend, :stay]),
+    heir(5, "Joan", :aloof, 44, [:refuse, :spend, :leave]),
+    heir(6, "Robin", :restless, 56, [:marry, :spend, :leave]),
+  ],
+}
+
+pub const marrables = Family {
+  surname: "Marrable",
+  bride: "Susannah",
+  groom: "Ned",
+  home: "Ludlow",
+  girth: 41,
+  motto: words_of("keep family and love never follow luck"),
+  heirs: [
+    heir(1, "Kitty", :restless, 52, [:marry, :save, :leave]),
+    heir(2, "Edmund", :aloof, 42, [:marry, :spend, :leave]),
+    heir(3, "Flora", :lavish, 35, [:marry, :spend, :stay]),
+    heir(4, "Cecil", :timid, 46, [:marry, :spend, :leave]),
+    heir(5, "Maureen", :thrifty, 56, [:refuse, :spend, :leave]),
+    heir(6, "Theo", :romantic, 45, [:refuse, :save, :stay]),
+  ],
+}
+
+pub const quills = Family {
+  surname: "Quill",
+  bride: "Bridget",
+  groom: "Con",
+  home: "Kinsale",
+  girth: 46,
+  motto: words_of("fear not love travel but never spend gold"),
+  heirs: [
+    heir(1, "Honora", :aloof, 38, [:marry, :spend, :leave]),
+    heir(2, "Fintan", :restless, 50, [:marry, :spend, :stay]),
+    heir(3, "Agnes", :thrifty, 41, [:refuse, :spend, :stay]),
+    heir(4, "Lorcan", :romantic, 34, [:refuse, :save, :stay]),
+    heir(5, "Nuala", :timid, 45, [:marry, :save, :leave]),
+    heir(6, "Declan", :lavish, 56, [:refuse, :spend, :leave]),
+  ],
+}
+
+pub const penhallows = Family {
+  surname: "Penhallow",
+  bride: "Jenifer",
+  groom: "Digory",
+  home: "Fowey",
+  girth: 38,
+  motto: words_of("love never lies seek home not gold"),
+  heirs: [
+    heir(1, "Loveday", :romantic, 49, [:marry, :save, :leave]),
+    heir(2, "Silas", :thrifty, 40, [:refuse, :save, :leave]),
+    heir(3, "Tamsin", :restless, 52, [:marry, :save, :leave]),
+    heir(4, "Arthur", :timid, 43, [:marry, :spend, :stay]),
+    heir(5, "Morwenna", :lavish, 35, [:refuse, :spend, :stay]),
+    heir(6, "Jory", :aloof, 47, [:marry, :save, :stay]),
+  ],
 }

@@ -2,7 +2,7 @@
 import widgets/dialog
 import ./book { SmallRing }
 import ./chronicle { Chronicle }
-import ./families { Family }
+import ./families { the_four }
 import ./shop
 import ./story { motto_of }
 
@@ -16,7 +16,7 @@ pub view FamilyDialog(on.close) {
       "In each of them, all eighteen choices can turn out well. It takes some thinking ahead."
     </p>
     <ul>
-      for family in Family.all {
+      for family in the_four key family {
         <FamilyRow chronicle={shop.chronicle_of(family)} on.choose={on.close()}/>
       }
     </ul>
@@ -39,7 +39,7 @@ view FamilyRow(chronicle: Chronicle, on.choose) {
   action begin_again() {
     skip if running
 
-    question = "Begin the {@family.surname}s again?"
+    question = "Begin the {@family.plural()} again?"
     if await dialog.confirm(
       question,
       "Their chronicle will be lost.",
@@ -54,13 +54,13 @@ view FamilyRow(chronicle: Chronicle, on.choose) {
   <li>
     <SmallRing ring={@family.wedding_ring()}/>
     <div>
-      <h3>"The {@family.surname}s of {@family.home}"</h3>
+      <h3>"The {@family.plural()} of {@family.home}"</h3>
       <i>{motto_of(@family)}</i>
       <p class="how progress">{progress(chronicle)}</p>
       <div class="row">
         <button
           class="primary small"
-          aria-label="Serve the {@family.surname}s"
+          aria-label="Serve the {@family.plural()}"
           on.click={
             shop.serve(@family)
             on.choose()
@@ -71,7 +71,7 @@ view FamilyRow(chronicle: Chronicle, on.choose) {
         if not chronicle.chapters.is_empty() {
           <button
             class="ghost small"
-            aria-label="Begin the {@family.surname}s again"
+            aria-label="Begin the {@family.plural()} again"
             on.click={begin_again()}
           >
             "Begin again"

@@ -1,6 +1,7 @@
 import test_tabs { BrowserTab, css, open_tab }
+import ./families { Family, ashdowns, marrables, penhallows, quills }
 import ./solutions { solution }
-import ./steps { engraved_words, play, text_of }
+import ./steps { engraved_words, place_of, play, text_of }
 
 with test_tabs
 
@@ -11,19 +12,19 @@ fn serve(tab: BrowserTab, family: Family) {
 
 test "each of the other families can be played to a perfect end" {
   tab = open_tab("/")
-  family = each(Family.marrable, Family.quill, Family.penhallow)
+  family = each(marrables, quills, penhallows)
   serve(tab, family)
   play(tab, family, solution(family))
   expect text_of(tab, ".score") == "18 of 18"
   tab.click("Serve another family")
-  expect tab.texts(css(".progress"))[Int(family)] == "Finished. 18 of 18 turned out well."
+  expect tab.texts(css(".progress"))[place_of(family)] == "Finished. 18 of 18 turned out well."
 }
 
 test "a family's chronicle and draft are kept while another is served, and don't stray" {
   tab = open_tab("/")
-  play(tab, :ashdown, [:cut(0, 1)])
+  play(tab, ashdowns, [:cut(0, 1)])
   tab.click("Engrave go")
-  serve(tab, :marrable)
+  serve(tab, marrables)
   expect engraved_words(tab) == "keep family and love never follow luck"
   expect tab.count(css(".book .chapter")) == 0
 
@@ -38,7 +39,7 @@ test "a family's chronicle and draft are kept while another is served, and don't
 
 test "beginning again asks first" {
   tab = open_tab("/")
-  play(tab, :ashdown, [:cut(2, 1)])
+  play(tab, ashdowns, [:cut(2, 1)])
   tab.click("Families")
   tab.click("Begin the Ashdowns again")
   tab.press("escape")

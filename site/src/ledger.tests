@@ -2,6 +2,7 @@
 // silently rewrite or shorten people's chronicles. The owner accepts that a new form may rewrite a
 // life, but none may be lost. If this fails, think of those people before you change the test.
 import json
+import ./families { the_four }
 import ./story { advice_to }
 
 const finished_ledger = `{"family":"quill","works":{`
@@ -15,8 +16,8 @@ const finished_ledger = `{"family":"quill","works":{`
   + `{"cut":[2,2]},{"cut":[3,2]},{"engrave":[1,["lasts","luck"]]}]}}`
 
 fn saved_lives(family: Family) -> List<Text> {
-  match family {
-    :ashdown => [
+  match family.surname {
+    "Ashdown" => [
       "Ada, timid, 36 mm: Leave home; keep gold; trust love.",
       "Jasper, lavish, 48 mm: Keep gold; trust love; leave not; wait; go home.",
       "Lettie, romantic, 40 mm: Wait; go home; keep gold; leave not.",
@@ -24,7 +25,7 @@ fn saved_lives(family: Family) -> List<Text> {
       "Joan, aloof, 44 mm: Leave; go home; keep family; shun gold.",
       "Robin, restless, 56 mm: Leave; love heals; go home; keep family; shun gold.",
     ]
-    :marrable => [
+    "Marrable" => [
       "Kitty, restless, 52 mm: Wander, and love; never follow luck; keep family.",
       "Edmund, aloof, 42 mm: Wander, and love; follow luck; keep family.",
       "Flora, lavish, 35 mm: Follow luck; keep family and love.",
@@ -32,7 +33,7 @@ fn saved_lives(family: Family) -> List<Text> {
       "Maureen, thrifty, 56 mm: Follow luck; keep family never, and love solitude.",
       "Theo, romantic, 45 mm: Follow luck never, and love solitude.",
     ]
-    :quill => [
+    "Quill" => [
       "Honora, aloof, 38 mm: Fear not love; travel; spend gold.",
       "Fintan, restless, 50 mm: Fear not love, and never travel; spend gold.",
       "Agnes, thrifty, 41 mm: Spend gold; fear love, and never travel.",
@@ -40,7 +41,7 @@ fn saved_lives(family: Family) -> List<Text> {
       "Nuala, timid, 45 mm: Go; love, and never spend gold; fear gold.",
       "Declan, lavish, 56 mm: Fear gold; go; spend; wait; love, and never spend gold.",
     ]
-    :penhallow => [
+    "Penhallow" => [
       "Loveday, romantic, 49 mm: Love never lies; seek gold; shun home, not gold.",
       "Silas, thrifty, 40 mm: Seek gold; shun home, not gold; love lies.",
       "Tamsin, restless, 52 mm: Shun home, not gold; love, but romance lies; seek gold.",
@@ -48,11 +49,12 @@ fn saved_lives(family: Family) -> List<Text> {
       "Morwenna, lavish, 35 mm: Seek home, not gold; romance lies.",
       "Jory, aloof, 47 mm: Romance lasts; luck lies; seek home, not gold.",
     ]
+    else => panic("that isn't one of the four")
   }
 }
 
 test "a ledger that's already saved tells the same lives for all 24 heirs" {
-  family = each(Family.all)
+  family = each(the_four)
   chronicle = json.decode<Ledger>(finished_ledger).chronicle_of(family)
   lives = chronicle.chapters.map(chapter => {
     heir = chapter.life.heir

@@ -13,7 +13,7 @@ fn short_name(course: Course) -> Text {
 pub view Lineage(chronicle: Chronicle) {
   <div class="lineage">
     <ol aria-label="The {chronicle.family.surname} heirs">
-      for i, heir in chronicle.family.heirs() key i {
+      for i, heir in chronicle.family.heirs key i {
         <li
           class.future={i > shop.chapters_written}
           aria-current={if i == shop.chapters_written { "step" }}

@@ -1,17 +1,18 @@
 import ./chronicle { Chronicle }
-import ./families { Family }
+import ./families { Family, ashdowns, the_four }
 import ./plain_game { random_game }
+import ./samples { sample_family }
 
 test "the master cuts the one word that keeps Ada at home" {
-  draft = Draft(Family.ashdown.wedding_ring(), Family.ashdown.heirs()[0])
+  draft = Draft(ashdowns.wedding_ring(), ashdowns.heirs[0])
   expect suggestion_for(draft) == Suggestion { work: :cut(2, 1), blessings: 3 }
 }
 
 test "his work is always accepted, and does what he says" {
   set_time_limit(120s)
-  family = each(Family.all)
+  family = each(the_four)
   var works = List<Work>(), promised = 0
-  for heir in family.heirs() {
+  for heir in family.heirs {
     suggestion =
       suggestion_for(Draft(Chronicle(family, works).ring(), heir)) else panic("he's stuck")
     works.push(suggestion.work)
@@ -24,12 +25,13 @@ test "his work is always accepted, and does what he says" {
 
 // When he falls short he blames an earlier resizing, and a first heir has had none.
 test "he always does his best by the first heir" {
-  family = each(Family.all)
-  expect suggestion_for(Draft(family.wedding_ring(), family.heirs()[0]))?.blessings == 3
+  family = each(the_four)
+  expect suggestion_for(Draft(family.wedding_ring(), family.heirs[0]))?.blessings == 3
 }
 
 // The page counts on this, and panics if he has nothing to suggest.
-test "he finds some work, whatever was done before" (family: Family, seed: u64, served: u8) {
+test "he finds some work, whatever was done before" (pick: u32, seed: u64, served: u8) {
+  family = sample_family(pick)
   works = random_game(family, seed).map(turn => turn.work)
   chronicle = Chronicle(family, works[..served % 6])
   heir = chronicle.next_heir() else panic("there are six heirs")
@@ -49,16 +51,16 @@ test "he doesn't blame an earlier resizing for a ring that can still go wholly w
     ([Work.cut(4, 1), :engrave(5, [:lies]), :cut(2, 2)], Work.engrave(2, [:go, :not_, :gold])),
   )
 
-  walter = Family.ashdown.heirs()[3]
-  expect Chronicle(:ashdown, works + [better]).chapters[3].life.blessings() == 3
-  expect suggestion_for(Draft(Chronicle(:ashdown, works).ring(), walter))?.blessings == 3
+  walter = ashdowns.heirs[3]
+  expect Chronicle(ashdowns, works + [better]).chapters[3].life.blessings() == 3
+  expect suggestion_for(Draft(Chronicle(ashdowns, works).ring(), walter))?.blessings == 3
 }
 
 // The page waits while he thinks.
 test "no heir's added gold gives him more than 2,500 runs of words to try" {
-  family = each(Family.all)
+  family = each(the_four)
   var girth = family.girth
-  for heir in family.heirs() {
+  for heir in family.heirs {
     expect runs_within(heir.girth - girth).size <= 2500
     girth = heir.girth
   }

@@ -57,9 +57,9 @@ fn random_work(edit rng: Rng, words: [Word], old_girth: Int, girth: Int) -> Work
 
 pub fn random_game(family: Family, seed: u64) -> List<Turn> {
   var rng = random.new(seed), turns = List<Turn>()
-  var words = words_of(family.motto), girth = family.girth, town: Text = family.home
+  var words = family.motto, girth = family.girth, town: Text = family.home
   var elder = "{family.bride} and {family.groom}", is_child = true
-  for i, heir in family.heirs() {
+  for i, heir in family.heirs {
     // Most work makes nonsense, so it has a few tries at leaving a sentence.
     var work = random_work(edit rng, words, girth, heir.girth)
     for _ in 0..rng.below(12) {

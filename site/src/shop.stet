@@ -16,7 +16,7 @@ pub live is_ledger_unreadable = @ledger.is_unreadable
 // Whether the page is still telling the life of the heir who was just given the ring.
 var is_telling = false
 
-pub live chronicle = chronicle_of(@ledger.value.family)
+pub live chronicle = chronicle_of(@ledger.value.at_bench())
 
 pub live chapter_being_told = if @is_telling { @chronicle.chapters.last() } else { none }
 

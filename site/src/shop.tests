@@ -1,9 +1,10 @@
 import json
 import random
 import test_tabs { BrowserTab, css, open_blank_tab, open_tab, role, wait }
+import ./families { ashdowns, penhallows, the_four }
 import ./plain_game { random_game }
 import ./solutions { solution }
-import ./steps { do_work, engraved_words, play, text_of }
+import ./steps { do_work, engraved_words, place_of, play, text_of }
 
 with test_tabs
 
@@ -20,11 +21,11 @@ test "two tabs that take turns lose no family's work, and show the same chronicl
   set_time_limit(120s)
   var rng = random.new(each(1, 2, 3))
   tabs = [open_tab("/"), open_tab("/")]
-  var family = Family.ashdown, served = [0, 0, 0, 0]
+  var family = ashdowns, served = [0, 0, 0, 0]
   for _ in 0..30 {
     tab = tabs[rng.below(2)]
-    other = Family.all[rng.below(4)]
-    count = served[Int(family)]
+    other = the_four[rng.below(4)]
+    count = served[place_of(family)]
     match rng.below(10) {
       0 => tab.reload()
       1 | 2 => {
@@ -32,23 +33,23 @@ test "two tabs that take turns lose no family's work, and show the same chronicl
         tab.click("Serve the {other.surname}s")
         family = other
       }
-      3 => if served[Int(other)] > 0 {
+      3 => if served[place_of(other)] > 0 {
         tab.click("Families")
         tab.click("Begin the {other.surname}s again")
         tab.click(css(".confirm .danger"))
-        (family, served[Int(other)]) = (other, 0)
+        (family, served[place_of(other)]) = (other, 0)
       }
       4 => if count > 0 {
-        tab.click("Take it back from {family.heirs()[count - 1].name}")
-        served[Int(family)] -= 1
+        tab.click("Take it back from {family.heirs[count - 1].name}")
+        served[place_of(family)] -= 1
       }
       else => if count < 6 {
         serve_next(tab, family, count)
-        served[Int(family)] += 1
+        served[place_of(family)] += 1
       }
     }
 
-    lived = served[Int(family)]
+    lived = served[place_of(family)]
     for each_tab in tabs {
       expect text_of(each_tab, "#book-title") == "The Chronicle of the {family.surname}s"
       expect each_tab.count(css(".chapter")) == lived
@@ -80,7 +81,7 @@ test "a ledger that's already saved tells the same lives" {
 
 test "the game goes on when it can't be saved, and says so" {
   tab = open_tab("/")
-  play(tab, :ashdown, [:cut(2, 1)])
+  play(tab, ashdowns, [:cut(2, 1)])
   tab.set_storage_full(true)
   for step in ["Engrave go", "Give it to Jasper"] { tab.click(step) }
   expect text_of(tab, ".telling h2") == "Jasper the Lavish"
@@ -89,10 +90,10 @@ test "the game goes on when it can't be saved, and says so" {
 
 test "a draft is dropped when another tab changes the ring that it was made on" {
   (tab, other) = (open_tab("/"), open_tab("/"))
-  play(tab, :ashdown, [:cut(2, 1)])
+  play(tab, ashdowns, [:cut(2, 1)])
   tab.click("Engrave go")
   for step in ["Take it back from Ada", "Clear"] { other.click(step) }
-  play(other, :ashdown, [:cut(0, 1)])
+  play(other, ashdowns, [:cut(0, 1)])
   expect text_of(tab, ".bench .heir h2") == "Jasper the Lavish"
   expect engraved_words(tab) == "love never leave home keep gold"
 }
@@ -101,9 +102,9 @@ test "a draft is dropped when another tab turns to a family whose ring is just t
   (tab, other) = (open_tab("/"), open_tab("/"))
 
   // Both rings end up as plain bands of 40 mm.
-  play(tab, :ashdown, [:cut(0, 7), :engrave(0, [:go]), :cut(0, 1)])
+  play(tab, ashdowns, [:cut(0, 7), :engrave(0, [:go]), :cut(0, 1)])
   for step in ["Families", "Serve the Penhallows"] { tab.click(step) }
-  play(tab, :penhallow, [:engrave(0, [:go]), :cut(0, 8)])
+  play(tab, penhallows, [:engrave(0, [:go]), :cut(0, 8)])
   tab.click("Engrave go")
   for step in ["Families", "Serve the Ashdowns"] { other.click(step) }
   expect text_of(tab, ".bench .heir h2") == "Walter the Thrifty"
@@ -119,16 +120,16 @@ fn save_unheard(tab: BrowserTab, works: List<Work>) {
 test "a tab that's out of date doesn't wipe a family by serving it" {
   tab = open_tab("/")
   for step in ["Families", "Serve the Quills", "Families"] { tab.click(step) }
-  save_unheard(tab, solution(:ashdown))
+  save_unheard(tab, solution(ashdowns))
   tab.click("Serve the Ashdowns")
   expect tab.count(css(".book .chapter")) == 6
 }
 
 test "a tab that's out of date catches up, and doesn't give or take back over later lives" {
   tab = open_tab("/")
-  play(tab, :ashdown, [:cut(2, 1)])
+  play(tab, ashdowns, [:cut(2, 1)])
   tab.click("Engrave go")
-  save_unheard(tab, solution(:ashdown)[..3])
+  save_unheard(tab, solution(ashdowns)[..3])
   tab.click(each("Give it to Jasper", "Take it back from Ada", "Engrave go"))
   expect tab.count(css(".book .chapter")) == 3
   expect text_of(tab, ".bench .heir h2") == "Walter the Thrifty"
@@ -146,7 +147,7 @@ test "looking at a family doesn't erase saved work that this version refuses" {
 
 test "work that's still on the bench outlasts a reload" {
   tab = open_tab("/")
-  play(tab, :ashdown, [:cut(2, 1)])
+  play(tab, ashdowns, [:cut(2, 1)])
   for step in ["Add the gold before keep, word 3", "Engrave never", "Engrave but"] {
     tab.click(step)
   }
@@ -157,7 +158,7 @@ test "work that's still on the bench outlasts a reload" {
 
 test "going back to look at an earlier heir loses none of the later work" {
   tab = open_tab("/")
-  play(tab, :ashdown, solution(:ashdown)[..3])
+  play(tab, ashdowns, solution(ashdowns)[..3])
   tab.click("Engrave go")
   for name in ["Lettie", "Jasper", "Ada"] { tab.click("Take it back from {name}") }
   tab.reload()
@@ -172,7 +173,7 @@ test "going back to look at an earlier heir loses none of the later work" {
 
 // Wanders off in one of the ways that change no work, and comes back to the same bench.
 fn wander(tab: BrowserTab, edit rng: random.Rng, family: Family, served: Size) {
-  other = Family.all[(Int(family) + 1 + rng.below(3)) % 4]
+  other = the_four[(place_of(family) + 1 + rng.below(3)) % 4]
   match rng.below(4) {
     0 => tab.reload()
     1 => {
@@ -181,7 +182,7 @@ fn wander(tab: BrowserTab, edit rng: random.Rng, family: Family, served: Size) {
     }
     2 => {
       for step in ["Families", "Serve the {other.surname}s", "Hint"] { tab.click(step) }
-      tab.click("Give it to {other.heirs()[0].name}")
+      tab.click("Give it to {other.heirs[0].name}")
       for step in ["Families", "Begin the {other.surname}s again", css(".confirm .danger")] {
         tab.click(step)
       }
@@ -189,7 +190,7 @@ fn wander(tab: BrowserTab, edit rng: random.Rng, family: Family, served: Size) {
       for step in ["Families", "Serve the {family.surname}s"] { tab.click(step) }
     }
     else => {
-      heirs = family.heirs()[rng.below(served + 1)..served]
+      heirs = family.heirs[rng.below(served + 1)..served]
       for heir in heirs.reversed() { tab.click("Take it back from {heir.name}") }
       if rng.chance(0.5) { tab.reload() }
       for heir in heirs {
@@ -202,8 +203,8 @@ fn wander(tab: BrowserTab, edit rng: random.Rng, family: Family, served: Size) {
 
 test "however you wander off in a game, you find the bench and the book as you left them" {
   set_time_limit(120s)
-  family = each(Family.all)
-  var rng = random.new(u64(Int(family)))
+  family = each(the_four)
+  var rng = random.new(u64(place_of(family)))
   tab = open_tab("/")
   for step in ["Families", "Serve the {family.surname}s"] { tab.click(step) }
   for served, turn in random_game(family, 3) {
@@ -229,10 +230,10 @@ test "a saved draft that the tools couldn't have made is left off the bench" {
 
 test "beginning again clears the family's drafts too" {
   tab = open_tab("/")
-  play(tab, :ashdown, [:cut(2, 1), :engrave(0, [:go])])
+  play(tab, ashdowns, [:cut(2, 1), :engrave(0, [:go])])
   for step in ["Families", "Begin the Ashdowns again", css(".confirm .danger")] { tab.click(step) }
   expect tab.is_disabled("Clear")
-  play(tab, :ashdown, [:cut(2, 1)])
+  play(tab, ashdowns, [:cut(2, 1)])
   expect tab.is_disabled("Clear")
 }
 
@@ -287,7 +288,7 @@ test "whatever can't be read, every tab says so until something is saved, and th
 
 test "a ledger that becomes unreadable while the page is open gets the notice too" {
   tab = open_tab("/")
-  play(tab, :ashdown, [:cut(2, 1)])
+  play(tab, ashdowns, [:cut(2, 1)])
   tab.store(:local, "ledger", unreadable_ledger)
   expect notices(tab) == [unreadable_notice]
 }

@@ -1,7 +1,7 @@
 // Steps and questions that the page tests share.
 import test_tabs { BrowserTab, css }
 import ./chronicle { Chronicle }
-import ./families { Family }
+import ./families { Family, the_four }
 import ./ring { Work }
 import ./words { Word }
 
@@ -60,3 +60,6 @@ pub fn icons_in(tab: BrowserTab, selector: Str) -> List<Text> {
     List.filled(tab.count(css("{selector} svg path[d^='{outline}']")), name)
   })
 }
+
+// Where one of the four is listed.
+pub fn place_of(family: Family) -> Size { the_four.find(family) else panic("it isn't one of them") }

@@ -6,7 +6,7 @@ import ./meaning { counsel_on }
 import ./reading { readings_of }
 import ./ring { round_from }
 import ./tales { Tale, tale_for }
-import ./words { Course, Matter, Word, words_of }
+import ./words { Course, Matter, Word }
 
 fn tale_of(heir: Heir, matter: Matter) -> Tale {
   tale_for(heir.generation, heir.best_course(matter))
@@ -40,7 +40,7 @@ table relation(is_child: Bool, is_woman: Bool) -> Str {
 }
 
 pub fn motto_of(family: Family) -> Text {
-  punctuated(parse(words_of(family.motto)) else panic("the motto isn't a sentence"))
+  punctuated(parse(family.motto) else panic("the motto isn't a sentence"))
 }
 
 pub fn wedding_story(family: Family) -> Text {
@@ -156,7 +156,7 @@ pub fn epilogue(chronicle: Chronicle) -> Text {
 pub fn transcript(chronicle: Chronicle) -> Text {
   family = chronicle.family
   var paragraphs: List<Text> = [
-    "The Chronicle of the {family.surname}s",
+    "The Chronicle of the {family.plural()}",
     "{wedding_year}. {wedding_story(family)}",
   ]
 

@@ -1,13 +1,15 @@
 import random
+import ./families { ashdowns, marrables, penhallows, the_four }
 import ./phrasebook { against, doing, matter_of }
 import ./plain_reader { nature_of, random_circle, sentence_chosen, sentences_round }
 import ./ring { Ring }
+import ./samples { sample_family }
 import ./solutions { solution }
-import ./words { Course }
+import ./words { Course, words_of }
 
 fn origins(family: Family) -> List<Text> {
   chronicle = Chronicle(family, solution(family))
-  family.heirs().map(heir => {
+  family.heirs.map(heir => {
     origin = origin_of(heir, chronicle)
     "{origin.kinship}, {origin.town}"
   })
@@ -15,7 +17,7 @@ fn origins(family: Family) -> List<Text> {
 
 test "the ring follows a married heir abroad, and comes back from an unmarried one" {
   // Silas leaves for Halifax but never marries, so his niece is still in Edinburgh.
-  expect origins(:penhallow) == [
+  expect origins(penhallows) == [
     "daughter of Jenifer and Digory, Fowey",
     "son of Loveday, Edinburgh",
     "niece of Silas, Edinburgh",
@@ -31,7 +33,7 @@ test "only a tale about leaving home has a destination" {
 }
 
 test "an episode quotes the clause that decided it" {
-  chapter = Chronicle(:ashdown, [:cut(2, 1)]).chapters[0]
+  chapter = Chronicle(ashdowns, [:cut(2, 1)]).chapters[0]
   expect resizing_story(chapter) == "The ring is taken in from 42 mm to 36 mm, and loses “never”."
   expect reading_story(chapter.life)
     == "Though she is timid, every reading tells her to leave home. She starts at “leave”."
@@ -47,7 +49,7 @@ test "an episode quotes the clause that decided it" {
 
 test "a ring with no sentence gets no credit" {
   // Without "keep", nothing can be said about "gold".
-  chapter = Chronicle(:ashdown, [:cut(5, 1)]).chapters[0]
+  chapter = Chronicle(ashdowns, [:cut(5, 1)]).chapters[0]
   expect reading_story(chapter.life) == "Ada turns it round and round, and finds no advice at all."
   episode = episode_in(chapter.life, :love, "Rye")
   expect episode.reason == "With no word from the ring on love, she follows her nature."
@@ -55,10 +57,10 @@ test "a ring with no sentence gets no credit" {
 }
 
 test "a stretch is quoted in its order, though it runs over the end of the list" {
-  expect resizing_story(Chronicle(:ashdown, [:cut(6, 2)]).chapters[0]).ends_with("“gold trust”.")
+  expect resizing_story(Chronicle(ashdowns, [:cut(6, 2)]).chapters[0]).ends_with("“gold trust”.")
 }
 
-expect wedding_story(each(Family.all)).contains("marries")
+expect wedding_story(each(the_four)).contains("marries")
 
 // The advice, and how a woman takes it if it suits her nature and if it doesn't.
 table reception(course: Course) -> (Str, Str, Str) {
@@ -79,7 +81,7 @@ fn said_of(heir: Heir, text: Str) -> Text {
 }
 
 test "the chronicle says truly how each heir took each piece of advice, or that there was none" {
-  for heir in Family.all.flat_map(family => family.heirs()) {
+  for heir in the_four.flat_map(family => family.heirs) {
     for course in Course.all {
       (advice, gladly, grudgingly) = reception(course)
       life = Life(heir, Ring(40, words_of(advice.lower_ascii())).inscription)
@@ -127,22 +129,23 @@ fn expect_true_reading_story(heir: Heir, circle: [Word]) {
 
 test "the story says truly why each heir starts where they do, whatever they're advised" {
   (advice, _, _) = reception(each(Course.all))
-  for heir in Family.all.flat_map(family => family.heirs()) {
+  for heir in the_four.flat_map(family => family.heirs) {
     expect_true_reading_story(heir, words_of(advice.lower_ascii()))
   }
 }
 
 test "the story says that every reading tells them just when every reading does" (
-  family: Family,
+  pick: u32,
   seed: u64,
 ) {
+  family = sample_family(pick)
   var rng = random.new(seed)
   circle = random_circle(edit rng)
-  for heir in family.heirs() { expect_true_reading_story(heir, circle) }
+  for heir in family.heirs { expect_true_reading_story(heir, circle) }
 }
 
 test "a plain band loses no words when it's taken in" {
-  chronicle = Chronicle(:marrable, [:engrave(0, [:go]), :cut(0, 8), :cut(0, 0)])
+  chronicle = Chronicle(marrables, [:engrave(0, [:go]), :cut(0, 8), :cut(0, 0)])
   expect resizing_story(chronicle.chapters[2]) == "The plain band is taken in from 42 mm to 35 mm."
 }
 
@@ -164,7 +167,7 @@ test "the ring's reputation follows how many choices went well" {
 
 test "the copy of a chronicle tells each life as it was lived" {
   // Ada is sent to Edinburgh. Jasper can make nothing of "gold gold", and follows his nature.
-  expect transcript(Chronicle(:ashdown, [:cut(2, 1), :engrave(4, [:gold])]))
+  expect transcript(Chronicle(ashdowns, [:cut(2, 1), :engrave(4, [:gold])]))
       .split_text("\n\n")
       .list()
     == [
@@ -184,7 +187,7 @@ test "the copy of a chronicle tells each life as it was lived" {
 }
 
 test "the copy of a chronicle follows the family to its new town" {
-  text = transcript(Chronicle(:ashdown, solution(:ashdown)))
+  text = transcript(Chronicle(ashdowns, solution(ashdowns)))
   expect text.contains("He stays in Edinburgh, and does handsomely")
     and not text.contains("stays in Rye")
 }

@@ -1,4 +1,5 @@
 import test_tabs { css, open_tab }
+import ./families { ashdowns }
 import ./steps { engraved_words, play, styled, text_of }
 
 with test_tabs
@@ -70,7 +71,7 @@ test "the chronicle outlasts a reload" {
 
 test "a double click takes the ring back from only one heir" {
   tab = open_tab("/")
-  play(tab, :ashdown, [:cut(2, 1), :engrave(0, [:go])])
+  play(tab, ashdowns, [:cut(2, 1), :engrave(0, [:go])])
   tab.double_click("Take it back from Jasper")
   expect text_of(tab, ".bench .heir h2") == "Jasper the Lavish"
   expect text_of(tab, ".new-gold button") == "go"
