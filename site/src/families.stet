@@ -81,7 +81,11 @@ pub fn Family.wedding_ring(self) -> Ring {
 }
 
 // The surname in the plural.
-pub fn Family.plural(self) -> Text { "{@surname}s" }
+pub fn Family.plural(self) -> Text {
+  small = @surname.lower_ascii()
+  takes_es = ["s", "x", "z", "ch", "sh"].any(ending => small.ends_with(ending))
+  if takes_es { "{@surname}es" } else { "{@surname}s" }
+}
 
 // The families that everyone has. In each, all of the choices can turn out well, and
 // solutions.tests shows how.

@@ -13,3 +13,19 @@ test "every heir has a best course in each matter, and wouldn't find them all un
   expect Matter.all.all(matter => heir.best_course(matter).matter == matter)
   expect Matter.all.any(matter => heir.best_course(matter) != heir.temperament.leaning(matter))
 }
+
+test "a surname takes “es” only after s, x, z, ch or sh" {
+  (surname, plural) = each(
+    ("Jones", "Joneses"),
+    ("Fox", "Foxes"),
+    ("Ruiz", "Ruizes"),
+    ("Finch", "Finches"),
+    ("Marsh", "Marshes"),
+    ("MARSH", "MARSHes"),
+    ("Smith", "Smiths"),
+    ("Kelly", "Kellys"),
+    ("Ó Néill", "Ó Néills"),
+  )
+
+  expect Family { ..ashdowns, surname }.plural() == plural
+}

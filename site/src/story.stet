@@ -8,8 +8,8 @@ import ./ring { round_from }
 import ./tales { Tale, tale_for }
 import ./words { Course, Matter, Word }
 
-fn tale_of(heir: Heir, matter: Matter) -> Tale {
-  tale_for(heir.generation, heir.best_course(matter))
+fn tale_of(heir: Heir, matter: Matter, town: Str) -> Tale {
+  tale_for(heir.generation, heir.best_course(matter)).told_in(town)
 }
 
 // Where an heir grows up, and who they are to the one who had the ring before.
@@ -25,7 +25,8 @@ pub fn origin_of(heir: Heir, chronicle: Chronicle) -> Origin {
     elder = life.heir.name
     is_child = life.decision(:love).course == :marry
     if is_child and life.decision(:home).course == :leave {
-      town = tale_of(life.heir, :home).destination else panic("a tale of leaving goes nowhere")
+      town =
+        tale_of(life.heir, :home, town).destination else panic("a tale of leaving goes nowhere")
     }
   }
 
@@ -93,21 +94,15 @@ pub fn reading_story(life: Life) -> Text {
     + "{capitalized(they)} starts at {start}."
 }
 
-pub fn offer_to(heir: Heir, matter: Matter, town: Str) -> Text {
-  tale_of(heir, matter).offer.replace("HOME", town)
-}
+pub fn offer_to(heir: Heir, matter: Matter, town: Str) -> Text { tale_of(heir, matter, town).offer }
 
 // One choice in a life: what was offered, why the heir chose as they did, and what came of it.
 pub data Episode { offer: Text, reason: Text, outcome: Text }
 
 pub fn episode_in(life: Life, matter: Matter, town: Str) -> Episode {
-  tale = tale_of(life.heir, matter)
+  tale = tale_of(life.heir, matter, town)
   outcome = if life.decision(matter).course.is_yes { tale.if_yes } else { tale.if_no }
-  Episode {
-    offer: offer_to(life.heir, matter, town),
-    reason: reason_for(life, matter),
-    outcome: outcome.replace("HOME", town),
-  }
+  Episode { offer: tale.offer, reason: reason_for(life, matter), outcome }
 }
 
 fn reason_for(life: Life, matter: Matter) -> Text {

@@ -1,9 +1,53 @@
 // What life offers each generation. There are two tales for each matter, one where saying yes turns
 // out well and one where saying no does. "HOME" stands for the town where the heir lives.
+import unicode
 import ./words { Course }
 
 // `if_yes` and `if_no` say what comes of each answer. A tale about leaving has a `destination`.
 pub data Tale { offer: Text, if_yes: Text, if_no: Text, destination: Text? = none }
+
+// The tale as it's told to an heir who lives in `town`, and who can't be offered a move there.
+pub fn Tale.told_in(self, town: Str) -> Tale {
+  var tale = copy self
+  if @destination is some(place) and plainly_spelled(place) == plainly_spelled(town) {
+    tale.offer = @offer.replace(place, stand_in_for(place))
+    tale.destination = stand_in_for(place)
+  }
+
+  Tale {
+    ..tale,
+    offer: tale.offer.replace("HOME", town),
+    if_yes: @if_yes.replace("HOME", town),
+    if_no: @if_no.replace("HOME", town),
+  }
+}
+
+// Without capitals or accents, since someone who types "montreal" means Montréal.
+fn plainly_spelled(town: Str) -> Text {
+  var letters = ""
+  for letter in unicode.nfd(unicode.name_key(town)).chars {
+    if unicode.mark_category(letter) is none { letters.push_char(letter) }
+  }
+
+  letters
+}
+
+// Another place where the same tale could happen.
+table stand_in_for(destination: Str) -> Str {
+  "Edinburgh"     => "Durham"
+  "Yorkshire"     => "Northumberland"
+  "Halifax"       => "Boston"
+  "San Francisco" => "Sacramento"
+  "Zürich"        => "Geneva"
+  "Panama"        => "Corinth"
+  "Adelaide"      => "Perth"
+  "Miami"         => "Tampa"
+  "Montréal"      => "Toronto"
+  "Hollywood"     => "Rome"
+  "Lisbon"        => "Porto"
+  "Houston"       => "Dallas"
+  else            => panic("that destination has no stand-in")
+}
 
 pub fn tale_for(generation: Int, best: Course) -> Tale {
   match generation {

@@ -119,3 +119,20 @@ test "an heir who obeys “Wait” doesn't marry the poet" {
   expect episode_in(life_of(3, :romantic, :refuse, :refuse), :love, "Rye").outcome
     == "She refuses him. He lives to be ninety, and she gets the umbrella back."
 }
+
+test "no heir is offered a move to their own town, however it's written" {
+  (generation, best) = (each(1..=6), each(Course.leave, Course.stay))
+  tale = tale_for(generation, best)
+  place = tale.destination else panic("that tale goes nowhere")
+  unaccented = place.replace("ü", "u").replace("é", "e")
+  decomposed = place.replace("ü", "u\u{308}").replace("é", "e\u{301}")
+  for town in [place, unicode.upper(place), unicode.lower(place), unaccented, decomposed] {
+    told = tale.told_in(town)
+    instead = told.destination else panic("that tale goes nowhere")
+    expect unicode.lower(instead) != unicode.lower(place)
+    expect told.offer == tale.offer.replace(place, instead).replace("HOME", town)
+    expect not (tale.if_yes + tale.if_no).contains(place)
+  }
+
+  expect tale.told_in("New {place}").destination == place
+}
