@@ -110,6 +110,88 @@ pub fn parse(words: [Word]) -> List<Clause>? {
   none
 }
 
+// A word that would do in the slot, in a clause that has this verb.
+fn Slot.filler(self, verb: Word?) -> Word {
+  match self {
+    :deed => :wait
+    :verb => :keep
+    :thing | :rival => if verb is some(:go | :stay) { :home } else { :gold }
+    :verdict => :lasts
+    :never_ => :never_
+    :not_ => :not_
+    :and_ => :and_
+    :before => :before
+  }
+}
+
+// Words that would finish a clause of this form, or none if it can't begin with these.
+fn Form.ending_for(self, words: [Word]) -> List<Word>? {
+  require words.size <= @slots.size
+  claim if result is some(ending) { @fits(words + ending) }
+  claim every clause: List<Word> {
+    if @fits(clause) and clause[..words.size] == words { result is not none }
+  }
+
+  verb = if @slots.find(:verb) is some(at) { words.get(at) } else { none }
+  ending = @slots[words.size..].map(slot => slot.filler(verb))
+  if @fits(words + ending) { ending } else { none }
+}
+
+// Whether the words are a sentence whose first clause can be of this form.
+spec fn opens_with(words: [Word], form: Form) -> Bool {
+  form.slots.size <= words.size and form.fits(words[..form.slots.size]) and {
+    rest = words[form.slots.size..]
+    rest.is_empty() or is_sentence(if is_link(rest[0]) { rest[1..] } else { rest })
+  }
+}
+
+// Words that would make these a sentence, or none if no sentence of any length begins with them.
+fn ending_for(words: [Word]) -> List<Word>? {
+  claim if result is some(ending) { is_sentence(words + ending) }
+  claim every sentence: List<Word> {
+    if is_sentence(sentence) and sentence.starts_with(words) { result is not none }
+  }
+  decreases words.size
+
+  for at, form in Form.all {
+    invariant every sentence: List<Word> {
+      every tried in Form.all[..at] {
+        not (sentence.starts_with(words) and opens_with(sentence, tried))
+      }
+    }
+
+    size = form.slots.size
+    if words.size <= size {
+      if form.ending_for(words) is some(ending) { return ending }
+    } else if form.fits(words[..size]) {
+      rest = words[(if is_link(words[size]) { size + 1 } else { size })..]
+      if ending_for(rest) is some(ending) { return ending }
+    }
+  }
+
+  none
+}
+
+// The position of the first word that no sentence could have after the words before it.
+pub fn first_stray_word(words: [Word]) -> Size? {
+  claim if result is some(at) {
+    at < words.size and every sentence: List<Word> {
+      not (is_sentence(sentence) and sentence.starts_with(words[..at + 1]))
+    }
+  }
+
+  // Up to each word before it, there's a way to finish the sentence.
+  claim every at in 0..(result else words.size) {
+    any ending: List<Word> { is_sentence(words[..at + 1] + ending) }
+  }
+
+  for at in 0..words.size {
+    if ending_for(words[..at + 1]) is none { return at }
+  }
+
+  none
+}
+
 // The clause in small letters, with a comma before a rival "not".
 pub fn Clause.text(self) -> Text {
   text = @words.map(word => word.text).join(" ")

@@ -1,4 +1,6 @@
+import random
 import ./phrasebook { sayings }
+import ./plain_reader { could_go_on, random_circle }
 import ./words { words_of }
 
 fn sentence(motto: Str) -> Text? { parse(words_of(motto)).map(clauses => punctuated(clauses)) }
@@ -89,4 +91,31 @@ test "the grammar has the phrasebook's clauses and no others, each in just one f
   expect spelled.filter(clause => not known.has(clause)) == []
   expect Set.of(spelled).size == known.size and spelled.size == known.size
   expect known.size == 4265
+}
+
+fn stray_in(motto: Str) -> Size? { first_stray_word(words_of(motto)) }
+
+test stray_in {
+  "seek love but not gold"     => 3
+  "gold keep"                  => 1
+  "and go"                     => 0
+  "never never"                => 1
+  "never spend home fades"     => none
+  "spend not home and"         => 3
+  "go home before gold before" => 4
+  "keep gold and but"          => 3
+  "keep gold and"              => none
+  "spend home"                 => none
+  "never go"                   => none
+  ""                           => none
+}
+
+test "the stray word is the first that the phrasebook can't go on from" (seed: u64) {
+  var rng = random.new(seed)
+  words = random_circle(edit rng)
+  for start in 0..words.size {
+    motto = words[start..]
+    is_stuck = List.filled_by(motto.size, at => not could_go_on(motto[..at + 1]))
+    expect first_stray_word(motto) == is_stuck.find(true)
+  }
 }

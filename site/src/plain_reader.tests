@@ -41,6 +41,22 @@ fn sentence_of(words: [Text]) -> Sentence? {
   none
 }
 
+// The first word of each clause, its first two, and so on.
+const openings: Set<Text> = Set.of(sayings.flat_map(saying => {
+  words = saying.words().words().list().map(word => Text(word))
+  List.filled_by(words.size, at => words[..at + 1].join(" "))
+}))
+
+// Whether the words are the opening of a clause, or a clause and then words that could go on.
+pub fn could_go_on(words: [Word]) -> Bool {
+  texts = words.map(word => word.text)
+  if words.is_empty() or openings.has(texts.join(" ")) { return true }
+
+  [1, 2, 3, 4, 5].any(size => size < words.size
+    and sayings_by_words.has(texts[..size].join(" "))
+    and could_go_on(words[(if texts[size] is "and" | "but" { size + 1 } else { size })..]))
+}
+
 // The sentence from each starting place that gives one.
 pub fn sentences_round(circle: [Word]) -> List<Sentence> {
   var words = circle.map(word => Text(word.text)), found = List<Sentence>()
