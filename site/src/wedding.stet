@@ -1,0 +1,71 @@
+// What a founder types and punches, and whether it's all in order.
+import unicode
+import ./grammar { first_stray_word, is_sentence, parse }
+import ./ring { Girth }
+import ./words { Word }
+
+pub const longest_name = 30
+pub const longest_motto = 56
+
+pub type Motto = List<Word> where it.sum(word => word.width()) <= longest_motto
+
+// The names are as they were typed, with any spaces round them.
+pub data Wedding {
+  surname: Text = "",
+  bride: Text = "",
+  groom: Text = "",
+  town: Text = "",
+  motto: Motto = [],
+}
+
+pub fn Wedding.width(self) -> Int { @motto.sum(word => word.width()) }
+
+pub fn Wedding.girth(self) -> Girth { max(@width(), 34) }
+
+pub fn Wedding.has_room_for(self, word: Word) -> Bool { @width() + word.width() <= longest_motto }
+
+pub fn Wedding.punch(edit self, word: Word) {
+  spec fits = (old @motto).sum(it => it.width()) + word.width() <= 56
+  claim if fits { @motto == old @motto + [word] } else { @motto == old @motto }
+
+  if @has_room_for(word) { @motto.push(word) }
+}
+
+pub fn Wedding.rub_out(edit self, place: Size) {
+  claim if place < old @motto.size { @motto == (old @motto)[..place] + (old @motto)[place + 1..] }
+
+  if place < @motto.size { _ = @motto.remove(place) }
+}
+
+pub type Field = surname | bride | groom | town
+
+// What's in the field, trimmed.
+pub fn Wedding.name(self, field: Field) -> Text {
+  unicode.trim(match field {
+    :surname => @surname
+    :bride => @bride
+    :groom => @groom
+    :town => @town
+  })
+}
+
+pub type NameFault = blank | overlong
+
+pub fn fault_in(name: Str) -> NameFault? {
+  if name.is_empty() { return :blank }
+  if unicode.grapheme_count(name) > longest_name { :overlong } else { none }
+}
+
+pub type MottoFault = empty | stray(at: Size) | unfinished
+
+pub fn Wedding.motto_fault(self) -> MottoFault? {
+  claim (result is none) == is_sentence(@motto)
+
+  if parse(@motto) is not none { return none }
+  if @motto.is_empty() { return :empty }
+  if first_stray_word(@motto) is some(at) { :stray(at) } else { :unfinished }
+}
+
+pub fn Wedding.is_in_order(self) -> Bool {
+  @motto_fault() is none and Field.all.all(field => fault_in(@name(field)) is none)
+}

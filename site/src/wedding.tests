@@ -1,0 +1,55 @@
+import ./samples { wedding_with }
+import ./words { words_of }
+
+fn fault_of(motto: Str) -> MottoFault? { wedding_with(motto).motto_fault() }
+
+test fault_of {
+  "love never fades seek home before gold" => none
+  "seek love but not gold"                 => :stray(3)
+  "gold keep"                              => :stray(1)
+  "keep gold and"                          => :unfinished
+  "spend home"                             => :unfinished
+  ""                                       => :empty
+}
+
+test "no word can be punched that would take the motto past 56 mm" {
+  var wedding = wedding_with("never leave home and family keep gold trust love")
+  wedding.punch(:romance)
+  expect wedding.width() == 49
+  wedding.punch(:wander)
+  expect wedding.width() == 56 and Word.all.all(word => not wedding.has_room_for(word))
+  wedding.rub_out(0)
+  expect wedding.motto == words_of("leave home and family keep gold trust love wander")
+}
+
+test "the wedding ring is as long as the motto, or 34 mm if that's more" {
+  expect wedding_with("go").girth() == 34
+  expect wedding_with("love never lies seek home not gold").girth() == 35
+}
+
+test "each name is 1 to 30 characters once it's trimmed" {
+  (name, is_good) = each(
+    (Text("J"), true),
+    ("", false),
+    ("   ", false),
+    ("\u{a0}\u{3000}", false),
+    ("  {"x".repeat(30)}  ", true),
+    ("x".repeat(31), false),
+    ("é".repeat(30), true),
+    ("e\u{301}".repeat(30), true),
+    ("💍".repeat(30), true),
+    ("💍".repeat(31), false),
+  )
+
+  good = wedding_with("go")
+  wedding = each(
+    Wedding { ..good, surname: name },
+    Wedding { ..good, bride: name },
+    Wedding { ..good, groom: name },
+    Wedding { ..good, town: name },
+  )
+
+  expect wedding.is_in_order() == is_good
+}
+
+expect not wedding_with(each("", "gold keep", "spend home")).is_in_order()
