@@ -2,7 +2,7 @@
 // each. It takes the families and the tales as given, and shares no other code with the chronicle.
 import random { Rng }
 import ./families { Family, Heir }
-import ./plain_reader { Sentence, course_taken, sentence_chosen }
+import ./plain_reader { Sentence, course_taken, nature_of, sentence_chosen }
 import ./ring { Work }
 import ./tales { tale_for }
 import ./words { Course, Matter, Word, words_of }
@@ -81,4 +81,48 @@ pub fn random_game(family: Family, seed: u64) -> List<Turn> {
   }
 
   turns
+}
+
+// What each heir would do, if they were given the ring with this work.
+pub fn courses_after(family: Family, works: [Work]) -> List<[Course; 3]> {
+  var words = copy family.motto, taken = List<[Course; 3]>()
+  for i, heir in family.heirs {
+    words = worked(words, works[i])
+    sentence = sentence_chosen(heir.temperament, words)
+    courses = Matter.all.map(matter => course_taken(heir.temperament, sentence, matter))
+    taken.push([courses[0], courses[1], courses[2]])
+  }
+
+  taken
+}
+
+// The rules in README.md that a founded family and its solution break.
+pub fn rules_broken(family: Family, solution: [Work]) -> List<Text> {
+  heirs = family.heirs
+  var broken = List<Text>()
+  if family.girth != max(millimetres(family.motto), 34) { broken.push("wedding ring") }
+  if Set.of(heirs.map(heir => heir.name)).size != 6 { broken.push("names") }
+  if Set.of(heirs.map(heir => heir.temperament)).size != 6 { broken.push("temperaments") }
+  if courses_after(family, solution) != heirs.map(heir => heir.best) { broken.push("18 of 18") }
+
+  var words = copy family.motto, girth = family.girth, saws = 0
+  for i, heir in heirs {
+    if not (6 <= (heir.girth - girth).abs() <= 13) { broken.push("sizes") }
+    if heir.best.all(it => nature_of(heir.temperament).has(it)) { broken.push("against nature") }
+    if i > 0 and heir.best == heirs[i - 1].best { broken.push("two in a row") }
+
+    after = worked(words, solution[i])
+    fits = if heir.girth < girth {
+      after.size < words.size and millimetres(after) <= heir.girth
+    } else {
+      after.size > words.size and millimetres(after) - millimetres(words) <= heir.girth - girth
+    }
+
+    if not fits { broken.push("fit") }
+    if heir.girth < girth { saws += 1 }
+    (words, girth) = (after, heir.girth)
+  }
+
+  if saws != 3 { broken.push("saws") }
+  broken
 }

@@ -1,10 +1,26 @@
 // Weddings and families that the tests share.
+import random
+import ./dealer { deal }
 import ./families { Family, the_four }
-import ./wedding { Wedding }
+import ./grammar { parse }
+import ./plain_reader { random_circle }
+import ./wedding { Motto, Wedding }
 import ./words { words_of }
 
 pub fn wedding_with(motto: Str) -> Wedding {
   Wedding { surname: " Jones ", bride: "Mair", groom: "Owen", town: "Tenby", motto: words_of(motto) }
 }
 
-pub fn sample_family(pick: u32) -> Family { the_four[pick % 4] }
+pub fn random_motto(seed: u64) -> Motto {
+  var rng = random.new(seed)
+  loop {
+    words = random_circle(edit rng)
+    if parse(words) is not none { return words }
+  }
+}
+
+// One of the four, or as often one that's founded.
+pub fn sample_family(pick: u32) -> Family {
+  if pick % 8 < 4 { return the_four[pick % 8] }
+  deal(Wedding { ..wedding_with(""), motto: random_motto(pick) }, pick).founding.family
+}
