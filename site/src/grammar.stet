@@ -151,6 +151,7 @@ fn ending_for(words: [Word]) -> List<Word>? {
   claim every sentence: List<Word> {
     if is_sentence(sentence) and sentence.starts_with(words) { result is not none }
   }
+
   decreases words.size
 
   for at, form in Form.all {

@@ -1,53 +1,95 @@
-// What's saved, and every way in which it can change. Only the work that was done is saved, and a
-// chronicle is worked out from it.
+// What's saved, and every way in which it can change. Only the founded families and the work that
+// was done are saved, and a chronicle is worked out from them.
 import json { Json }
+import ./charter { Charter, Founding }
 import ./chronicle { Chronicle }
-import ./families { Family, ashdowns, marrables, penhallows, quills }
+import ./families { Family, ashdowns, marrables, penhallows, quills, the_four }
 import ./ring { Work }
 
-// What a family's work is saved under.
-type Key = ashdown | marrable | quill | penhallow
+// What a family's work is saved under. A founded family's is its place in the ledger's list.
+type Key = ashdown | marrable | quill | penhallow | founded(Size)
+
+fn Key.text(self) -> Text {
+  match self {
+    :ashdown => "ashdown"
+    :marrable => "marrable"
+    :quill => "quill"
+    :penhallow => "penhallow"
+    :founded(place) => "{place}"
+  }
+}
 
 // The work that was last on the bench for an heir. It's only for the ring that `after` leads to.
 data SavedDraft { family: Key, after: List<Work>, work: Work }
 SavedDraft is Json
 
-// `family` is the one at the bench. `works` has each family's work so far, under its key's name.
+// `family` is the one at the bench. `works` has each family's work so far, under its key's text.
 // `drafts` has at most one for each heir, and keeps it when the ring is taken back from those
-// before them.
+// before them. A family that's forgotten leaves a gap in `founded`, so that no other's key changes.
 pub type Ledger {
   family: Key = :ashdown,
   works: Map<Text, List<Work>> = Map(),
   drafts: List<SavedDraft> = [],
+  founded: List<Founding?> = [],
 }
+  // The family at the bench hasn't been forgotten.
+  claim if @family is :founded(place) { place < @founded.size and @founded[place] is not none }
+  // No family is there twice.
+  // allow(slow-guard): Each family is added by hand, so there are few.
+  claim every i, entry in @founded {
+    if entry is some(founding) {
+      not the_four.has(founding.family)
+        and every j in 0..i { @founded[j]?.family != founding.family }
+    }
+  }
 
 pub Ledger is Json
 
 pub fn Ledger.new() -> Ledger { Ledger {} }
 
-fn Ledger.family_at(self, key: Key) -> Family {
-  match key {
+// Gives none for a family that was never added, or has been forgotten.
+fn Ledger.key_of(self, family: Family) -> Key? {
+  if family == ashdowns { return :ashdown }
+  if family == marrables { return :marrable }
+  if family == quills { return :quill }
+  if family == penhallows { return :penhallow }
+  :founded(try @founded.find_where(entry => entry?.family == family))
+}
+
+pub fn Ledger.has(self, family: Family) -> Bool { @key_of(family) is not none }
+
+// The four, and then the others in the order that they were added.
+pub fn Ledger.families(self) -> List<Family> {
+  the_four + @founded.filter_map(entry => entry?.family)
+}
+
+// Gives none for one of the four.
+pub fn Ledger.founding_of(self, family: Family) -> Founding? {
+  :founded(place) = try @key_of(family) else return none
+  @founded[place]
+}
+
+pub fn Ledger.at_bench(self) -> Family {
+  match @family {
     :ashdown => ashdowns
     :marrable => marrables
     :quill => quills
     :penhallow => penhallows
+    :founded(place) => @founded[place]?.family else panic("they've been forgotten")
   }
 }
 
-fn Ledger.key_of(self, family: Family) -> Key {
-  Key.all.first_where(key => @family_at(key) == family) else panic("there's no such family")
+fn Ledger.works_of(self, family: Family) -> List<Work> {
+  key = @key_of(family) else return []
+  @works.get(key.text()) else []
 }
-
-pub fn Ledger.at_bench(self) -> Family { @family_at(@family) }
-
-fn Ledger.works_of(self, family: Family) -> List<Work> { @works.get(@key_of(family).name) else [] }
 
 pub fn Ledger.chronicle_of(self, family: Family) -> Chronicle {
   Chronicle(family, @works_of(family))
 }
 
 fn Ledger.draft_after(self, family: Family, works: [Work]) -> Work? {
-  key = @key_of(family)
+  key = try @key_of(family)
   @drafts.last_where(it => it.family == key and it.after == works)?.work
 }
 
@@ -61,13 +103,20 @@ fn Ledger.put_draft(edit self, family: Key, after: [Work], work: Work) {
   @drafts.push(SavedDraft { family, after, work })
 }
 
+fn Ledger.erase_work(edit self, family: Key) {
+  @works.retain((text, _) => text != family.text())
+  @drafts.retain(it => it.family != family)
+}
+
 fn Ledger.is_as_seen(self, seen: Chronicle) -> Bool {
   @chronicle_of(seen.family).works() == seen.works()
 }
 
+// Whether every other family has the work that it had, under the same key.
 spec fn Ledger.keeps_others(self, before: Ledger, changed: Family) -> Bool {
   every family: Family {
-    family == changed or @works_of(family) == before.works_of(family)
+    family == changed
+      or (@key_of(family) == before.key_of(family) and @works_of(family) == before.works_of(family))
   }
 }
 
@@ -78,23 +127,72 @@ spec fn Ledger.keeps_other_drafts(self, before: Ledger, family: Family, served: 
   }
 }
 
-pub fn Ledger.serve(edit self, family: Family) {
-  claim @at_bench() == family
+// Whether the family has come to the bench. One that has been forgotten changes nothing at all.
+spec fn Ledger.has_turned_to(self, before: Ledger, family: Family) -> Bool {
+  if before.has(family) {
+    @at_bench() == family and @founded == before.founded
+  } else {
+    identical(self, before)
+  }
+}
+
+// Brings a founded family to the bench, and adds it unless it's there already.
+pub fn Ledger.add(edit self, charter: Charter) {
+  spec family = charter.founding.family
+  claim @at_bench() == family and @keeps_others(old self, family)
+  claim if (old self).has(family) {
+    @founded == old @founded and @works == old @works and @drafts == old @drafts
+  } else {
+    @founded == old @founded + [some(charter.founding)]
+      and @works_of(family).is_empty()
+      and @drafts == (old @drafts).filter(it => it.family != @key_of(family))
+  }
+
+  if @serve(charter.founding.family) { return }
+  key = Key.founded(@founded.size)
+  @founded.push(charter.founding)
+  @erase_work(key)
+  @family = key
+}
+
+// Removes a founded family, with its chronicle and its drafts.
+pub fn Ledger.forget(edit self, family: Family) {
+  claim @keeps_others(old self, family)
+  claim if (old self).has(family) and not the_four.has(family) {
+    not @has(family)
+      and @drafts == (old @drafts).filter(it => it.family != (old self).key_of(family))
+      and @at_bench()
+        == if (old self).at_bench() == family { ashdowns } else { (old self).at_bench() }
+  } else {
+    identical(self, old self)
+  }
+
+  some(:founded(place)) = @key_of(family) else return
+  if @family == :founded(place) { @family = :ashdown }
+  @founded[place] = none
+  @erase_work(:founded(place))
+}
+
+// This and the rest return false if another tab has forgotten the family.
+pub fn Ledger.serve(edit self, family: Family) -> Bool {
+  claim @has_turned_to(old self, family) and result == @has(family)
 
   // Turning to a family changes nobody's work.
   claim @works == old @works and @drafts == old @drafts
 
-  @family = @key_of(family)
+  @family = @key_of(family) else return false
+  true
 }
 
-pub fn Ledger.begin_again(edit self, family: Family) {
-  claim @at_bench() == family and @works_of(family).is_empty() and @keeps_others(old self, family)
+pub fn Ledger.begin_again(edit self, family: Family) -> Bool {
+  claim @has_turned_to(old self, family) and result == @has(family)
+  claim @works_of(family).is_empty() and @keeps_others(old self, family)
   claim @drafts == (old @drafts).filter(it => it.family != @key_of(family))
 
-  key = @key_of(family)
+  key = @key_of(family) else return false
   @family = key
-  @works[key.name] = []
-  @drafts.retain(it => it.family != key)
+  @erase_work(key)
+  true
 }
 
 // `seen` is the chronicle that the goldsmith was looking at. If another tab has changed it since,
@@ -102,17 +200,17 @@ pub fn Ledger.begin_again(edit self, family: Family) {
 pub fn Ledger.give(edit self, seen: Chronicle, work: Work) -> Bool {
   require seen.next_heir() is some(heir) and seen.ring().refusal(heir.girth, work) is none
   spec lived = (old self).chronicle_of(seen.family).works()
-  claim @at_bench() == seen.family and @keeps_others(old self, seen.family)
-  claim result == (lived == seen.works())
+  claim @has_turned_to(old self, seen.family) and @keeps_others(old self, seen.family)
+  claim result == (@has(seen.family) and lived == seen.works())
 
   // No life is lost or rewritten, whatever was seen.
   claim if result { @works_of(seen.family) == lived + [work] } else { @works == old @works }
   claim @drafts == old @drafts
 
-  key = @key_of(seen.family)
+  key = @key_of(seen.family) else return false
   @family = key
   if not @is_as_seen(seen) { return false }
-  @works[key.name] = seen.works() + [work]
+  @works[key.text()] = seen.works() + [work]
   true
 }
 
@@ -121,8 +219,8 @@ pub fn Ledger.give(edit self, seen: Chronicle, work: Work) -> Bool {
 pub fn Ledger.take_back(edit self, seen: Chronicle) -> Bool {
   require not seen.chapters.is_empty()
   spec lived = (old self).chronicle_of(seen.family).works()
-  claim @at_bench() == seen.family and @keeps_others(old self, seen.family)
-  claim result == (lived == seen.works())
+  claim @has_turned_to(old self, seen.family) and @keeps_others(old self, seen.family)
+  claim result == (@has(seen.family) and lived == seen.works())
 
   // Just one life is undone, whatever was seen.
   claim if result {
@@ -138,24 +236,25 @@ pub fn Ledger.take_back(edit self, seen: Chronicle) -> Bool {
 
   claim @keeps_other_drafts(old self, seen.family, seen.chapters.size - 1)
 
-  key = @key_of(seen.family)
+  key = @key_of(seen.family) else return false
   @family = key
   if not @is_as_seen(seen) { return false }
   var works = seen.works()
   work = works.remove(works.size - 1)
   @put_draft(key, works, work)
-  @works[key.name] = works
+  @works[key.text()] = works
   true
 }
 
 // Saves the work in hand for the next heir, unless the chronicle has changed since it was seen.
 pub fn Ledger.keep_draft(edit self, seen: Chronicle, work: Work) -> Bool {
-  claim @at_bench() == seen.family and @works == old @works
-  claim result == ((old self).chronicle_of(seen.family).works() == seen.works())
+  claim @has_turned_to(old self, seen.family) and @works == old @works
+  claim result
+    == (@has(seen.family) and (old self).chronicle_of(seen.family).works() == seen.works())
   claim if result { @draft_for(seen) == work } else { @drafts == old @drafts }
   claim @keeps_other_drafts(old self, seen.family, seen.chapters.size)
 
-  key = @key_of(seen.family)
+  key = @key_of(seen.family) else return false
   @family = key
   if not @is_as_seen(seen) { return false }
   @put_draft(key, seen.works(), work)

@@ -3,6 +3,8 @@
 // life, but none may be lost. If this fails, think of those people before you change the test.
 import json
 import ./families { the_four }
+import ./samples { charter_for }
+import ./solutions { solution }
 import ./story { advice_to }
 
 const finished_ledger = `{"family":"quill","works":{`
@@ -62,4 +64,124 @@ test "a ledger that's already saved tells the same lives for all 24 heirs" {
   })
 
   expect lives == saved_lives(family) and chronicle.blessings() == 18
+}
+
+const ledger_with_joneses =
+  `{"family":{"founded":1},"works":{"1":[{"engrave":[3,["spend","never_"]]}]},`
+    + `"drafts":[{"family":{"founded":1},"after":[{"engrave":[3,["spend","never_"]]}],"work":{"cut":[6,1]}}],`
+    + `"founded":[null,{"family":{"surname":"Jones","bride":"Mair","groom":"Owen","home":"Tenby",`
+    + `"girth":39,"motto":["love","never_","fades","seek","home","before","gold"],"heirs":[`
+    + `{"generation":1,"name":"Eliza","temperament":"restless","girth":51,"best":["marry","spend","stay"]},`
+    + `{"generation":2,"name":"Horace","temperament":"thrifty","girth":38,"best":["refuse","spend","stay"]},`
+    + `{"generation":3,"name":"Maud","temperament":"aloof","girth":46,"best":["marry","save","stay"]},`
+    + `{"generation":4,"name":"Wilfred","temperament":"timid","girth":53,"best":["marry","spend","stay"]},`
+    + `{"generation":5,"name":"Doreen","temperament":"romantic","girth":46,"best":["marry","save","stay"]},`
+    + `{"generation":6,"name":"Damian","temperament":"lavish","girth":38,"best":["marry","save","leave"]}]},`
+    + `"solution":[{"engrave":[3,["spend","never_"]]},{"cut":[6,3]},{"engrave":[5,["save","go"]]},`
+    + `{"engrave":[1,["travel"]]},{"cut":[2,2]},{"cut":[3,1]}]}]}`
+
+test "a founded family that's already saved opens with its work, and can still go wholly well" {
+  ledger = json.decode<Ledger>(ledger_with_joneses)
+  chronicle = ledger.chronicle_of(ledger.at_bench())
+  expect ledger.families().map(family => family.surname)[4..] == ["Jones"]
+  expect chronicle.blessings() == 3 and chronicle.next_heir()?.name == "Horace"
+  expect ledger.draft_for(chronicle) == :cut(6, 1)
+  expect ledger.founding_of(chronicle.family) is some(it) and Charter.granted(it) is not none
+}
+
+test "a saved family that the page couldn't play makes the ledger unreadable" {
+  (was, now) = each(
+    (`{"family":{"founded":1},"works"`, `{"family":{"founded":0},"works"`),
+    (`{"family":{"founded":1},"works"`, `{"family":{"founded":2},"works"`),
+    (`"girth":39`, `"girth":38`),
+    (`"motto":["love",`, `"motto":[`),
+    (`"girth":53`, `"girth":51`),
+    (`"girth":51`, `"girth":52`),
+    (`"generation":6`, `"generation":7`),
+    (`"save","leave"`, `"leave","save"`),
+  )
+
+  expect json.try_decode<Ledger>(ledger_with_joneses.replace(was, now)) is none
+}
+
+// The Ashdowns, and three families that differ only in their heirs.
+type Who = ashdown | first | second | third
+type Step = look(Who) | add(Who) | forget(Who) | serve | begin_again | give | take_back | draft
+data Record { lives: Int = 0, drafts: Set<Int> = Set() }
+
+const charters: List<Charter> = [1, 2, 3].map(seed => charter_for("go", u64(seed)))
+
+fn founding_for(who: Who) -> Founding {
+  if who == :ashdown {
+    return Founding { family: ashdowns, solution: solution(ashdowns) }
+  }
+
+  charters[Int(who) - 1].founding
+}
+
+// A tab acts on whatever it last looked at, however much the other has changed since.
+test "whatever two tabs do, the ledger has the families and the work of a plain list" (
+  steps: List<(Bool, Step)>,
+) {
+  var ledger = Ledger(), records = Map.of([Who.ashdown], who => (who, Record {}))
+  var at_bench = Who.ashdown, views = [(Who.ashdown, 0), (Who.ashdown, 0)]
+  for (is_other_tab, step) in steps {
+    tab = if is_other_tab { 1 } else { 0 }
+    (who, lives) = views[tab]
+    Founding { family, solution: works } = founding_for(who)
+    seen = Chronicle(family, works[..lives])
+    is_current = records.get(who)?.lives == lives
+    match step {
+      :look(other) => if records.get(other) is some(it) { views[tab] = (other, it.lives) }
+      :add(:ashdown) => {}
+      :add(other) => {
+        ledger.add(charters[Int(other) - 1])
+        (at_bench, views[tab]) = (other, (other, records.get_or_insert(other, Record {}).lives))
+      }
+      :forget(other) => {
+        ledger.forget(founding_for(other).family)
+        records.retain((it, _) => it != other or it == :ashdown)
+        if at_bench == other { at_bench = :ashdown }
+      }
+      :serve => expect ledger.serve(family) == records.has(who)
+      :begin_again => {
+        expect ledger.begin_again(family) == records.has(who)
+        if records.has(who) { records[who] = Record {} }
+      }
+      :give => {
+        expect ledger.give(seen, works.get(lives) else continue) == is_current
+        if is_current { (records[who].lives, views[tab].1) = (lives + 1, lives + 1) }
+      }
+      :take_back => {
+        if lives == 0 { continue }
+        expect ledger.take_back(seen) == is_current
+        if is_current { (records[who].lives, views[tab].1) = (lives - 1, lives - 1) }
+        if is_current { records[who].drafts.add(lives - 1) }
+      }
+      :draft => {
+        expect ledger.keep_draft(seen, works.get(lives) else continue) == is_current
+        if is_current { records[who].drafts.add(lives) }
+      }
+    }
+
+    if step is not (:look(_) | :add(_) | :forget(_)) and records.has(who) { at_bench = who }
+    ledger = json.decode<Ledger>(json.encode(ledger))
+    expect_as_listed(ledger, records)
+    expect ledger.at_bench() == founding_for(at_bench).family
+  }
+}
+
+fn expect_as_listed(ledger: Ledger, records: Map<Who, Record>) {
+  expect ledger.families() == the_four + records.keys()[1..].map(who => founding_for(who).family)
+
+  // Nothing is left of a family that's been forgotten.
+  expect ledger.works.values().sum(works => works.size) == records.values().sum(it => it.lives)
+  expect ledger.drafts.size == records.values().sum(it => it.drafts.size)
+  for who, record in records {
+    Founding { family, solution: works } = founding_for(who)
+    expect ledger.chronicle_of(family).works() == works[..record.lives]
+    for lives in record.drafts {
+      expect ledger.draft_after(family, works[..lives]) == works[lives]
+    }
+  }
 }

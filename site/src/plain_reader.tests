@@ -52,9 +52,11 @@ pub fn could_go_on(words: [Word]) -> Bool {
   texts = words.map(word => word.text)
   if words.is_empty() or openings.has(texts.join(" ")) { return true }
 
-  [1, 2, 3, 4, 5].any(size => size < words.size
-    and sayings_by_words.has(texts[..size].join(" "))
-    and could_go_on(words[(if texts[size] is "and" | "but" { size + 1 } else { size })..]))
+  [1, 2, 3, 4, 5].any(
+    size => size < words.size
+      and sayings_by_words.has(texts[..size].join(" "))
+      and could_go_on(words[(if texts[size] is "and" | "but" { size + 1 } else { size })..])
+  )
 }
 
 // The sentence from each starting place that gives one.

@@ -1,5 +1,6 @@
 // Weddings and families that the tests share.
 import random
+import ./charter { Charter }
 import ./dealer { deal }
 import ./families { Family, the_four }
 import ./grammar { parse }
@@ -8,7 +9,13 @@ import ./wedding { Motto, Wedding }
 import ./words { words_of }
 
 pub fn wedding_with(motto: Str) -> Wedding {
-  Wedding { surname: " Jones ", bride: "Mair", groom: "Owen", town: "Tenby", motto: words_of(motto) }
+  Wedding {
+    surname: " Jones ",
+    bride: "Mair",
+    groom: "Owen",
+    town: "Tenby",
+    motto: words_of(motto),
+  }
 }
 
 pub fn random_motto(seed: u64) -> Motto {
@@ -18,6 +25,8 @@ pub fn random_motto(seed: u64) -> Motto {
     if parse(words) is not none { return words }
   }
 }
+
+pub fn charter_for(motto: Str, seed: u64 = 1) -> Charter { deal(wedding_with(motto), seed) }
 
 // One of the four, or as often one that's founded.
 pub fn sample_family(pick: u32) -> Family {

@@ -65,12 +65,12 @@ fn show_new_scene(is_life_told: Bool = false) {
 
 pub fn serve(family: Family) {
   if family == @chronicle.family { return }
-  @ledger.change(it => it.serve(family))
+  if not @ledger.change(it => it.serve(family)) { explain_catching_up() }
   show_new_scene()
 }
 
 pub fn begin_again(family: Family) {
-  @ledger.change(it => it.begin_again(family))
+  if not @ledger.change(it => it.begin_again(family)) { explain_catching_up() }
   show_new_scene()
 }
 
