@@ -61,7 +61,7 @@ view Scene(on.choose_family) {
   if shop.chapter_being_told is some(chapter) {
     <Telling chapter={chapter} chronicle={shop.chronicle}/>
   } else if shop.draft is some(draft) {
-    <Bench key={draft.heir.name} draft={draft} origin={origin_of(draft.heir, shop.chronicle)}/>
+    <Bench key={(shop.chronicle.family, draft.heir.generation)} draft={draft} origin={origin_of(draft.heir, shop.chronicle)}/>
   } else {
     <Ending chronicle={shop.chronicle} on.choose_family={on.choose_family()}/>
   }

@@ -36,8 +36,7 @@ pub fn deal(wedding: Wedding, seed: u64) -> Charter {
 
 // Gives none at a dead end, as when the saw is due and just one word is left.
 fn try_dealing(wedding: Wedding, edit rng: Rng) -> Founding? {
-  var ring = Ring(wedding.girth(), wedding.motto) catch _ { panic("the motto doesn't fit") }
-  var heirs = List<Heir>(), solution = List<Work>()
+  var ring = wedding.ring(), heirs = List<Heir>(), solution = List<Work>()
   for girth in random_girths(wedding.girth(), edit rng) {
     turn = try next_turn(ring, girth, heirs, edit rng)
     heirs.push(turn.heir)

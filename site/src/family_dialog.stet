@@ -1,26 +1,44 @@
 // Choosing whose ring to work on. Each family's chronicle is kept while another is at the bench.
+import icons { Icon }
 import widgets/dialog
 import ./book { SmallRing }
 import ./chronicle { Chronicle }
 import ./families { the_four }
+import ./founding_dialog { FoundingDialog }
+import ./grammar { capitalized }
 import ./shop
 import ./story { motto_of }
 
+const number_names = ["four", "five", "six", "seven", "eight", "nine", "ten", "eleven", "twelve"]
+
+fn title_for(count: Int) -> Text {
+  number: Text = number_names.get(count - the_four.size) else "{count}"
+  "{capitalized(number)} families, {number} rings"
+}
+
 pub view FamilyDialog(on.close) {
+  var is_founding = false
+
   <dialog.Dialog class="roomy" aria-labelledby="families-title" on.close={on.close()}>
     <header>
-      <h2 id="families-title">"Four families, four rings"</h2>
+      <h2 id="families-title">{title_for(shop.families.size)}</h2>
       <button class="ghost" on.click={on.close()}>"Close"</button>
     </header>
-    <p class="how">
-      "In each of them, all eighteen choices can turn out well. It takes some thinking ahead."
-    </p>
+    <div class="lead">
+      <p class="how">
+        "In each of them, all eighteen choices can turn out well. It takes some thinking ahead."
+      </p>
+      <button on.click={@is_founding = true}><Icon name={icons.plus}/>"Found a family"</button>
+    </div>
     <ul>
-      for family in the_four key family {
+      for family in shop.families key family {
         <FamilyRow chronicle={shop.chronicle_of(family)} on.choose={on.close()}/>
       }
     </ul>
   </dialog.Dialog>
+  if @is_founding {
+    <FoundingDialog on.close={@is_founding = false} on.found={on.close()}/>
+  }
 }
 
 fn progress(chronicle: Chronicle) -> Text {
@@ -56,6 +74,10 @@ view FamilyRow(chronicle: Chronicle, on.choose) {
     <div>
       <h3>"The {@family.plural()} of {@family.home}"</h3>
       <i>{motto_of(@family)}</i>
+      // Founded families may have nothing else to tell them apart.
+      if not the_four.has(@family) {
+        <p class="how heirs">{@family.heirs.map(heir => heir.name).join(", ")}</p>
+      }
       <p class="how progress">{progress(chronicle)}</p>
       <div class="row">
         <button

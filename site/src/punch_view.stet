@@ -74,12 +74,17 @@ pub view PunchPanel(draft: Draft, words: [Word]) {
     "{draft.room()} of {draft.added_gold()} mm left."
     if words.is_empty() { " Engrave at least one word." }
   </p>
+  <Punches room={draft.room()} on.punch={shop.punch(value)}/>
+}
+
+// Every word, in its drawer. Those that are wider than `room` are greyed.
+pub view Punches(room: Int, on.punch: Word) {
   <div class="drawers">
     for drawer in Drawer.all {
       <div class="drawer" role="group" aria-label={drawer.label}>
         <span class="eyebrow" aria-hidden="true">{drawer.label}</span>
         for word in Word.all if drawer_of(word) == drawer {
-          <Punch word={word} fits={word.width() <= draft.room()}/>
+          <Punch word={word} fits={word.width() <= room} on.punch={on.punch(word)}/>
         }
       </div>
     }
@@ -114,13 +119,14 @@ fn gloss(word: Word) -> Text {
 }
 
 // A punch that no longer fits isn't `disabled`, since it would lose the focus as it was used.
-view Punch(word: Word, fits: Bool) {
+view Punch(word: Word, fits: Bool, on.punch) {
   <button
+    type="button"
     class="plain punch"
     aria-label="Engrave {word.text}"
     data-tip={gloss(word)}
     aria-disabled={not fits}
-    on.click={shop.punch(word)}
+    on.click={on.punch()}
   >
     {word.text}<sub>{word.width()}</sub>
   </button>

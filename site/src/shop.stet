@@ -1,11 +1,14 @@
 // The page's state.
 import storage
 import widgets/toasts
+import ./charter { Charter }
 import ./chronicle { Chronicle }
+import ./dealer { deal }
 import ./draft { Draft }
 import ./families { Family }
 import ./ledger { Ledger }
 import ./ring { Work }
+import ./wedding { Wedding }
 import ./words { Word }
 
 live ledger = storage.slot("ledger", Ledger())
@@ -15,6 +18,8 @@ pub live is_ledger_unreadable = @ledger.is_unreadable
 
 // Whether the page is still telling the life of the heir who was just given the ring.
 var is_telling = false
+
+pub live families = @ledger.value.families()
 
 pub live chronicle = chronicle_of(@ledger.value.at_bench())
 
@@ -68,6 +73,14 @@ pub fn serve(family: Family) {
   if not @ledger.change(it => it.serve(family)) { explain_catching_up() }
   show_new_scene()
 }
+
+// Brings a founded family to the bench, and adds it unless it's there already.
+pub fn welcome(charter: Charter) {
+  @ledger.change(it => it.add(charter))
+  show_new_scene()
+}
+
+pub fn found(wedding: Wedding) { welcome(deal(wedding, Random.bytes(8).load_le64(0))) }
 
 pub fn begin_again(family: Family) {
   if not @ledger.change(it => it.begin_again(family)) { explain_catching_up() }

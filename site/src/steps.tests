@@ -1,7 +1,10 @@
 // Steps and questions that the page tests share.
+import json
 import test_tabs { BrowserTab, css }
+import ./charter { Founding }
 import ./chronicle { Chronicle }
 import ./families { Family, the_four }
+import ./ledger { Ledger }
 import ./ring { Work }
 import ./words { Word }
 
@@ -63,3 +66,35 @@ pub fn icons_in(tab: BrowserTab, selector: Str) -> List<Text> {
 
 // Where one of the four is listed.
 pub fn place_of(family: Family) -> Size { the_four.find(family) else panic("it isn't one of them") }
+
+// Opens the form, and fills in the surname, the bride, the groom, the town and the motto.
+pub fn fill_form(tab: BrowserTab, names: [Str], motto: Str) {
+  for step in ["Families", "Found a family"] { tab.click(step) }
+  for i, label in ["Surname", "Bride", "Groom", "Town"] { tab.type(label, names[i]) }
+  for word in motto.words() { punch_in_form(tab, word) }
+}
+
+pub fn punch_in_form(tab: BrowserTab, word: Str) {
+  tab.click(css(".founding [aria-label='Engrave {word}']"))
+}
+
+// Founds a family, and gives it as it was saved.
+pub fn found(tab: BrowserTab, names: [Str], motto: Str) -> Founding {
+  fill_form(tab, names, motto)
+  tab.click("Found them")
+  saved = tab.stored(:local, "ledger") else panic("nothing was saved")
+  ledger = json.try_decode<Ledger>(saved) else panic("it can't be read")
+  ledger.founding_of(ledger.at_bench()) else panic("they aren't at the bench")
+}
+
+pub fn found_joneses(tab: BrowserTab) -> Founding {
+  found(tab, [" Jones ", "Mair", "Owen", "Tenby"], "love never fades seek home before gold")
+}
+
+// The headings under "Families".
+pub fn families_listed(tab: BrowserTab) -> List<Text> {
+  tab.click("Families")
+  headings = tab.texts(css("dialog h3"))
+  tab.click("Close")
+  headings
+}

@@ -1,11 +1,11 @@
 // What a founder types and punches, and whether it's all in order.
 import unicode
 import ./grammar { first_stray_word, is_sentence, parse }
-import ./ring { Girth }
+import ./ring { Girth, Ring }
 import ./words { Word }
 
 pub const longest_name = 30
-pub const longest_motto = 56
+const longest_motto = 56
 
 pub type Motto = List<Word> where it.sum(word => word.width()) <= longest_motto
 
@@ -22,13 +22,18 @@ pub fn Wedding.width(self) -> Int { @motto.sum(word => word.width()) }
 
 pub fn Wedding.girth(self) -> Girth { max(@width(), 34) }
 
-pub fn Wedding.has_room_for(self, word: Word) -> Bool { @width() + word.width() <= longest_motto }
+pub fn Wedding.ring(self) -> Ring {
+  Ring(@girth(), @motto) catch _ { panic("the motto doesn't fit its band") }
+}
+
+// How many more millimetres of words could be punched.
+pub fn Wedding.room(self) -> Int { longest_motto - @width() }
 
 pub fn Wedding.punch(edit self, word: Word) {
   spec fits = (old @motto).sum(it => it.width()) + word.width() <= 56
   claim if fits { @motto == old @motto + [word] } else { @motto == old @motto }
 
-  if @has_room_for(word) { @motto.push(word) }
+  if word.width() <= @room() { @motto.push(word) }
 }
 
 pub fn Wedding.rub_out(edit self, place: Size) {

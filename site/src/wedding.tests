@@ -17,7 +17,7 @@ test "no word can be punched that would take the motto past 56 mm" {
   wedding.punch(:romance)
   expect wedding.width() == 49
   wedding.punch(:wander)
-  expect wedding.width() == 56 and Word.all.all(word => not wedding.has_room_for(word))
+  expect wedding.width() == 56 and wedding.room() == 0
   wedding.rub_out(0)
   expect wedding.motto == words_of("leave home and family keep gold trust love wander")
 }

@@ -1,0 +1,117 @@
+// The form for founding a family. Nothing is saved until it's sent.
+import icons { Icon }
+import widgets/dialog
+import ./book { SmallRing }
+import ./grammar { parse, punctuated }
+import ./punch_view { Punches }
+import ./shop
+import ./wedding { Field, Wedding, fault_in, longest_name }
+
+table label_of(field: Field) -> Str {
+  :surname => "Surname"
+  :bride   => "Bride"
+  :groom   => "Groom"
+  :town    => "Town"
+}
+
+// Why the family can't be founded yet, or nothing if it can.
+fn objections_to(wedding: Wedding) -> Text {
+  var needs = List<Text>(), sentences = List<Text>()
+  for field in Field.all {
+    match fault_in(wedding.name(field)) {
+      some(:blank) => needs.push("a {field.name}")
+      some(:overlong) => sentences.push("The {field.name} has more than {longest_name} characters.")
+      none => {}
+    }
+  }
+
+  match wedding.motto_fault() {
+    some(:empty) => needs.push("a motto")
+    some(_) => sentences.push("The motto isn’t a sentence.")
+    none => {}
+  }
+
+  if needs.pop() is some(last) {
+    all = if needs.is_empty() { last } else { "{needs.join(", ")} and {last}" }
+    sentences.insert(0, "They still need {all}.")
+  }
+
+  sentences.join(" ")
+}
+
+pub view FoundingDialog(on.close, on.found) {
+  var wedding = Wedding {}
+
+  fn found() {
+    if not @wedding.is_in_order() { return }
+    shop.found(@wedding)
+    on.found()
+  }
+
+  <dialog.Dialog class="roomy founding" aria-labelledby="founding-title" on.close={on.close()}>
+    <header>
+      <h2 id="founding-title">"Found a family"</h2>
+      <button class="ghost" on.click={on.close()}>"Close"</button>
+    </header>
+    <form on.submit={found()}>
+      <div class="names">
+        <NameField field={:surname} name={edit @wedding.surname}/>
+        <NameField field={:bride} name={edit @wedding.bride}/>
+        <NameField field={:groom} name={edit @wedding.groom}/>
+        <NameField field={:town} name={edit @wedding.town}/>
+      </div>
+      <div>
+        <MottoBand wedding={@wedding} on.rub_out={@wedding.rub_out(value)}/>
+        <Punches room={@wedding.room()} on.punch={@wedding.punch(value)}/>
+      </div>
+      <footer>
+        <p class="how objections" role="status">{objections_to(@wedding)}</p>
+        <button class="primary" disabled={not @wedding.is_in_order()}>"Found them"</button>
+      </footer>
+    </form>
+  </dialog.Dialog>
+}
+
+view NameField(field: Field, edit name: Text) {
+  <label>
+    {label_of(field)}
+    <input value={edit @name} autocomplete="off" autofocus={field == :surname}/>
+  </label>
+}
+
+view MottoBand(wedding: Wedding, on.rub_out: Size) {
+  fault = wedding.motto_fault()
+
+  <div class="motto">
+    <SmallRing ring={wedding.ring()}/>
+    <div class="words gold-0" role="group" aria-label="The motto" tabindex="-1">
+      for place, word in wedding.motto key place {
+        <button
+          type="button"
+          class="plain"
+          class.stray={fault == :stray(place)}
+          aria-label="Rub out {word.text}, word {place + 1}"
+          on.click={on.rub_out(place)}
+        >
+          {word.text}<Icon name={icons.x}/>
+        </button>
+      }
+    </div>
+    <div class="said" role="status">
+      <p class="sentence" class.faulty={fault is some(:stray(_))}>
+        match fault {
+          none => <i>{punctuated(parse(wedding.motto) else panic("it isn't a sentence"))}</i>
+          some(:empty) => "Punch their motto from the words below."
+          some(:unfinished) => "It’s unfinished, so punch some more."
+          some(:stray(0)) => "No sentence could begin with “{wedding.motto[0].text}”, word 1."
+          some(
+            :stray(at)
+          ) => "No sentence could have “{wedding.motto[at].text}”, word {at + 1}, after the words before it."
+        }
+      </p>
+      <p class="how width">
+        "The motto takes {wedding.width()} mm, with {wedding.room()} left. The ring will be {wedding.girth()} mm."
+      </p>
+    </div>
+  </div>
+}
