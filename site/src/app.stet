@@ -10,9 +10,12 @@ import ./family_dialog { FamilyDialog }
 import ./guide { Guide }
 import ./ledger { Ledger }
 import ./lineage { Lineage }
+import ./link_view { Arrival, BrowserCopier, Copier }
 import ./shop
 import ./story { origin_of }
 import ./telling { Telling }
+
+with Copier = BrowserCopier {}
 
 // No handler begins a family again without asking.
 claim before Ledger.begin_again(_, _) { dialog.confirm returned true }
@@ -44,6 +47,7 @@ view Page() {
         "Your saved work couldn’t be read, and hasn’t been erased. You can play on."
       </p>
     }
+    <Arrival on.welcome={(@is_reading_guide, @is_choosing_family) = (false, false)}/>
     <Lineage chronicle={shop.chronicle}/>
     <main id="scene" tabindex="-1">
       <Scene on.choose_family={@is_choosing_family = true}/>

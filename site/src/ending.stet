@@ -4,6 +4,8 @@ import widgets/toasts
 import ./band { Band }
 import ./chronicle { Chronicle }
 import ./families { wedding_year }
+import ./link_view { CopyLink }
+import ./shop
 import ./story { advice_to, epilogue, motto_of, transcript }
 
 action copy_chronicle(text: Text) {
@@ -46,6 +48,9 @@ pub view Ending(chronicle: Chronicle, on.choose_family) {
         <button class="quiet" on.click={copy_chronicle(transcript(chronicle))}>
           <Icon name={icons.clipboard}/>"Copy the chronicle"
         </button>
+        if shop.founding_of(family) is some(founding) {
+          <CopyLink key={family} founding={founding} class="quiet"><Icon name={icons.link}/></CopyLink>
+        }
       </div>
     </section>
   </div>

@@ -6,6 +6,7 @@ import ./chronicle { Chronicle }
 import ./families { the_four }
 import ./founding_dialog { FoundingDialog }
 import ./grammar { capitalized }
+import ./link_view { CopyLink }
 import ./shop
 import ./story { motto_of }
 
@@ -53,6 +54,7 @@ fn progress(chronicle: Chronicle) -> Text {
 
 view FamilyRow(chronicle: Chronicle, on.choose) {
   live family = chronicle.family
+  live founding = shop.founding_of(@family)
 
   action begin_again() {
     skip if running
@@ -75,7 +77,7 @@ view FamilyRow(chronicle: Chronicle, on.choose) {
       <h3>"The {@family.plural()} of {@family.home}"</h3>
       <i>{motto_of(@family)}</i>
       // Founded families may have nothing else to tell them apart.
-      if not the_four.has(@family) {
+      if @founding is not none {
         <p class="how heirs">{@family.heirs.map(heir => heir.name).join(", ")}</p>
       }
       <p class="how progress">{progress(chronicle)}</p>
@@ -98,6 +100,9 @@ view FamilyRow(chronicle: Chronicle, on.choose) {
           >
             "Begin again"
           </button>
+        }
+        if @founding is some(founding) {
+          <CopyLink founding={founding} class="ghost small"></CopyLink>
         }
       </div>
     </div>

@@ -1,7 +1,7 @@
 // The page's state.
 import storage
 import widgets/toasts
-import ./charter { Charter }
+import ./charter { Charter, Founding }
 import ./chronicle { Chronicle }
 import ./dealer { deal }
 import ./draft { Draft }
@@ -37,6 +37,9 @@ pub live draft = @chronicle.next_heir().map(heir => {
 })
 
 pub fn chronicle_of(family: Family) -> Chronicle { @ledger.value.chronicle_of(family) }
+
+// Gives none for one of the four.
+pub fn founding_of(family: Family) -> Founding? { @ledger.value.founding_of(family) }
 
 fn explain_catching_up() {
   toasts.show("Another tab has changed this chronicle. Here it is as it now stands.")

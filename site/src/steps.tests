@@ -98,3 +98,11 @@ pub fn families_listed(tab: BrowserTab) -> List<Text> {
   tab.click("Close")
   headings
 }
+
+// Copies the link of the one founded family, and gives its path and fragment.
+pub fn copy_link(tab: BrowserTab) -> Text {
+  for step in ["Families", "Copy their link", "Close"] { tab.click(step) }
+  address = tab.copied() else panic("nothing was copied")
+  below_scheme = address.cut_text("://").1 else panic("it isn't a whole address")
+  "/" + (below_scheme.cut('/').1 else panic("it has no path"))
+}

@@ -1,0 +1,109 @@
+import test_tabs { BrowserTab, css, open_tab, role }
+import ./link { fragment_for }
+import ./samples { charter_for }
+import ./steps { copy_link, engraved_words, families_listed, found, found_joneses, play, text_of }
+
+with test_tabs
+
+const odd_names = ["Ó Néill", "Zoë & <b>", "J#1?", "100% Cork"]
+
+const notice = "This link can’t be read. It may have lost its end. Nothing has changed."
+
+test "a link brings the same heirs to another browser, and none of the chronicle" {
+  founder = open_tab("/")
+  founding = found(founder, odd_names, "keep gold but wander")
+  (heirs, unplayed_link) = (text_of(founder, ".lineage ol"), copy_link(founder))
+  play(founder, founding.family, founding.solution[..2])
+  link = copy_link(founder)
+  expect link == unplayed_link and founder.is_visible("The link is copied.")
+
+  friend = open_tab(link, browser: "friend")
+  expect text_of(friend, "dialog h2") == "The Ó Néills of 100% Cork"
+  expect text_of(friend, "dialog i") == "Keep gold, but wander."
+  expect text_of(friend, ".couple") == "So says the wedding ring of Zoë & <b> and J#1?."
+  if each(true, false) { friend.click("Not now") } else { friend.press("escape") }
+  friend.reload()
+  expect friend.count(css("dialog")) == 0 and friend.stored(:local, "ledger") is none
+
+  friend.visit(link)
+  friend.click("Serve them")
+  friend.reload()
+  expect friend.count(css("dialog")) == 0 and friend.count(css(".chapter")) == 0
+  expect text_of(friend, ".lineage ol") == heirs
+  expect text_of(friend, ".wedding").starts_with("J#1? Ó Néill marries Zoë & <b> at 100% Cork, ")
+  expect copy_link(friend) == link
+}
+
+test "the link of a family that you have returns you to its chronicle as it stands" {
+  tab = open_tab("/")
+  founding = found_joneses(tab)
+  play(tab, founding.family, founding.solution[..2])
+  tab.click("Hint")
+  (link, bench) = (copy_link(tab), text_of(tab, ".bench"))
+  if each(true, false) {
+    for step in ["Families", "Serve the Quills"] { tab.click(step) }
+  }
+
+  tab.visit(link)
+  tab.click("Serve them")
+  expect text_of(tab, ".bench .heir h2").starts_with(founding.family.heirs[2].name)
+  expect text_of(tab, ".bench") == bench and families_listed(tab).size == 5
+}
+
+test "two tabs that both accept a link add its family once" {
+  link = "/#" + fragment_for(charter_for("go").founding)
+  (tab, other) = (open_tab(link), open_tab(link))
+  for step in ["Serve them", "Hint", css(".actions .primary")] { tab.click(step) }
+  other.click("Serve them")
+  expect other.count(css(".book .chapter")) == 1 and families_listed(other).size == 5
+}
+
+test "a link that has lost its end can't be read, and changes nothing" {
+  tab = open_tab("/")
+  founding = found(tab, odd_names, "keep gold but wander")
+  play(tab, founding.family, founding.solution[..2])
+  (link, bench, saved) = (copy_link(tab), text_of(tab, ".bench"), tab.stored(:local, "ledger"))
+  tab.visit(link[..link.size - each(1, 10, link.size - 4)])
+  expect tab.texts(role(:alert)) == [notice] and tab.count(css("dialog")) == 0
+  expect text_of(tab, ".bench") == bench and tab.stored(:local, "ledger") == saved
+
+  tab.click("Hint")
+  expect tab.count(css(".prospect.well")) == 3
+  tab.click("Play on")
+  tab.reload()
+  expect tab.texts(role(:alert)) == []
+}
+
+test "a link whose family breaks a rule can't be read" {
+  var founding = charter_for("go").founding
+  founding.family.heirs[3].name = founding.family.heirs[1].name
+  tab = open_tab("/#" + fragment_for(founding))
+  expect tab.texts(role(:alert)) == [notice] and tab.stored(:local, "ledger") is none
+  expect engraved_words(tab) == "trust love never leave home keep gold"
+}
+
+test "a founded family's ending has their link, and the four have none" {
+  set_time_limit(120s)
+  tab = open_tab("/")
+  tab.click("Families")
+  expect not tab.is_visible("Copy their link")
+  tab.click("Close")
+  founding = found_joneses(tab)
+  play(tab, founding.family, founding.solution)
+  tab.click("Copy their link")
+  expect tab.copied() is some(link) and link.ends_with("/#" + fragment_for(founding))
+}
+
+type LockedClipboard {}
+
+LockedClipboard is Copier {
+  fn write(self, _text: Str) -> Copier.write { :refused }
+}
+
+test "a link that the browser won't copy is shown" with Copier = LockedClipboard {} {
+  tab = open_tab("/")
+  founding = found_joneses(tab)
+  for step in ["Families", "Copy their link"] { tab.click(step) }
+  expect tab.value(css(".uncopied input")).ends_with("/#" + fragment_for(founding))
+  expect tab.is_focused(css(".uncopied input")) and not tab.is_visible("The link is copied.")
+}
