@@ -17,8 +17,9 @@ import ./telling { Telling }
 
 with Copier = BrowserCopier {}
 
-// No handler begins a family again without asking.
+// No handler begins a family again, or forgets one, without asking.
 claim before Ledger.begin_again(_, _) { dialog.confirm returned true }
+claim before Ledger.forget(_, _) { dialog.confirm returned true }
 
 view Page() {
   var is_reading_guide = false

@@ -2,7 +2,7 @@
 .lead button { border: 1px solid var(--bright); background: none; color: var(--bright); }
 .lead button:hover { background: var(--tray); }
 
-ul { display: grid; grid-template-columns: repeat(auto-fit, minmax(min(100%, 20rem), 1fr)); gap: 1.4rem; margin: 1rem 0 0; padding: 0; list-style: none; }
+ul { display: grid; grid-template-columns: repeat(auto-fit, minmax(min(100%, 20rem), 1fr)); gap: 1.4rem; margin: 1rem 0 0; padding: 0; outline: none; list-style: none; }
 li { display: grid; grid-template-columns: 6.5rem minmax(0, 1fr); gap: 0.9rem; align-items: start; margin: 0; }
 h3 { margin: 0; font-size: 1.1rem; }
 i { display: block; color: var(--bright); line-height: 1.25; text-wrap: balance; }

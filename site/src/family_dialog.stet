@@ -31,7 +31,7 @@ pub view FamilyDialog(on.close) {
       </p>
       <button on.click={@is_founding = true}><Icon name={icons.plus}/>"Found a family"</button>
     </div>
-    <ul>
+    <ul id="families" tabindex="-1">
       for family in shop.families key family {
         <FamilyRow chronicle={shop.chronicle_of(family)} on.choose={on.close()}/>
       }
@@ -71,6 +71,20 @@ view FamilyRow(chronicle: Chronicle, on.choose) {
     }
   }
 
+  action forget() {
+    skip if running
+
+    if await dialog.confirm(
+      "Forget the {@family.plural()}?",
+      "Their chronicle and drafts will be lost. Their link will still work, if anyone has it.",
+      accept: "Forget them",
+      is_destructive: true,
+    ) {
+      shop.forget(@family)
+      Window.focus("families")
+    }
+  }
+
   <li>
     <SmallRing ring={@family.wedding_ring()}/>
     <div>
@@ -103,6 +117,7 @@ view FamilyRow(chronicle: Chronicle, on.choose) {
         }
         if @founding is some(founding) {
           <CopyLink founding={founding} class="ghost small"></CopyLink>
+          <button class="ghost small" on.click={forget()}>"Forget them"</button>
         }
       </div>
     </div>

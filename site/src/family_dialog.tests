@@ -1,7 +1,9 @@
 import test_tabs { BrowserTab, css, open_tab }
 import ./families { Family, ashdowns, marrables, penhallows, quills }
 import ./solutions { solution }
-import ./steps { engraved_words, place_of, play, text_of }
+import ./steps {
+  copy_link, engraved_words, families_listed, found, found_joneses, place_of, play, text_of,
+}
 
 with test_tabs
 
@@ -49,4 +51,94 @@ test "beginning again asks first" {
   tab.click(css(".confirm .danger"))
   expect tab.count(css("dialog")) == 0
   expect engraved_words(tab) == "trust love never leave home keep gold"
+}
+
+fn forget_the_last(tab: BrowserTab) {
+  for step in ["Families", css("dialog li:last-child button", text: "Forget them")] {
+    tab.click(step)
+  }
+
+  tab.click(css(".confirm .danger"))
+}
+
+test "forgetting asks first, and gives the bench back to the Ashdowns as they were" {
+  tab = open_tab("/")
+  play(tab, ashdowns, [:cut(2, 1)])
+  tab.click("Engrave go")
+  bench = text_of(tab, "main")
+  founding = found_joneses(tab)
+  heirs = text_of(tab, ".lineage ol")
+  for step in ["Hint", css(".actions .primary")] { tab.click(step) }
+  (link, saved) = (copy_link(tab), tab.stored(:local, "ledger"))
+
+  tab.click("Families")
+  expect tab.count(css("dialog button", text: "Forget them")) == 1
+  tab.click("Forget them")
+  expect text_of(tab, ".confirm h2") == "Forget the Joneses?"
+  tab.click("Cancel")
+  expect tab.stored(:local, "ledger") == saved and tab.count(css("dialog h3")) == 5
+
+  for step in ["Forget them", css(".confirm .danger")] { tab.click(step) }
+  expect tab.count(css("dialog h3")) == 4 and tab.is_focused(css("#families"))
+  expect text_of(tab, "main") == bench
+  expect tab.stored(:local, "ledger") is some(left) and not left.contains("Jones")
+
+  tab.visit(link)
+  tab.click("Serve them")
+  expect text_of(tab, ".lineage ol") == heirs and tab.count(css(".chapter")) == 0
+  expect tab.is_disabled("Clear") and tab.is_disabled("Give it to {founding.family.heirs[0].name}")
+}
+
+test "forgetting a family that isn't at the bench leaves the bench alone" {
+  tab = open_tab("/")
+  _ = found_joneses(tab)
+  _ = found(tab, ["Fox", "Ann", "Bob", "Hull"], "wait")
+  for step in ["Families", "Serve the Joneses", "Hint", css(".actions .primary")] {
+    tab.click(step)
+  }
+
+  scene = text_of(tab, "main")
+  forget_the_last(tab)
+  expect tab.texts(css("dialog h3"))[4..] == ["The Joneses of Tenby"]
+  expect text_of(tab, "main") == scene and tab.count(css(".telling")) == 1
+}
+
+test "another tab follows when a family is forgotten, even while it's asking about them" {
+  (tab, other) = (open_tab("/"), open_tab("/"))
+  founding = found_joneses(tab)
+  play(tab, founding.family, founding.solution[..1])
+  for step in ["Families", each("Begin the Joneses again", "Forget them")] { other.click(step) }
+  forget_the_last(tab)
+  expect text_of(other, "#book-title") == "The Chronicle of the Ashdowns"
+  if other.count(css(".confirm")) > 0 { other.click(css(".confirm .danger")) }
+  other.reload()
+  expect families_listed(other).size == 4
+}
+
+test "nothing that's pressed in a tab that missed the forgetting brings the family back" {
+  set_time_limit(120s)
+  (tab, asleep) = (open_tab("/"), open_tab("/", browser: "asleep"))
+  play(tab, ashdowns, [:cut(2, 1)])
+  founding = found_joneses(tab)
+  play(tab, founding.family, founding.solution[..1])
+  tab.click("Hint")
+  asleep.store(:local, "ledger", tab.stored(:local, "ledger") else "")
+  forget_the_last(tab)
+  saved = tab.stored(:local, "ledger") else ""
+  asleep.store(:local, "ledger", saved, is_heard: false)
+  expect text_of(asleep, "#book-title") == "The Chronicle of the Joneses"
+
+  steps: List<Text> = each(
+    [Text("Hint")].list(),
+    ["Clear"],
+    [css(".actions .primary")],
+    [css(".lineage button")],
+    ["Families", "Begin the Joneses again", css(".confirm .danger")],
+  )
+
+  for step in steps { asleep.click(step) }
+  expect asleep.has_text(css(".toast"), "Another tab has changed this chronicle")
+  expect text_of(asleep, ".bench .heir h2") == "Jasper the Lavish"
+  asleep.reload()
+  expect asleep.stored(:local, "ledger") == saved and families_listed(asleep).size == 4
 }

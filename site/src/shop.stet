@@ -90,6 +90,12 @@ pub fn begin_again(family: Family) {
   show_new_scene()
 }
 
+pub fn forget(family: Family) {
+  was_at_bench = family == @chronicle.family
+  @ledger.change(it => it.forget(family))
+  if was_at_bench { show_new_scene() }
+}
+
 pub fn give_ring() {
   finished = @draft else return
   if finished.refusal() is not none { return }
