@@ -11,3 +11,6 @@ dt :global(svg) { margin-right: 0.35rem; }
 i { color: var(--ivory); }
 .examples div { grid-template-columns: 1fr 1fr; }
 .glossary div { grid-template-columns: 6.8rem 1fr; }
+
+.own { margin-top: 0.6rem; }
+.own p { margin: 0.4rem 0 0; line-height: 1.35; }

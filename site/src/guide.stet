@@ -34,6 +34,7 @@ pub view Guide(on.close) {
         <Glossary/>
       </section>
     </div>
+    <OwnFamilies/>
   </dialog.Dialog>
 }
 
@@ -55,6 +56,27 @@ view Rules() {
       "they follow their nature. Only you can see what would be best."
     </li>
   </ol>
+}
+
+view OwnFamilies() {
+  <section class="own">
+    <h3>"A family of your own"</h3>
+    <p>
+      <strong>"Found them. "</strong>
+      "Under “Families”, choose “Found a family”. Name them, and punch a motto of up to 56 mm that’s a "
+      "sentence from its first word. They’re dealt six new heirs, and all eighteen choices can turn "
+      "out well."
+    </p>
+    <p>
+      <strong>"Send them. "</strong>
+      "“Copy their link” gives a friend the same motto and the same heirs, and none of your work."
+    </p>
+    <p>
+      <strong>"Forget them. "</strong>
+      "That removes the family, its chronicle and its drafts. Their link still works, and starts them "
+      "unplayed. The first four families can’t be forgotten."
+    </p>
+  </section>
 }
 
 view Example(motto: Str) {
