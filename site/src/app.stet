@@ -50,7 +50,7 @@ view Page() {
     }
     <Arrival on.welcome={(@is_reading_guide, @is_choosing_family) = (false, false)}/>
     <Lineage chronicle={shop.chronicle}/>
-    <main id="scene" tabindex="-1">
+    <main id="scene" tabindex="-1" class.founded={shop.founding_of(shop.chronicle.family) is not none}>
       <Scene on.choose_family={@is_choosing_family = true}/>
       <Book chronicle={shop.chronicle} chapters={shop.chapters_written}/>
     </main>

@@ -7,7 +7,7 @@ figcaption { margin-top: 0.5rem; color: var(--faint); font-size: 0.9rem; text-al
 .metal { fill: var(--gold); }
 .light { fill: url(#wall-light); stroke: #0d1f1d55; }
 text { text-anchor: middle; }
-.hoop text { fill: #2e1a04; font-size: 20px; font-weight: 700; }
+.hoop text { fill: #2e1a04; font-weight: 700; }
 .meridian { stroke: #fff; stroke-width: 2; }
 .score { fill: var(--bright); font-size: 42px; }
 .score-note { fill: var(--faint); font-size: 20px; font-style: italic; }

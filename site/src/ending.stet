@@ -32,12 +32,13 @@ pub view Ending(chronicle: Chronicle, on.choose_family) {
       <h2>"What the ring came to say"</h2>
       <ol>
         <li>
-          <span class="eyebrow">"{family.bride}, {wedding_year}"</span><i>{motto_of(family)}</i>
+          <span class="eyebrow dateline">"{family.bride}, {wedding_year}"</span>
+          <i>{motto_of(family)}</i>
         </li>
         for i, chapter in chronicle.chapters key i {
           heir = chapter.life.heir
           <li>
-            <span class="eyebrow">"{heir.name}, {heir.year()}"</span>
+            <span class="eyebrow dateline">"{heir.name}, {heir.year()}"</span>
             <i>{advice_to(chapter.life)}</i>
           </li>
         }
@@ -49,7 +50,9 @@ pub view Ending(chronicle: Chronicle, on.choose_family) {
           <Icon name={icons.clipboard}/>"Copy the chronicle"
         </button>
         if shop.founding_of(family) is some(founding) {
-          <CopyLink key={family} founding={founding} class="quiet"><Icon name={icons.link}/></CopyLink>
+          <CopyLink key={family} founding={founding} class="quiet">
+            <Icon name={icons.link}/>
+          </CopyLink>
         }
       </div>
     </section>
@@ -77,7 +80,15 @@ view GrowthRings(chronicle: Chronicle) {
 view Hoop(band: Band, generation: Int, turn: F64) {
   radius = 118.0 + 36.0 * F64(generation)
 
-  <g class="hoop" style.rotate="{turn}deg" style.--order={generation}>
+  // A long wedding motto is set smaller, or its letters would touch.
+  letter_size = min(20.0, 8.0 * radius / F64(band.girth))
+
+  <g
+    class="hoop"
+    style.rotate="{turn}deg"
+    style.--order={generation}
+    style.font-size="{letter_size}px"
+  >
     for i, piece in band.pieces key i {
       <g class="gold-{piece.generation}">
         <path class="metal" d={piece.outline(radius - 16.0, radius + 16.0)}/>

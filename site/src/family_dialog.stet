@@ -54,6 +54,7 @@ fn progress(chronicle: Chronicle) -> Text {
 
 view FamilyRow(chronicle: Chronicle, on.choose) {
   live family = chronicle.family
+  live title = "The {@family.plural()} of {@family.home}"
   live founding = shop.founding_of(@family)
 
   action begin_again() {
@@ -88,7 +89,7 @@ view FamilyRow(chronicle: Chronicle, on.choose) {
   <li>
     <SmallRing ring={@family.wedding_ring()}/>
     <div>
-      <h3>"The {@family.plural()} of {@family.home}"</h3>
+      <h3>{@title}</h3>
       <i>{motto_of(@family)}</i>
       // Founded families may have nothing else to tell them apart.
       if @founding is not none {
@@ -116,8 +117,10 @@ view FamilyRow(chronicle: Chronicle, on.choose) {
           </button>
         }
         if @founding is some(founding) {
-          <CopyLink founding={founding} class="ghost small"></CopyLink>
-          <button class="ghost small" on.click={forget()}>"Forget them"</button>
+          <CopyLink founding={founding} class="ghost small" aria-description={@title}></CopyLink>
+          <button class="ghost small" aria-description={@title} on.click={forget()}>
+            "Forget them"
+          </button>
         }
       </div>
     </div>

@@ -141,3 +141,37 @@ test "founding in a tab that's out of date loses nothing that the other saved" {
   for step in ["Families", "Serve the Foxes"] { tab.click(step) }
   expect tab.count(css(".book .chapter")) == 1
 }
+
+fn tab_to(tab: BrowserTab, target: Str) {
+  for _ in 0..60 {
+    if tab.is_focused(target) { return }
+    tab.press("tab")
+  }
+
+  panic("Tab doesn't reach it")
+}
+
+test "a family can be founded by keyboard, and Tab keeps each control in view on a phone" {
+  set_time_limit(120s)
+  tab = open_tab("/")
+  tab.resize(360, 640)
+  for step in ["Families", "Found a family"] { tab.press_in(step, "enter") }
+  for label in ["Surname", "Bride", "Groom", "Town"] {
+    expect tab.is_focused(label)
+    tab.type(label, "Kent")
+    tab.press("tab")
+  }
+
+  for target in [
+    css(".founding [aria-label='Engrave go']"),
+    css(".founding [aria-label='Engrave not']"),
+    "Found them",
+  ] {
+    tab_to(tab, target)
+    box = tab.bounding_box(target)
+    expect box.y >= 0.0 and box.y + box.height <= 640.0
+    tab.press("enter")
+  }
+
+  expect engraved_words(tab) == "go not" and tab.is_focused(css("#scene"))
+}

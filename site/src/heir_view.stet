@@ -41,7 +41,7 @@ pub view HeirHeading(heir: Heir, origin: Origin) {
   <header class="heir">
     <Cameo heir={heir}/>
     <hgroup>
-      <p class="eyebrow">"{origin.town}, {heir.year()}"</p>
+      <p class="eyebrow dateline">"{origin.town}, {heir.year()}"</p>
       <h2>"{heir.name} the {capitalized(heir.temperament.name)}"</h2>
       <p class="kinship">{origin.kinship}</p>
     </hgroup>

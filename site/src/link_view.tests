@@ -1,7 +1,11 @@
 import test_tabs { BrowserTab, css, open_tab, role }
+import ./dealer { deal }
 import ./link { fragment_for }
-import ./samples { charter_for }
-import ./steps { copy_link, engraved_words, families_listed, found, found_joneses, play, text_of }
+import ./samples { charter_for, wedding_with }
+import ./steps {
+  copy_link, engraved_words, families_listed, fill_form, found, found_joneses, play, text_of,
+}
+import ./wedding { Wedding }
 
 with test_tabs
 
@@ -106,4 +110,37 @@ test "a link that the browser won't copy is shown" with Copier = LockedClipboard
   for step in ["Families", "Copy their link"] { tab.click(step) }
   expect tab.value(css(".uncopied input")).ends_with("/#" + fragment_for(founding))
   expect tab.is_focused(css(".uncopied input")) and not tab.is_visible("The link is copied.")
+}
+
+test "the longest names and motto fit a phone, from the form to the ending" {
+  set_time_limit(3m)
+  tab = open_tab("/")
+  tab.resize(360, 740)
+  name = "W".repeat(30)
+  fill_form(tab, [name, name, name, name], "go ".repeat(18))
+  expect not tab.overflows_horizontally(css(".founding"))
+  tab.reload()
+
+  charter = deal(
+    Wedding {
+      ..wedding_with("go ".repeat(18)),
+      surname: name,
+      bride: name,
+      groom: name,
+      town: name,
+    },
+    1,
+  )
+  tab.visit("/#" + fragment_for(charter.founding))
+  expect not tab.overflows_horizontally(css("dialog"))
+  tab.click("Serve them")
+  expect not tab.overflows_horizontally(css("html"))
+  for step in ["Hint", css(".actions .primary")] { tab.click(step) }
+  expect not tab.overflows_horizontally(css("html"))
+  for step in [css(".lineage button"), "Clear"] { tab.click(step) }
+  play(tab, charter.founding.family, charter.founding.solution)
+  expect not tab.overflows_horizontally(css("html"))
+  for step in ["Families", "Forget them"] { tab.click(step) }
+  expect not tab.overflows_horizontally(css("dialog.roomy"))
+  expect not tab.overflows_horizontally(css(".confirm"))
 }
