@@ -50,7 +50,11 @@ view Page() {
     }
     <Arrival on.welcome={(@is_reading_guide, @is_choosing_family) = (false, false)}/>
     <Lineage chronicle={shop.chronicle}/>
-    <main id="scene" tabindex="-1" class.founded={shop.founding_of(shop.chronicle.family) is not none}>
+    <main
+      id="scene"
+      tabindex="-1"
+      class.founded={shop.founding_of(shop.chronicle.family) is not none}
+    >
       <Scene on.choose_family={@is_choosing_family = true}/>
       <Book chronicle={shop.chronicle} chapters={shop.chapters_written}/>
     </main>
@@ -66,7 +70,11 @@ view Scene(on.choose_family) {
   if shop.chapter_being_told is some(chapter) {
     <Telling chapter={chapter} chronicle={shop.chronicle}/>
   } else if shop.draft is some(draft) {
-    <Bench key={(shop.chronicle.family, draft.heir.generation)} draft={draft} origin={origin_of(draft.heir, shop.chronicle)}/>
+    <Bench
+      key={(shop.chronicle.family, draft.heir.generation)}
+      draft={draft}
+      origin={origin_of(draft.heir, shop.chronicle)}
+    />
   } else {
     <Ending chronicle={shop.chronicle} on.choose_family={on.choose_family()}/>
   }

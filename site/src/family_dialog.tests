@@ -2,7 +2,8 @@ import test_tabs { BrowserTab, css, open_tab }
 import ./families { Family, ashdowns, marrables, penhallows, quills }
 import ./solutions { solution }
 import ./steps {
-  copy_link, engraved_words, families_listed, found, found_joneses, place_of, play, text_of,
+  all_saved, copy_link, copy_saved, engraved_words, families_listed, found, found_joneses, place_of,
+  play, text_of,
 }
 
 with test_tabs
@@ -66,22 +67,23 @@ test "forgetting asks first, and gives the bench back to the Ashdowns as they we
   play(tab, ashdowns, [:cut(2, 1)])
   tab.click("Engrave go")
   bench = text_of(tab, "main")
+  serve(tab, quills)
   founding = found_joneses(tab)
   heirs = text_of(tab, ".lineage ol")
   for step in ["Hint", css(".actions .primary")] { tab.click(step) }
-  (link, saved) = (copy_link(tab), tab.stored(:local, "ledger"))
+  (link, saved) = (copy_link(tab), all_saved(tab))
 
   tab.click("Families")
   expect tab.count(css("dialog button", text: "Forget them")) == 1
   tab.click("Forget them")
   expect text_of(tab, ".confirm h2") == "Forget the Joneses?"
   tab.click("Cancel")
-  expect tab.stored(:local, "ledger") == saved and tab.count(css("dialog h3")) == 5
+  expect all_saved(tab) == saved and tab.count(css("dialog h3")) == 5
 
   for step in ["Forget them", css(".confirm .danger")] { tab.click(step) }
   expect tab.count(css("dialog h3")) == 4 and tab.is_focused(css("#families"))
   expect text_of(tab, "main") == bench
-  expect tab.stored(:local, "ledger") is some(left) and not left.contains("Jones")
+  expect tab.stored(:local, "founded") is some(left) and not left.contains("Jones")
 
   tab.visit(link)
   tab.click("Serve them")
@@ -119,13 +121,13 @@ test "nothing that's pressed in a tab that missed the forgetting brings the fami
   set_time_limit(120s)
   (tab, asleep) = (open_tab("/"), open_tab("/", browser: "asleep"))
   play(tab, ashdowns, [:cut(2, 1)])
+  serve(tab, quills)
   founding = found_joneses(tab)
   play(tab, founding.family, founding.solution[..1])
   tab.click("Hint")
-  asleep.store(:local, "ledger", tab.stored(:local, "ledger") else "")
+  copy_saved(tab, asleep, true)
   forget_the_last(tab)
-  saved = tab.stored(:local, "ledger") else ""
-  asleep.store(:local, "ledger", saved, is_heard: false)
+  copy_saved(tab, asleep, false)
   expect text_of(asleep, "#book-title") == "The Chronicle of the Joneses"
 
   steps: List<Text> = each(
@@ -140,5 +142,5 @@ test "nothing that's pressed in a tab that missed the forgetting brings the fami
   expect asleep.has_text(css(".toast"), "Another tab has changed this chronicle")
   expect text_of(asleep, ".bench .heir h2") == "Jasper the Lavish"
   asleep.reload()
-  expect asleep.stored(:local, "ledger") == saved and families_listed(asleep).size == 4
+  expect all_saved(asleep) == all_saved(tab) and families_listed(asleep).size == 4
 }

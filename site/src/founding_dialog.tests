@@ -1,6 +1,7 @@
 import test_tabs { BrowserTab, css, open_blank_tab, open_tab }
 import ./steps {
-  engraved_words, families_listed, fill_form, found, found_joneses, play, punch_in_form, text_of,
+  all_saved, copy_saved, engraved_words, families_listed, fill_form, found, found_joneses, play,
+  punch_in_form, text_of,
 }
 
 with test_tabs
@@ -67,7 +68,7 @@ test "the form says what else is wrong, and Enter doesn't get past it" {
   fill_form(tab, names, motto)
   expect tab.is_disabled("Found them") and text_of(tab, ".objections") == said
   tab.press_in("Surname", "enter")
-  expect tab.stored(:local, "ledger") is none
+  expect all_saved(tab) == [none, none]
 }
 
 test "a word can be rubbed out, and closing the form saves nothing" {
@@ -76,7 +77,7 @@ test "a word can be rubbed out, and closing the form saves nothing" {
   tab.click("Rub out but, word 3")
   expect text_of(tab, ".sentence") == "Seek love, not gold." and not tab.is_disabled("Found them")
   if each(true, false) { tab.press("escape") } else { tab.click(css(".founding header button")) }
-  expect tab.count(css("dialog h3")) == 4 and tab.stored(:local, "ledger") is none
+  expect tab.count(css("dialog h3")) == 4 and all_saved(tab) == [none, none]
   tab.click("Found a family")
   expect tab.value("Surname") == "" and tab.count(css(".words button")) == 0
 }
@@ -135,7 +136,7 @@ test "founding in a tab that's out of date loses nothing that the other saved" {
   (tab, other) = (open_tab("/"), open_tab("/", browser: "other"))
   theirs = found(other, ["Fox", "Ann", "Bob", "Hull"], "wait")
   play(other, theirs.family, theirs.solution[..1])
-  tab.store(:local, "ledger", other.stored(:local, "ledger") else "", is_heard: false)
+  copy_saved(other, tab, false)
   _ = found_joneses(tab)
   expect families_listed(tab)[4..] == ["The Foxes of Hull", "The Joneses of Tenby"]
   for step in ["Families", "Serve the Foxes"] { tab.click(step) }

@@ -3,7 +3,8 @@ import ./dealer { deal }
 import ./link { fragment_for }
 import ./samples { charter_for, wedding_with }
 import ./steps {
-  copy_link, engraved_words, families_listed, fill_form, found, found_joneses, play, text_of,
+  all_saved, copy_link, engraved_words, families_listed, fill_form, found, found_joneses, play,
+  text_of,
 }
 import ./wedding { Wedding }
 
@@ -27,7 +28,7 @@ test "a link brings the same heirs to another browser, and none of the chronicle
   expect text_of(friend, ".couple") == "So says the wedding ring of Zoë & <b> and J#1?."
   if each(true, false) { friend.click("Not now") } else { friend.press("escape") }
   friend.reload()
-  expect friend.count(css("dialog")) == 0 and friend.stored(:local, "ledger") is none
+  expect friend.count(css("dialog")) == 0 and all_saved(friend) == [none, none]
 
   friend.visit(link)
   friend.click("Serve them")
@@ -66,10 +67,10 @@ test "a link that has lost its end can't be read, and changes nothing" {
   tab = open_tab("/")
   founding = found(tab, odd_names, "keep gold but wander")
   play(tab, founding.family, founding.solution[..2])
-  (link, bench, saved) = (copy_link(tab), text_of(tab, ".bench"), tab.stored(:local, "ledger"))
+  (link, bench, saved) = (copy_link(tab), text_of(tab, ".bench"), all_saved(tab))
   tab.visit(link[..link.size - each(1, 10, link.size - 4)])
   expect tab.texts(role(:alert)) == [notice] and tab.count(css("dialog")) == 0
-  expect text_of(tab, ".bench") == bench and tab.stored(:local, "ledger") == saved
+  expect text_of(tab, ".bench") == bench and all_saved(tab) == saved
 
   tab.click("Hint")
   expect tab.count(css(".prospect.well")) == 3
@@ -82,7 +83,7 @@ test "a link whose family breaks a rule can't be read" {
   var founding = charter_for("go").founding
   founding.family.heirs[3].name = founding.family.heirs[1].name
   tab = open_tab("/#" + fragment_for(founding))
-  expect tab.texts(role(:alert)) == [notice] and tab.stored(:local, "ledger") is none
+  expect tab.texts(role(:alert)) == [notice] and all_saved(tab) == [none, none]
   expect engraved_words(tab) == "trust love never leave home keep gold"
 }
 

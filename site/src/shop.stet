@@ -5,23 +5,34 @@ import ./charter { Charter, Founding }
 import ./chronicle { Chronicle }
 import ./dealer { deal }
 import ./draft { Draft }
-import ./families { Family }
+import ./families { Family, ashdowns, the_four }
 import ./ledger { Ledger }
 import ./ring { Work }
 import ./wedding { Wedding }
 import ./words { Word }
 
+// Founded families have a ledger to themselves. A tab that has been open since before there were
+// any can't read one that has them, and would save over it.
 live ledger = storage.slot("ledger", Ledger())
+live founded = storage.slot("founded", Ledger())
 
-// Whether there's saved text that isn't a ledger. The next save sets it aside, as "ledger.unread".
-pub live is_ledger_unreadable = @ledger.is_unreadable
+// Whether there's saved text that isn't a ledger. The next save there sets it aside, as
+// "ledger.unread" or "founded.unread".
+pub live is_ledger_unreadable = @ledger.is_unreadable or @founded.is_unreadable
 
 // Whether the page is still telling the life of the heir who was just given the ring.
 var is_telling = false
 
-pub live families = @ledger.value.families()
+pub live families = @founded.value.families()
 
-pub live chronicle = chronicle_of(@ledger.value.at_bench())
+// While the founded families' ledger is turned to one of the four, the other says which.
+live ledger_in_use = if the_four.has(@founded.value.at_bench()) {
+  @ledger.value
+} else {
+  @founded.value
+}
+
+pub live chronicle = chronicle_of(@ledger_in_use.at_bench())
 
 pub live chapter_being_told = if @is_telling { @chronicle.chapters.last() } else { none }
 
@@ -32,14 +43,32 @@ pub live chapters_written =
 // The work in hand, or none when the last heir has had the ring.
 pub live draft = @chronicle.next_heir().map(heir => {
   var in_hand = Draft(@chronicle.ring(), heir)
-  if @ledger.value.draft_for(@chronicle) is some(work) { in_hand.lay_out(work) }
+  if @ledger_in_use.draft_for(@chronicle) is some(work) { in_hand.lay_out(work) }
   in_hand
 })
 
-pub fn chronicle_of(family: Family) -> Chronicle { @ledger.value.chronicle_of(family) }
+pub fn chronicle_of(family: Family) -> Chronicle {
+  if the_four.has(family) {
+    @ledger.value.chronicle_of(family)
+  } else {
+    @founded.value.chronicle_of(family)
+  }
+}
 
 // Gives none for one of the four.
-pub fn founding_of(family: Family) -> Founding? { @ledger.value.founding_of(family) }
+pub fn founding_of(family: Family) -> Founding? { @founded.value.founding_of(family) }
+
+// Changes the ledger that has the family, which brings them to the bench, and catches up with both.
+fn save(family: Family, change: pure fn(edit Ledger) -> Bool) -> Bool {
+  if not the_four.has(family) {
+    @ledger.read_again()
+    return @founded.change(change)
+  }
+
+  is_done = @ledger.change(change)
+  _ = @founded.change(it => it.serve(ashdowns))
+  is_done
+}
 
 fn explain_catching_up() {
   toasts.show("Another tab has changed this chronicle. Here it is as it now stands.")
@@ -49,7 +78,7 @@ fn touch(change: fn(edit Draft)) {
   var changed = copy @draft else return
   change(edit changed)
   (seen, work) = (@chronicle, changed.work)
-  if not @ledger.change(it => it.keep_draft(seen, work)) { explain_catching_up() }
+  if not save(seen.family, it => it.keep_draft(seen, work)) { explain_catching_up() }
 }
 
 pub fn saw(position: Size) { touch(it => it.saw(position)) }
@@ -73,34 +102,42 @@ fn show_new_scene(is_life_told: Bool = false) {
 
 pub fn serve(family: Family) {
   if family == @chronicle.family { return }
-  if not @ledger.change(it => it.serve(family)) { explain_catching_up() }
+  if not save(family, it => it.serve(family)) { explain_catching_up() }
   show_new_scene()
 }
 
 // Brings a founded family to the bench, and adds it unless it's there already.
 pub fn welcome(charter: Charter) {
-  @ledger.change(it => it.add(charter))
+  @ledger.read_again()
+  @founded.change(it => it.add(charter))
   show_new_scene()
 }
 
 pub fn found(wedding: Wedding) { welcome(deal(wedding, Random.bytes(8).load_le64(0))) }
 
 pub fn begin_again(family: Family) {
-  if not @ledger.change(it => it.begin_again(family)) { explain_catching_up() }
+  if not save(family, it => it.begin_again(family)) { explain_catching_up() }
   show_new_scene()
 }
 
 pub fn forget(family: Family) {
-  was_at_bench = family == @chronicle.family
-  @ledger.change(it => it.forget(family))
-  if was_at_bench { show_new_scene() }
+  was_at_bench = @founded.change(it => {
+    is_at_bench = it.at_bench() == family
+    it.forget(family)
+    is_at_bench
+  })
+
+  if was_at_bench {
+    _ = @ledger.change(it => it.serve(ashdowns))
+    show_new_scene()
+  }
 }
 
 pub fn give_ring() {
   finished = @draft else return
   if finished.refusal() is not none { return }
   seen = @chronicle
-  is_given = @ledger.change(it => it.give(seen, finished.work))
+  is_given = save(seen.family, it => it.give(seen, finished.work))
   if not is_given { explain_catching_up() }
   show_new_scene(is_life_told: is_given)
 }
@@ -111,6 +148,6 @@ pub fn finish_telling() { show_new_scene() }
 pub fn take_ring_back() {
   seen = @chronicle
   if seen.chapters.is_empty() { return }
-  if not @ledger.change(it => it.take_back(seen)) { explain_catching_up() }
+  if not save(seen.family, it => it.take_back(seen)) { explain_catching_up() }
   show_new_scene()
 }

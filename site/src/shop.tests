@@ -4,7 +4,7 @@ import test_tabs { BrowserTab, css, open_blank_tab, open_tab, role, wait }
 import ./families { ashdowns, penhallows, the_four }
 import ./plain_game { random_game }
 import ./solutions { solution }
-import ./steps { do_work, engraved_words, place_of, play, text_of }
+import ./steps { do_work, engraved_words, fill_form, found_joneses, place_of, play, text_of }
 
 with test_tabs
 
@@ -305,4 +305,40 @@ test "a first visit has no notice, and nor has a ledger that can be read, even i
   expect notices(open_tab("/")) == []
   text = each("\{}", `{"works":{"quill":[{"cut":[4,2]}]}}`, `{"works":{"ashdown":[{"cut":[9,9]}]}}`)
   expect notices(open_with(text)) == []
+}
+
+test "a tab from before there were founded families can still read the ledger, and loses none" {
+  tab = open_tab("/")
+  play(tab, ashdowns, [:cut(2, 1)])
+  before = tab.stored(:local, "ledger")
+  founding = found_joneses(tab)
+  play(tab, founding.family, founding.solution[..2])
+  expect tab.stored(:local, "ledger") == before
+
+  // This is what that tab would save.
+  tab.store(:local, "ledger", `{"family":"quill","works":{"ashdown":[{"cut":[2,1]}]},"drafts":[]}`)
+  tab.reload()
+  expect text_of(tab, "#book-title") == "The Chronicle of the Joneses"
+  expect tab.count(css(".book .chapter")) == 2
+}
+
+test "founded families that can't be read get the notice, and take none of the four's work with them" {
+  tab = open_tab("/")
+  play(tab, ashdowns, [:cut(2, 1)])
+  tab.store(:local, "founded", `{"founded":[3]}`)
+  expect notices(tab) == [unreadable_notice] and tab.count(css(".book .chapter")) == 1
+  _ = found_joneses(tab)
+  expect notices(tab) == [] and tab.stored(:local, "founded.unread") == `{"founded":[3]}`
+}
+
+test "a family can be founded and played when nothing can be saved, and no other loses its work" {
+  tab = open_tab("/")
+  tab.set_storage_full(true)
+  play(tab, ashdowns, [:cut(2, 1)])
+  fill_form(tab, ["Fox", "Ann", "Bob", "Hull"], "wait")
+  for step in ["Found them", "Hint", css(".actions .primary"), "Families"] { tab.click(step) }
+  progress = tab.texts(css(".progress"))
+  expect progress[0].ends_with("3 of 3 turned out well.")
+  expect progress[4].ends_with("3 of 3 turned out well.")
+  expect tab.screen().contains("couldn't be saved")
 }

@@ -82,7 +82,7 @@ pub fn punch_in_form(tab: BrowserTab, word: Str) {
 pub fn found(tab: BrowserTab, names: [Str], motto: Str) -> Founding {
   fill_form(tab, names, motto)
   tab.click("Found them")
-  saved = tab.stored(:local, "ledger") else panic("nothing was saved")
+  saved = tab.stored(:local, "founded") else panic("nothing was saved")
   ledger = json.try_decode<Ledger>(saved) else panic("it can't be read")
   ledger.founding_of(ledger.at_bench()) else panic("they aren't at the bench")
 }
@@ -105,4 +105,15 @@ pub fn copy_link(tab: BrowserTab) -> Text {
   address = tab.copied() else panic("nothing was copied")
   below_scheme = address.cut_text("://").1 else panic("it isn't a whole address")
   "/" + (below_scheme.cut('/').1 else panic("it has no path"))
+}
+
+pub fn all_saved(tab: BrowserTab) -> List<Text?> {
+  ["ledger", "founded"].map(key => tab.stored(:local, key))
+}
+
+// Gives `tab` what another browser has saved, as if one of its own tabs had.
+pub fn copy_saved(from: BrowserTab, tab: BrowserTab, is_heard: Bool) {
+  for key in ["ledger", "founded"] {
+    if from.stored(:local, key) is some(text) { tab.store(:local, key, text, is_heard: is_heard) }
+  }
 }
