@@ -2,6 +2,7 @@
 import unicode
 import ./chronicle { Chronicle }
 import ./families { Family, Heir }
+import ./grammar { is_sentence, parse }
 import ./ring { Work }
 import ./wedding { fault_in }
 import ./words { Matter }
@@ -18,7 +19,8 @@ pub type Charter { pub readonly founding: Founding }
     family = @founding.family
     heirs = family.heirs
 
-    family.girth == max(family.motto.sum(word => word.width()), 34)
+    is_sentence(family.motto)
+      and family.girth == max(family.motto.sum(word => word.width()), 34)
       and saws_in(family) == 3
       and every i, heir in heirs {
         (any matter: Matter { heir.best_course(matter) != heir.temperament.leaning(matter) })
@@ -36,6 +38,7 @@ pub fn Charter.granted(founding: Founding) -> Charter? {
   (family, heirs) = (founding.family, founding.family.heirs)
   names = [family.surname, family.bride, family.groom, family.home] + heirs.map(heir => heir.name)
   if names.any(name => name != unicode.trim(name) or fault_in(name) is not none) { return none }
+  if parse(family.motto) is none { return none }
   if family.girth != max(family.motto.sum(word => word.width()), 34) { return none }
   if saws_in(family) != 3 { return none }
 

@@ -89,3 +89,11 @@ test "a charter is refused for a solution with too little work or too much" {
   solution = each(founding.solution[..5].list(), founding.solution + [Work.cut(0, 1)])
   expect Charter.granted(Founding { ..founding, solution }) is none
 }
+
+test "a charter is refused for a motto that's only a sentence from some later word" {
+  var founding = deal(wedding_with("keep gold"), 1).founding
+  :engrave(joint, words) = founding.solution[0] else panic("34 mm can't be taken in")
+  (founding.family.motto, founding.solution[0]) = ([:gold, :keep], :engrave(1 - joint, words))
+  expect rules_broken(founding.family, founding.solution) == []
+  expect Charter.granted(founding) is none
+}

@@ -1,5 +1,4 @@
 // The families whose rings come to the shop.
-import ./grammar { parse }
 import ./reading { Temperament }
 import ./ring { Girth, Ring }
 import ./words { Course, Matter, Word, words_of }
@@ -18,10 +17,7 @@ pub data Family {
   girth: Girth,
   motto: List<Word>,
   heirs: List<Heir>,
-}
-  where motto.sum(word => word.width()) <= girth
-    and parse(motto) is not none
-    and is_line_of_heirs(girth, heirs)
+} where motto.sum(word => word.width()) <= girth and is_line_of_heirs(girth, heirs)
 
 // Six generations in turn, each with a size that's 6 to 13 mm from the ring before, and with a best
 // course in each matter.

@@ -56,7 +56,7 @@ fn Ledger.key_of(self, family: Family) -> Key? {
   :founded(try @founded.find_where(entry => entry?.family == family))
 }
 
-pub fn Ledger.has(self, family: Family) -> Bool { @key_of(family) is not none }
+fn Ledger.has(self, family: Family) -> Bool { @key_of(family) is not none }
 
 // The four, and then the others in the order that they were added.
 pub fn Ledger.families(self) -> List<Family> {
@@ -65,6 +65,9 @@ pub fn Ledger.families(self) -> List<Family> {
 
 // Gives none for one of the four.
 pub fn Ledger.founding_of(self, family: Family) -> Founding? {
+  claim (result is none) == (the_four.has(family) or not @has(family))
+  claim if result is some(founding) { founding.family == family }
+
   :founded(place) = try @key_of(family) else return none
   @founded[place]
 }

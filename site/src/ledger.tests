@@ -94,7 +94,6 @@ test "a saved family that the page couldn't play makes the ledger unreadable" {
     (`{"family":{"founded":1},"works"`, `{"family":{"founded":0},"works"`),
     (`{"family":{"founded":1},"works"`, `{"family":{"founded":2},"works"`),
     (`"girth":39`, `"girth":38`),
-    (`"motto":["love",`, `"motto":[`),
     (`"girth":53`, `"girth":51`),
     (`"girth":51`, `"girth":52`),
     (`"generation":6`, `"generation":7`),

@@ -40,8 +40,10 @@ table relation(is_child: Bool, is_woman: Bool) -> Str {
   false | false => "nephew"
 }
 
+// A saved motto that has been tampered with may be no sentence, and then it's just its words.
 pub fn motto_of(family: Family) -> Text {
-  punctuated(parse(family.motto) else panic("the motto isn't a sentence"))
+  clauses = parse(family.motto) else return family.motto.map(word => word.text).join(" ")
+  punctuated(clauses)
 }
 
 pub fn wedding_story(family: Family) -> Text {

@@ -205,3 +205,6 @@ test "only the town where an heir lives now is ruled out" {
   expect transcript(Chronicle(family, solution(penhallows)))
     .contains("The last works in Edinburgh has shut, and a ship for Halifax needs a clerk.")
 }
+
+expect parse(each(the_four).motto) is not none
+expect motto_of(Family { ..ashdowns, motto: [:gold, :keep] }) == "gold keep"
