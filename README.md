@@ -41,15 +41,20 @@ The proofs are about calls that return. They stop at the values: none covers wha
 | Surviving words keep their circular order. | A cut removes one unbroken stretch and an engraving adds words at one joint. The rest follow on as they did. A touch marks no word for the saw but its own, and just the unmarked words are kept. | That a press lands on the word under it, and that no two engravings on a ring are taken for each other. |
 | The ring goes down the family. | The first heir is handed the family's wedding ring, and each other the ring that the last one wore. Each chapter is for the family's next heir, who reads that ring by their own temperament. Saved work is kept up to the first that's refused. | Where each heir lives, and whose child they are. |
 | Your work is kept. | Serving a family changes no work. Giving adds one life, and taking back undoes one and keeps its work as a draft. None of those, and no draft, is saved over a chronicle that another tab has changed. No save changes another family's work or another heir's draft, but that beginning again clears its own family's. | That the page makes those saves and shows what was saved, after a reload or in another tab. That a ledger which can't be read gets a notice and is set aside. Two saves within a few milliseconds can still lose one, since a browser's storage has no lock. |
+| In a founded family, all 18 choices can turn out well. | A family is only added if it comes with work that makes all 18 turn out well, its motto is a sentence that sets the ring's size, and its heirs differ and go against their natures as they should. That holds because it's checked on every founding and every link. A family that's dealt has the names and the motto that it was given. | That dealing ends for every motto, and soon. That a good link is let in. The limits on names, the steps between sizes, and how the saws are counted. |
+| The form points out the first word that no sentence could have. | No sentence of any length begins with the words up to that one, and one does with each shorter run. A motto passes just when it's a sentence. A word is punched just when it fits in 56 mm. | What the form says, and when its button is disabled. |
+| A founded family is the same for everyone who has its link. | A link decodes to the very family that it was made from. No change to the ledger alters a family. | That the page copies and opens that link, and that one which has lost its end is refused. |
+| Founding, receiving or forgetting loses no other family's work. | In a ledger, each leaves every other family, its work and its drafts as they were. A new family starts unplayed, and one that's there already keeps its work. The four can't be forgotten. Serving, giving, taking back, drafting or beginning again for a forgotten family changes nothing. | Which of the two ledgers a save goes to, and so which family has the bench. The order of the list. |
+| No heir is offered a move to their own town. | | All twelve destinations, in five spellings. |
 | An heir chooses only among readings that form a sentence, or finds no advice. | The chosen reading is a sentence that goes once round the ring, and there's none only if no starting place gives one. No reading scores higher. An heir never passes over one that grants their passion for one that doesn't, or one that's more welcome on some matter and no less on any. In a tie they take the one that reaches their passion sooner. | Which clauses the grammar has, how words are divided where there's a choice, each temperament's nature, and the tie-break by the alphabet. |
 | The circle has no beginning. | For a ring of any length and any words, an heir finds the same clauses wherever the stored list starts. | That the pointer is drawn at their first word. |
 | Every decision credited to the ring follows from that heir's reading. | A credited decision is what the reading's first clause on that matter advises, and that clause has a word about the matter. Each of the 17 forms points the way that it should, given what its words mean. An heir follows their nature only where the reading is silent. | What each word means. That each tale tells what was decided, and ends happily just when that was best. How the advice is said to be taken, and the totals at the end. |
 | The story says that every reading tells an heir to do something only when every reading does. | For an heir who finds advice, the story of their reading begins with "Though" just when every reading of the ring goes against their passion. | The rest of the sentence, including the course that it names, and that the page and the copy have it. |
 | The bench ticks just those choices that would go well. | | Each tick and cross, on the bench and in the phone's line by the buttons, and the heart, coins and house beside them. |
 
-It's also proved that the bench's words are the ones that the heir would be given, and that a hint is accepted, goes as well as it says, and can't be bettered for that heir by any other work. The rest of the page's state is only tested, but for one proof, which rests on Stet's experimental model of a page: "Begin again" never acts without a yes.
+It's also proved that the bench's words are the ones that the heir would be given, and that a hint is accepted, goes as well as it says, and can't be bettered for that heir by any other work. The rest of the page's state is only tested, but for two proofs, which rest on Stet's experimental model of a page: "Begin again" and "Forget them" never act without a yes.
 
-Some things are checked as the page runs. Work goes through the same refusals when it's given and when it's loaded, and a saved draft that the tools couldn't have made is ignored. A wedding motto that didn't fit its band, or wasn't a sentence, would stop the page, and the tests try all four.
+Some things are checked as the page runs. Work goes through the same refusals when it's given and when it's loaded, and a saved draft that the tools couldn't have made is ignored. Every family, however it was made or loaded, has a motto that fits its band, and six heirs whose sizes go in steps of 6 to 13 mm.
 
 ### The second opinions
 
@@ -59,10 +64,10 @@ No proof can say what an English word or tale means, so the tests have their own
 |-|-|-|
 | phrasebook.tests | All 4,265 clauses, and what each advises | The grammar and the meanings, in every case |
 | tales.tests, story.tests | Notes on all 72 outcomes, and on each way to take advice | The prose, in every case |
-| plain_reader.tests | A slow reader | Every temperament's reading and decisions, on random rings of all 35 words, up to the largest band |
-| plain_game.tests | A slow game | Random chronicles, eight of which are also played through the page and read back |
+| plain_reader.tests | A slow reader | Every temperament's reading and decisions, on random rings of all 35 words, up to the largest band. The word that the form points out |
+| plain_game.tests | A slow game | Random chronicles, eight of which are also played through the page and read back. The rules of a founded family, on random deals and on every one-byte change to a link |
 
-A known solution for each family is played through the page too, and the phone layout is tested, as is that Tab keeps the bench's controls in view. Nothing checks the colours, the icons outside the bench's forecast, or that the phrasebook is good English.
+A known solution for each of the four, and for several founded families, is played through the page too, and the phone layout is tested, as is that Tab keeps the bench's controls in view. Nothing checks the colours, the icons outside the bench's forecast, or that the phrasebook is good English.
 
 ## What the brief left open
 
@@ -76,6 +81,9 @@ A known solution for each family is played through the page too, and the phone l
 - Each heir has one draft, which "Hint" and "Clear" replace. Taking the ring back keeps the later heirs' drafts, and each is laid out again if the work before it is the same as it was.
 - Only the work is saved, and heirs read it by today's grammar. So a new form may change what a saved life says and how it goes, but every saved chronicle and draft still opens, with all of its lives and the same words on every ring.
 - If the ledger can't be read, the families show as not begun, and a notice says that the saved work couldn't be read and hasn't been erased. You can play on. The notice stays until the next save, which moves the unread text to the key "ledger.unread".
+- Founded families and their work are in a second ledger, under the key "founded", so that a tab which is still running an earlier release can't harm them or be harmed. If it can't be read, they aren't listed, and the same notice stays until one is founded or received, which moves the text to "founded.unread".
+- A link also carries the solution that was found as the heirs were dealt, which is how the page knows that there is one. It's never shown. So a new form in the grammar could make an old link unreadable, though a family that's already saved would still open.
+- A link that has been altered and still keeps every rule gives a different family. Escape is the same as "Not now".
 - Saved work that can be read but is refused gets no notice. It's hidden, and is erased when that family's ring is next given or taken back.
 - All tabs show the same family and the same bench. One that has missed a change catches up at its next save, and says so if it had to ignore the press.
 - An heir who marries leaves the ring to a child, wherever they've settled. Otherwise it goes back to a niece or a nephew.
@@ -93,8 +101,9 @@ It's all in site/src. proofs/ only has searches that `stet prove` saved.
 | ring, draft | Resizing, and work that's still on the bench |
 | reading, chronicle | What an heir chooses and does, and the line of heirs |
 | families, tales, story | The people, what life offers them, and the prose |
+| wedding, dealer, charter, link | What a founder enters, dealing the heirs, the rules that they keep, and sending them |
 | master, band | The hint's search, and the geometry of the drawing |
 | ledger, shop | What's saved, and the page's state |
 | app, and the rest | The views |
 
-The page uses Stet's look, icons, dialogs, toasts and tooltips. It leaves out extra/undo, because the saved list of work is already the history and outlasts a reload, and extra/data_table, because the guide's short lists of definitions have nothing to sort or filter.
+The page uses Stet's look, icons, dialogs, toasts and tooltips. It leaves out extra/undo, because the saved list of work is already the history and outlasts a reload, and extra/data_table, because the guide's short lists of definitions and the list of families have nothing to sort or filter.
