@@ -35,7 +35,7 @@ html, body { background: var(--velvet); color: var(--ivory); }
 
 /* A name that someone typed keeps its own capitals, and breaks if it's too long for its line. */
 .founded .dateline { font-size: 0.9rem; font-variant-caps: small-caps; letter-spacing: 0.11em; text-transform: none; }
-.founded, dialog :is(h2, h3, p) { overflow-wrap: anywhere; }
+.founded :is(.heir, .offer, .paper), dialog :is(h2, h3, p) { overflow-wrap: anywhere; }
 
 .how { margin: 0.2rem 0 0.6rem; color: var(--faint); font-size: 0.92rem; line-height: 1.3; }
 

@@ -121,6 +121,7 @@ pub fn begin_again(family: Family) {
 }
 
 pub fn forget(family: Family) {
+  @ledger.read_again()
   was_at_bench = @founded.change(it => {
     is_at_bench = it.at_bench() == family
     it.forget(family)
