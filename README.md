@@ -8,7 +8,7 @@ A word puzzle that writes a family chronicle. You are the goldsmith, and one wed
 
 There are four families, and in each all 18 choices can turn out well. You can ask for a hint, take the ring back, and copy a finished chronicle. Your work is saved in the browser, including what's still on the bench.
 
-You can also found a family of your own, and send it to a friend.
+You can also found a family of your own, correct its names, and send it to a friend.
 
 It's written in Stet, whose pages are experimental, and it has only been tried in Chromium.
 
@@ -24,12 +24,16 @@ It's written in Stet, whose pages are experimental, and it has only been tried i
 
 **Sending.** "Copy their link" gives a link with the family and its heirs, and none of your chronicle. Opening it saves nothing until "Serve them", which adds the family, or returns you to it if you have it. A link that has lost its end, or whose family breaks a rule, can't be read and changes nothing.
 
+**Correcting.** A founded family's row has "Correct their names", whether it was founded here or received. The form has the surname, the bride, the groom and the town, with the limits of founding. Closing it saves nothing. Saving changes the names wherever they appear, even in lives that are already written, and leaves the row in its place and the bench as it was. A link has the names that the family had when it was copied. The four can't be corrected.
+
 **Forgetting.** "Forget them" asks first, and removes the family, its chronicle and its drafts. If they were at the bench, the Ashdowns take their place. No work in a tab that missed this brings them back, but their link does, unplayed. The four can't be forgotten.
 
 These must always hold:
 - In every family, founded here or received, all 18 choices can turn out well.
 - A founded family's motto and heirs never change, and are the same for everyone who has its link.
 - Founding, receiving or forgetting one family loses no other's work, in any tab, and everything that was saved before still opens.
+- After a correction, the family's motto, heirs and drafts are as they were, and so is every ring, reading and decision in its chronicle.
+- A family's names are always ones that the founding form would accept.
 
 ## The rules it keeps
 
@@ -89,7 +93,10 @@ A known solution for each of the four, and for several founded families, is play
 - An heir who marries leaves the ring to a child, wherever they've settled. Otherwise it goes back to a niece or a nephew.
 - No heir is offered a move to the town where they live, however it's capitalized, and with or without its accents. The tale names another place, so an heir in Edinburgh is asked to Durham.
 - Names appear as typed, trimmed. A character is what a reader would count as one, so an accent adds nothing. A surname that ends in s, x, z, ch or sh, in either case, takes "es" in the plural.
-- Two families are the same one only if their names, town, motto and heirs are all the same. Any others keep their work apart.
+- Two families are the same one only if their names, town, motto and heirs are all the same. Any others keep their work apart. So a link whose names differ from yours, because one side has corrected them, adds a second family, unplayed, and leaves yours alone.
+- A correction is refused if it would make two of your families the same one, since one chronicle would have to go. The form says so, and either can be forgotten first.
+- If another tab corrects or forgets a family while its form is open, the form says so and can't be saved, so it never puts old names back.
+- Correcting the town can change the place that a tale offers, since no heir is offered their own town. What they decide stays the same.
 
 ## The code
 
