@@ -3,8 +3,8 @@ import unicode
 import ./chronicle { Chronicle }
 import ./families { Family, Heir }
 import ./grammar { is_sentence, parse }
+import ./names { fault_in }
 import ./ring { Work }
-import ./wedding { fault_in }
 import ./words { Matter }
 
 // A family, and work that's said to make all of its choices turn out well. Finding such work could

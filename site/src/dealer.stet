@@ -22,8 +22,9 @@ pub fn deal(wedding: Wedding, seed: u64) -> Charter {
   require wedding.is_in_order()
   claim {
     family = result.founding.family
-    (family.surname, family.home) == (wedding.name(:surname), wedding.name(:town))
-      and (family.bride, family.groom) == (wedding.name(:bride), wedding.name(:groom))
+    (family.surname, family.home) == (wedding.names.trimmed(:surname), wedding.names.trimmed(:town))
+      and (family.bride, family.groom)
+        == (wedding.names.trimmed(:bride), wedding.names.trimmed(:groom))
       and family.motto == wedding.motto
   }
 
@@ -45,10 +46,10 @@ fn try_dealing(wedding: Wedding, edit rng: Rng) -> Founding? {
   }
 
   family = Family {
-    surname: wedding.name(:surname),
-    bride: wedding.name(:bride),
-    groom: wedding.name(:groom),
-    home: wedding.name(:town),
+    surname: wedding.names.trimmed(:surname),
+    bride: wedding.names.trimmed(:bride),
+    groom: wedding.names.trimmed(:groom),
+    home: wedding.names.trimmed(:town),
     girth: wedding.girth(),
     motto: wedding.motto,
     heirs,

@@ -3,8 +3,6 @@
 :global(dialog:has(+ .founding)) { opacity: 0; }
 
 form { display: grid; gap: 1rem; max-width: none; }
-.names { display: grid; grid-template-columns: repeat(4, minmax(0, 1fr)); gap: 0.5rem 0.7rem; }
-input { width: 100%; background: var(--tray); }
 
 .motto { display: grid; grid-template-columns: 8.5rem minmax(0, 1fr); gap: 0.4rem 1.1rem; align-content: start; }
 .motto > :global(.small-ring) { grid-row: span 2; }
@@ -44,12 +42,7 @@ input { width: 100%; background: var(--tray); }
 .sentence.faulty { color: var(--ill); }
 .width { margin: 0; }
 
-footer { display: flex; flex-wrap: nowrap; align-items: center; justify-content: space-between; gap: 1rem; }
-footer button { flex: none; }
-.objections { margin: 0; }
-
 @media (max-width: 44rem) {
-  .names { grid-template-columns: repeat(2, minmax(0, 1fr)); }
   .motto { grid-template-columns: minmax(0, 1fr); }
   .motto > :global(.small-ring) { display: none; }
   .words { min-height: 4rem; }

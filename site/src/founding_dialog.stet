@@ -2,42 +2,11 @@
 import icons { Icon }
 import widgets/dialog
 import ./book { SmallRing }
+import ./form_parts { FormFooter, NameFields, objections_to }
 import ./grammar { parse, punctuated }
 import ./punch_view { Punches }
 import ./shop
-import ./wedding { Field, Wedding, fault_in, longest_name }
-
-table label_of(field: Field) -> Str {
-  :surname => "Surname"
-  :bride   => "Bride"
-  :groom   => "Groom"
-  :town    => "Town"
-}
-
-// Why the family can't be founded yet, or nothing if it can.
-fn objections_to(wedding: Wedding) -> Text {
-  var needs = List<Text>(), sentences = List<Text>()
-  for field in Field.all {
-    match fault_in(wedding.name(field)) {
-      some(:blank) => needs.push("a {field.name}")
-      some(:overlong) => sentences.push("The {field.name} has more than {longest_name} characters.")
-      none => {}
-    }
-  }
-
-  match wedding.motto_fault() {
-    some(:empty) => needs.push("a motto")
-    some(_) => sentences.push("The motto isn’t a sentence.")
-    none => {}
-  }
-
-  if needs.pop() is some(last) {
-    all = if needs.is_empty() { last } else { "{needs.join(", ")} and {last}" }
-    sentences.insert(0, "They still need {all}.")
-  }
-
-  sentences.join(" ")
-}
+import ./wedding { Wedding }
 
 pub view FoundingDialog(on.close, on.found) {
   var wedding = Wedding {}
@@ -54,29 +23,16 @@ pub view FoundingDialog(on.close, on.found) {
       <button class="ghost" on.click={on.close()}>"Close"</button>
     </header>
     <form on.submit={found()}>
-      <div class="names">
-        <NameField field={:surname} name={edit @wedding.surname}/>
-        <NameField field={:bride} name={edit @wedding.bride}/>
-        <NameField field={:groom} name={edit @wedding.groom}/>
-        <NameField field={:town} name={edit @wedding.town}/>
-      </div>
+      <NameFields names={edit @wedding.names}/>
       <div>
         <MottoBand wedding={@wedding} on.rub_out={@wedding.rub_out(value)}/>
         <Punches room={@wedding.room()} on.punch={@wedding.punch(value)}/>
       </div>
-      <footer>
-        <p class="how objections" role="status">{objections_to(@wedding)}</p>
-        <button class="primary" disabled={not @wedding.is_in_order()}>"Found them"</button>
-      </footer>
+      <FormFooter objections={objections_to(@wedding.names, motto_fault: @wedding.motto_fault())}>
+        "Found them"
+      </FormFooter>
     </form>
   </dialog.Dialog>
-}
-
-view NameField(field: Field, edit name: Text) {
-  <label>
-    {label_of(field)}
-    <input value={edit @name} autocomplete="off" autofocus={field == :surname}/>
-  </label>
 }
 
 view MottoBand(wedding: Wedding, on.rub_out: Size) {

@@ -1,6 +1,7 @@
 import ./dealer { deal }
+import ./names { Names }
 import ./plain_game { rules_broken }
-import ./samples { charter_for, random_motto, wedding_with }
+import ./samples { charter_for, jones_names, random_motto }
 import ./wedding { Wedding }
 
 // If this fails, think of the links that people have already sent before you change it.
@@ -25,7 +26,7 @@ test "any family comes through its link whole, and not at all if the link has lo
   seed: u64,
   name: Text,
 ) {
-  wedding = Wedding { ..wedding_with(""), bride: name, motto: random_motto(seed) }
+  wedding = Wedding { names: Names { ..jones_names, bride: name }, motto: random_motto(seed) }
   if not wedding.is_in_order() { return }
   charter = deal(wedding, seed)
   fragment = fragment_for(charter.founding)

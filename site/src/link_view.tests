@@ -1,6 +1,7 @@
 import test_tabs { BrowserTab, css, open_tab, role }
 import ./dealer { deal }
 import ./link { fragment_for }
+import ./names { Names }
 import ./samples { charter_for, wedding_with }
 import ./steps {
   all_saved, copy_link, engraved_words, families_listed, fill_form, found, found_joneses, play,
@@ -122,16 +123,8 @@ test "the longest names and motto fit a phone, from the form to the ending" {
   expect not tab.overflows_horizontally(css(".founding"))
   tab.reload()
 
-  charter = deal(
-    Wedding {
-      ..wedding_with("go ".repeat(18)),
-      surname: name,
-      bride: name,
-      groom: name,
-      town: name,
-    },
-    1,
-  )
+  names = Names { surname: name, bride: name, groom: name, town: name }
+  charter = deal(Wedding { ..wedding_with("go ".repeat(18)), names }, 1)
   tab.visit("/#" + fragment_for(charter.founding))
   expect not tab.overflows_horizontally(css("dialog"))
   tab.click("Serve them")

@@ -4,19 +4,14 @@ import ./charter { Charter }
 import ./dealer { deal }
 import ./families { Family, the_four }
 import ./grammar { parse }
+import ./names { Names }
 import ./plain_reader { random_circle }
 import ./wedding { Motto, Wedding }
 import ./words { words_of }
 
-pub fn wedding_with(motto: Str) -> Wedding {
-  Wedding {
-    surname: " Jones ",
-    bride: "Mair",
-    groom: "Owen",
-    town: "Tenby",
-    motto: words_of(motto),
-  }
-}
+pub const jones_names = Names { surname: " Jones ", bride: "Mair", groom: "Owen", town: "Tenby" }
+
+pub fn wedding_with(motto: Str) -> Wedding { Wedding { names: jones_names, motto: words_of(motto) } }
 
 pub fn random_motto(seed: u64) -> Motto {
   var rng = random.new(seed)

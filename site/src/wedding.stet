@@ -1,22 +1,14 @@
 // What a founder types and punches, and whether it's all in order.
-import unicode
 import ./grammar { first_stray_word, is_sentence, parse }
+import ./names { Names }
 import ./ring { Girth, Ring }
 import ./words { Word }
 
-pub const longest_name = 30
 const longest_motto = 56
 
 pub type Motto = List<Word> where it.sum(word => word.width()) <= longest_motto
 
-// The names are as they were typed, with any spaces round them.
-pub data Wedding {
-  surname: Text = "",
-  bride: Text = "",
-  groom: Text = "",
-  town: Text = "",
-  motto: Motto = [],
-}
+pub data Wedding { names: Names = Names {}, motto: Motto = [] }
 
 pub fn Wedding.width(self) -> Int { @motto.sum(word => word.width()) }
 
@@ -42,25 +34,6 @@ pub fn Wedding.rub_out(edit self, place: Size) {
   if place < @motto.size { _ = @motto.remove(place) }
 }
 
-pub type Field = surname | bride | groom | town
-
-// What's in the field, trimmed.
-pub fn Wedding.name(self, field: Field) -> Text {
-  unicode.trim(match field {
-    :surname => @surname
-    :bride => @bride
-    :groom => @groom
-    :town => @town
-  })
-}
-
-pub type NameFault = blank | overlong
-
-pub fn fault_in(name: Str) -> NameFault? {
-  if name.is_empty() { return :blank }
-  if unicode.grapheme_count(name) > longest_name { :overlong } else { none }
-}
-
 pub type MottoFault = empty | stray(at: Size) | unfinished
 
 pub fn Wedding.motto_fault(self) -> MottoFault? {
@@ -71,6 +44,4 @@ pub fn Wedding.motto_fault(self) -> MottoFault? {
   if first_stray_word(@motto) is some(at) { :stray(at) } else { :unfinished }
 }
 
-pub fn Wedding.is_in_order(self) -> Bool {
-  @motto_fault() is none and Field.all.all(field => fault_in(@name(field)) is none)
-}
+pub fn Wedding.is_in_order(self) -> Bool { @motto_fault() is none and @names.are_in_order() }

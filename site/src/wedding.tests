@@ -1,4 +1,4 @@
-import ./samples { wedding_with }
+import ./samples { jones_names, wedding_with }
 import ./words { words_of }
 
 fn fault_of(motto: Str) -> MottoFault? { wedding_with(motto).motto_fault() }
@@ -41,15 +41,14 @@ test "each name is 1 to 30 characters once it's trimmed" {
     ("💍".repeat(31), false),
   )
 
-  good = wedding_with("go")
-  wedding = each(
-    Wedding { ..good, surname: name },
-    Wedding { ..good, bride: name },
-    Wedding { ..good, groom: name },
-    Wedding { ..good, town: name },
+  names = each(
+    Names { ..jones_names, surname: name },
+    Names { ..jones_names, bride: name },
+    Names { ..jones_names, groom: name },
+    Names { ..jones_names, town: name },
   )
 
-  expect wedding.is_in_order() == is_good
+  expect Wedding { ..wedding_with("go"), names }.is_in_order() == is_good
 }
 
 expect not wedding_with(each("", "gold keep", "spend home")).is_in_order()
