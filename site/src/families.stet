@@ -1,4 +1,5 @@
 // The families whose rings come to the shop.
+import ./names { Names }
 import ./reading { Temperament }
 import ./ring { Girth, Ring }
 import ./words { Course, Matter, Word, words_of }
@@ -74,6 +75,20 @@ pub fn Family.wedding_ring(self) -> Ring {
   claim result.girth == @girth and result.inscription.map(it => it.word) == @motto
 
   Ring(@girth, @motto) catch _ { panic("the motto doesn't fit its band") }
+}
+
+pub fn Family.names(self) -> Names {
+  Names { surname: @surname, bride: @bride, groom: @groom, town: @home }
+}
+
+pub fn Family.renamed(self, names: Names) -> Family {
+  Family {
+    ..self,
+    surname: names.trimmed(:surname),
+    bride: names.trimmed(:bride),
+    groom: names.trimmed(:groom),
+    home: names.trimmed(:town),
+  }
 }
 
 // The surname in the plural.

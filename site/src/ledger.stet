@@ -4,6 +4,7 @@ import json { Json }
 import ./charter { Charter, Founding }
 import ./chronicle { Chronicle }
 import ./families { Family, ashdowns, marrables, penhallows, quills, the_four }
+import ./names { Names }
 import ./ring { Work }
 
 // What a family's work is saved under. A founded family's is its place in the ledger's list.
@@ -176,7 +177,26 @@ pub fn Ledger.forget(edit self, family: Family) {
   @erase_work(:founded(place))
 }
 
-// This and the rest return false if another tab has forgotten the family.
+// `missing` is for a family that isn't among the founded ones, as when another tab has corrected or
+// forgotten it. `twin` is for names that would make it the same as another, whose work is its own.
+pub type Obstacle = missing | twin
+
+pub fn Ledger.obstacle_to_correcting(self, family: Family, names: Names) -> Obstacle? {
+  if @founding_of(family) is none { return :missing }
+  corrected = family.renamed(names)
+  if corrected != family and @has(corrected) { :twin } else { none }
+}
+
+// Changes a founded family's names. It keeps its key, and so its work and its place in the list.
+pub fn Ledger.correct(edit self, family: Family, names: Names) -> Bool {
+  if not names.are_in_order() or @obstacle_to_correcting(family, names) is not none { return false }
+  some(:founded(place)) = @key_of(family) else panic("they aren't founded")
+  edit founding = @founded[place] else panic("they've been forgotten")
+  founding.family = family.renamed(names)
+  true
+}
+
+// This and the rest return false if another tab has forgotten the family, or corrected its names.
 pub fn Ledger.serve(edit self, family: Family) -> Bool {
   claim @has_turned_to(old self, family) and result == @has(family)
 

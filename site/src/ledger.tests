@@ -2,10 +2,13 @@
 // silently rewrite or shorten people's chronicles. The owner accepts that a new form may rewrite a
 // life, but none may be lost. If this fails, think of those people before you change the test.
 import json
+import ./dealer { deal }
 import ./families { the_four }
-import ./samples { charter_for }
+import ./link { charter_in, fragment_for }
+import ./samples { charter_for, jones_names }
 import ./solutions { solution }
 import ./story { advice_to }
+import ./wedding { Wedding }
 
 const finished_ledger = `{"family":"quill","works":{`
   + `"ashdown":[{"cut":[2,1]},{"engrave":[1,["not_","wait","go"]]},{"cut":[3,2]},`
@@ -103,12 +106,67 @@ test "a saved family that the page couldn't play makes the ledger unreadable" {
   expect json.try_decode<Ledger>(ledger_with_joneses.replace(was, now)) is none
 }
 
-// The Ashdowns, and three families that differ only in their heirs.
-type Who = ashdown | first | second | third
-type Step = look(Who) | add(Who) | forget(Who) | serve | begin_again | give | take_back | draft
+test "a correction changes just the names in what's saved, and trims them" {
+  var ledger = json.decode<Ledger>(ledger_with_joneses)
+  expect ledger.correct(ledger.at_bench(), Names {
+    surname: " Fox",
+    bride: "Ann ",
+    groom: "\u{a0}Bob",
+    town: "Ely",
+  })
+
+  expect json.encode(ledger) == ledger_with_joneses.replace(
+    `"surname":"Jones","bride":"Mair","groom":"Owen","home":"Tenby"`,
+    `"surname":"Fox","bride":"Ann","groom":"Bob","home":"Ely"`,
+  )
+}
+
+test "the four can't be corrected, and nobody can be given a name that founding would refuse" {
+  var ledger = json.decode<Ledger>(ledger_with_joneses)
+  name = each(Text(""), "   ", "x".repeat(31))
+  for names in [
+    Names { ..jones_names, surname: name },
+    Names { ..jones_names, bride: name },
+    Names { ..jones_names, groom: name },
+    Names { ..jones_names, town: name },
+  ] {
+    expect not ledger.correct(ledger.at_bench(), names)
+  }
+
+  for family in the_four { expect not ledger.correct(family, jones_names) }
+  expect json.encode(ledger) == ledger_with_joneses
+}
+
+test "whatever names are typed, the family has the same lives, and its link is let in" (
+  names: Names,
+) {
+  var ledger = json.decode<Ledger>(ledger_with_joneses)
+  before = ledger.chronicle_of(ledger.at_bench())
+  expect ledger.correct(before.family, names) == Wedding { names, motto: [:go] }.is_in_order()
+  after = ledger.chronicle_of(ledger.at_bench())
+  expect after.chapters == before.chapters and ledger.draft_for(after) == :cut(6, 1)
+  founding = ledger.founding_of(after.family) else panic("they've gone")
+  expect charter_in(fragment_for(founding))?.founding == founding
+}
+
+// The Ashdowns, three families that differ only in their heirs, and the first under another name.
+type Who = ashdown | first | second | third | renamed
+
+type Step =
+  | look(Who)
+  | add(Who)
+  | forget(Who)
+  | correct(is_to_first: Bool)
+  | serve
+  | begin_again
+  | give
+  | take_back
+  | draft
+
 data Record { lives: Int = 0, drafts: Set<Int> = Set() }
 
 const charters: List<Charter> = [1, 2, 3].map(seed => charter_for("go", u64(seed)))
+  + [deal(Wedding { names: Names { ..jones_names, surname: "Fox" }, motto: [:go] }, 1)]
 
 fn founding_for(who: Who) -> Founding {
   if who == :ashdown {
@@ -142,6 +200,17 @@ test "whatever two tabs do, the ledger has the families and the work of a plain 
         records.retain((it, _) => it != other or it == :ashdown)
         if at_bench == other { at_bench = :ashdown }
       }
+      :correct(is_to_first) => {
+        (from, to) = if is_to_first { (Who.renamed, Who.first) } else { (Who.first, Who.renamed) }
+        is_possible = records.has(from) and not records.has(to)
+        expect ledger.correct(founding_for(from).family, founding_for(to).family.names())
+          == is_possible
+        if is_possible {
+          records = Map.of(records.keys(), it => (if it == from { to } else { it }, records[it]))
+          if at_bench == from { at_bench = to }
+          if who == from { views[tab].0 = to }
+        }
+      }
       :serve => expect ledger.serve(family) == records.has(who)
       :begin_again => {
         expect ledger.begin_again(family) == records.has(who)
@@ -163,7 +232,10 @@ test "whatever two tabs do, the ledger has the families and the work of a plain 
       }
     }
 
-    if step is not (:look(_) | :add(_) | :forget(_)) and records.has(who) { at_bench = who }
+    if step is not (:look(_) | :add(_) | :forget(_) | :correct(_)) and records.has(who) {
+      at_bench = who
+    }
+
     ledger = json.decode<Ledger>(json.encode(ledger))
     expect_as_listed(ledger, records)
     expect ledger.at_bench() == founding_for(at_bench).family
