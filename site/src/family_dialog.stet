@@ -3,7 +3,8 @@ import icons { Icon }
 import widgets/dialog
 import ./book { SmallRing }
 import ./chronicle { Chronicle }
-import ./families { the_four }
+import ./correction_dialog { CorrectionDialog }
+import ./families { Family, the_four }
 import ./founding_dialog { FoundingDialog }
 import ./grammar { capitalized }
 import ./link_view { CopyLink }
@@ -19,6 +20,7 @@ fn title_for(count: Int) -> Text {
 
 pub view FamilyDialog(on.close) {
   var is_founding = false
+  var being_corrected: Family? = none
 
   <dialog.Dialog class="roomy" aria-labelledby="families-title" on.close={on.close()}>
     <header>
@@ -33,12 +35,15 @@ pub view FamilyDialog(on.close) {
     </div>
     <ul id="families" tabindex="-1">
       for family in shop.families key family {
-        <FamilyRow chronicle={shop.chronicle_of(family)} on.choose={on.close()}/>
+        <FamilyRow chronicle={shop.chronicle_of(family)} on.choose={on.close()} on.correct={@being_corrected = family}/>
       }
     </ul>
   </dialog.Dialog>
   if @is_founding {
     <FoundingDialog on.close={@is_founding = false} on.found={on.close()}/>
+  }
+  if @being_corrected is some(family) {
+    <CorrectionDialog family={family} on.close={@being_corrected = none}/>
   }
 }
 
@@ -52,7 +57,7 @@ fn progress(chronicle: Chronicle) -> Text {
   }
 }
 
-view FamilyRow(chronicle: Chronicle, on.choose) {
+view FamilyRow(chronicle: Chronicle, on.choose, on.correct) {
   live family = chronicle.family
   live title = "The {@family.plural()} of {@family.home}"
   live founding = shop.founding_of(@family)
@@ -118,6 +123,9 @@ view FamilyRow(chronicle: Chronicle, on.choose) {
         }
         if @founding is some(founding) {
           <CopyLink founding={founding} class="ghost small" aria-description={@title}></CopyLink>
+          <button class="ghost small" aria-description={@title} on.click={on.correct()}>
+            "Correct their names"
+          </button>
           <button class="ghost small" aria-description={@title} on.click={forget()}>
             "Forget them"
           </button>

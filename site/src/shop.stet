@@ -6,7 +6,8 @@ import ./chronicle { Chronicle }
 import ./dealer { deal }
 import ./draft { Draft }
 import ./families { Family, ashdowns, the_four }
-import ./ledger { Ledger }
+import ./ledger { Ledger, Obstacle }
+import ./names { Names }
 import ./ring { Work }
 import ./wedding { Wedding }
 import ./words { Word }
@@ -118,6 +119,16 @@ pub fn found(wedding: Wedding) { welcome(deal(wedding, Random.bytes(8).load_le64
 pub fn begin_again(family: Family) {
   if not save(family, it => it.begin_again(family)) { explain_catching_up() }
   show_new_scene()
+}
+
+pub fn obstacle_to_correcting(family: Family, names: Names) -> Obstacle? {
+  @founded.value.obstacle_to_correcting(family, names)
+}
+
+// Unlike the other saves, this leaves the bench and the scene as they are.
+pub fn correct(family: Family, names: Names) -> Bool {
+  @ledger.read_again()
+  @founded.change(it => it.correct(family, names))
 }
 
 pub fn forget(family: Family) {

@@ -91,6 +91,19 @@ pub fn found_joneses(tab: BrowserTab) -> Founding {
   found(tab, [" Jones ", "Mair", "Owen", "Tenby"], "love never fades seek home before gold")
 }
 
+// Opens the form that corrects the family whose row has this heading.
+pub fn open_correction(tab: BrowserTab, title: Str) {
+  tab.click("Families")
+  tab.click(css("button[aria-description='{title}']", text: "Correct their names"))
+}
+
+// Types each name in the field that has that label, saves them, and goes back to the bench.
+pub fn correct(tab: BrowserTab, title: Str, changes: [(Str, Str)]) {
+  open_correction(tab, title)
+  for (label, name) in changes { tab.type(label, name) }
+  for step in ["Save the names", "Close"] { tab.click(step) }
+}
+
 // The headings under "Families".
 pub fn families_listed(tab: BrowserTab) -> List<Text> {
   tab.click("Families")
