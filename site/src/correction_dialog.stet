@@ -4,7 +4,8 @@ import ./families { Family }
 import ./form_parts { FormFooter, NameFields, objections_to }
 import ./shop
 
-pub view CorrectionDialog(family: Family, on.close) {
+// `on.close` sends the family as the form leaves it, whether or not it was corrected.
+pub view CorrectionDialog(family: Family, on.close: Family) {
   var names = family.names()
 
   live objections = match shop.obstacle_to_correcting(family, @names) {
@@ -15,13 +16,17 @@ pub view CorrectionDialog(family: Family, on.close) {
   }
 
   fn save() {
-    if shop.correct(family, @names) { on.close() }
+    if shop.correct(family, @names) { on.close(family.renamed(@names)) }
   }
 
-  <dialog.Dialog class="roomy correcting" aria-labelledby="correction-title" on.close={on.close()}>
+  <dialog.Dialog
+    class="roomy correcting"
+    aria-labelledby="correction-title"
+    on.close={on.close(family)}
+  >
     <header>
       <h2 id="correction-title">"Correct their names"</h2>
-      <button class="ghost" on.click={on.close()}>"Close"</button>
+      <button class="ghost" on.click={on.close(family)}>"Close"</button>
     </header>
     <form on.submit={save()}>
       <p class="how">

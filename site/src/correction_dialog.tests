@@ -1,7 +1,7 @@
 import test_tabs { BrowserTab, css, open_tab }
 import ./charter { Founding }
 import ./steps {
-  all_saved, copy_link, correct, families_listed, found, open_correction, play, text_of,
+  all_saved, copy_link, correct, families_listed, found, open_correction, play, tab_to, text_of,
 }
 
 with test_tabs
@@ -179,4 +179,33 @@ test "a family can be given the names of another whose heirs differ, and their w
   expect tab.texts(css("dialog h3"))[4..] == ["The Lambs of Ely", "The Lambs of Ely"]
   expect tab.texts(css(".progress"))[4..]
     == ["Not begun.", "{lambs.family.heirs[1].name} is next. 3 of 3 turned out well."]
+}
+
+test "the longest names can be saved by keyboard on a phone, and the focus goes back to the row" {
+  set_time_limit(120s)
+  tab = open_tab("/")
+  tab.resize(360, 640)
+  _ = found_jnoeses(tab)
+  tab.press_in("Families", "enter")
+  tab_to(tab, "Correct their names")
+  for key in ["enter", "escape"] { tab.press(key) }
+  expect tab.is_focused("Correct their names")
+
+  tab.press("enter")
+  name = "W".repeat(30)
+  for label in ["Surname", "Bride", "Groom", "Town"] {
+    expect tab.is_focused(label)
+    tab.type(label, name)
+    tab.press("tab")
+  }
+
+  expect not tab.overflows_horizontally(css(".correcting"))
+  for target in ["Save the names", "Correct their names"] {
+    box = tab.bounding_box(target)
+    expect tab.is_focused(target) and box.y >= 0.0 and box.y + box.height <= 640.0
+    if target == "Save the names" { tab.press("enter") }
+  }
+
+  expect tab.texts(css("dialog h3"))[4..] == ["The {name}s of {name}"]
+  expect not tab.overflows_horizontally(css("dialog"))
 }

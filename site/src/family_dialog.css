@@ -7,3 +7,7 @@ li { display: grid; grid-template-columns: 6.5rem minmax(0, 1fr); gap: 0.9rem; a
 h3 { margin: 0; font-size: 1.1rem; }
 i { display: block; color: var(--bright); line-height: 1.25; text-wrap: balance; }
 .heirs { margin-bottom: 0; }
+
+/* A founded family has up to five buttons, which fit two to a line. */
+.row { gap: 0.35rem 0.3rem; }
+.row > :global(.ghost) { padding-inline: 0.4rem; }

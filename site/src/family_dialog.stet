@@ -22,6 +22,12 @@ pub view FamilyDialog(on.close) {
   var is_founding = false
   var being_corrected: Family? = none
 
+  // A corrected family has a new row, so the focus can't find its own way back.
+  fn return_to(family: Family) {
+    @being_corrected = none
+    Window.focus(if shop.families.find(family) is some(place) { "correct-{place}" } else { "families" })
+  }
+
   <dialog.Dialog class="roomy" aria-labelledby="families-title" on.close={on.close()}>
     <header>
       <h2 id="families-title">{title_for(shop.families.size)}</h2>
@@ -34,8 +40,8 @@ pub view FamilyDialog(on.close) {
       <button on.click={@is_founding = true}><Icon name={icons.plus}/>"Found a family"</button>
     </div>
     <ul id="families" tabindex="-1">
-      for family in shop.families key family {
-        <FamilyRow chronicle={shop.chronicle_of(family)} on.choose={on.close()} on.correct={@being_corrected = family}/>
+      for place, family in shop.families key family {
+        <FamilyRow place={place} chronicle={shop.chronicle_of(family)} on.choose={on.close()} on.correct={@being_corrected = family}/>
       }
     </ul>
   </dialog.Dialog>
@@ -43,7 +49,7 @@ pub view FamilyDialog(on.close) {
     <FoundingDialog on.close={@is_founding = false} on.found={on.close()}/>
   }
   if @being_corrected is some(family) {
-    <CorrectionDialog family={family} on.close={@being_corrected = none}/>
+    <CorrectionDialog family={family} on.close={return_to(value)}/>
   }
 }
 
@@ -57,7 +63,7 @@ fn progress(chronicle: Chronicle) -> Text {
   }
 }
 
-view FamilyRow(chronicle: Chronicle, on.choose, on.correct) {
+view FamilyRow(place: Size, chronicle: Chronicle, on.choose, on.correct) {
   live family = chronicle.family
   live title = "The {@family.plural()} of {@family.home}"
   live founding = shop.founding_of(@family)
@@ -123,7 +129,7 @@ view FamilyRow(chronicle: Chronicle, on.choose, on.correct) {
         }
         if @founding is some(founding) {
           <CopyLink founding={founding} class="ghost small" aria-description={@title}></CopyLink>
-          <button class="ghost small" aria-description={@title} on.click={on.correct()}>
+          <button id="correct-{place}" class="ghost small" aria-description={@title} on.click={on.correct()}>
             "Correct their names"
           </button>
           <button class="ghost small" aria-description={@title} on.click={forget()}>

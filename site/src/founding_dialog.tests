@@ -1,7 +1,7 @@
-import test_tabs { BrowserTab, css, open_blank_tab, open_tab }
+import test_tabs { css, open_blank_tab, open_tab }
 import ./steps {
   all_saved, copy_saved, engraved_words, families_listed, fill_form, found, found_joneses, play,
-  punch_in_form, text_of,
+  punch_in_form, tab_to, text_of,
 }
 
 with test_tabs
@@ -141,15 +141,6 @@ test "founding in a tab that's out of date loses nothing that the other saved" {
   expect families_listed(tab)[4..] == ["The Foxes of Hull", "The Joneses of Tenby"]
   for step in ["Families", "Serve the Foxes"] { tab.click(step) }
   expect tab.count(css(".book .chapter")) == 1
-}
-
-fn tab_to(tab: BrowserTab, target: Str) {
-  for _ in 0..60 {
-    if tab.is_focused(target) { return }
-    tab.press("tab")
-  }
-
-  panic("Tab doesn't reach it")
 }
 
 test "a family can be founded by keyboard, and Tab keeps each control in view on a phone" {

@@ -64,6 +64,15 @@ pub fn icons_in(tab: BrowserTab, selector: Str) -> List<Text> {
   })
 }
 
+pub fn tab_to(tab: BrowserTab, target: Str) {
+  for _ in 0..60 {
+    if tab.is_focused(target) { return }
+    tab.press("tab")
+  }
+
+  panic("Tab doesn't reach it")
+}
+
 // Where one of the four is listed.
 pub fn place_of(family: Family) -> Size { the_four.find(family) else panic("it isn't one of them") }
 
