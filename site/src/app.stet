@@ -71,7 +71,7 @@ view Scene(on.choose_family) {
     <Telling chapter={chapter} chronicle={shop.chronicle}/>
   } else if shop.draft is some(draft) {
     <Bench
-      key={(shop.chronicle.family, draft.heir.generation)}
+      key={(shop.chronicle.family.heirs, draft.heir.generation)}
       draft={draft}
       origin={origin_of(draft.heir, shop.chronicle)}
     />

@@ -1,7 +1,8 @@
 import test_tabs { BrowserTab, css, open_tab }
 import ./charter { Founding }
 import ./steps {
-  all_saved, copy_link, correct, families_listed, found, open_correction, play, tab_to, text_of,
+  all_saved, copy_link, copy_saved, correct, families_listed, found, open_correction, play, styled,
+  tab_to, text_of,
 }
 
 with test_tabs
@@ -20,6 +21,7 @@ fn work_shown(tab: BrowserTab) -> List<Text> {
 }
 
 test "the Jnoeses become the Joneses, and keep their heirs, lives and draft in every tab" {
+  set_time_limit(120s)
   (tab, other) = (open_tab("/"), open_tab("/"))
   founding = found_jnoeses(tab)
   play(tab, founding.family, founding.solution[..2])
@@ -119,6 +121,14 @@ test "a corrected family keeps its place in the list, and the bench stays as it 
     == [false, false, false, false, true, true]
 }
 
+test "the ring on the bench stays as it was turned" {
+  tab = open_tab("/")
+  _ = found_jnoeses(tab)
+  tab.click("Turn the ring right")
+  correct(tab, "The Jnoeses of Tenby", [("Surname", "Jones")])
+  expect styled(tab, ".turntable", "rotate") == 60.0
+}
+
 test "a life that's being told goes on being told, with the corrected names" {
   tab = open_tab("/")
   _ = found_jnoeses(tab)
@@ -179,6 +189,67 @@ test "a family can be given the names of another whose heirs differ, and their w
   expect tab.texts(css("dialog h3"))[4..] == ["The Lambs of Ely", "The Lambs of Ely"]
   expect tab.texts(css(".progress"))[4..]
     == ["Not begun.", "{lambs.family.heirs[1].name} is next. 3 of 3 turned out well."]
+}
+
+test "a form that's open while another tab corrects or forgets the family saves nothing, and says why" {
+  set_time_limit(120s)
+  (tab, other) = (open_tab("/"), open_tab("/", browser: "other"))
+  _ = found_jnoeses(tab)
+  copy_saved(tab, other, true)
+  open_correction(other, "The Jnoeses of Tenby")
+  other.type("Bride", each("Mair", "Mari"))
+  if each(true, false) {
+    correct(tab, "The Jnoeses of Tenby", [("Surname", "Jones")])
+  } else {
+    for step in ["Families", "Forget them", css(".confirm .danger"), "Close"] { tab.click(step) }
+  }
+
+  is_heard = each(true, false)
+  copy_saved(tab, other, is_heard)
+  if not is_heard { other.click("Save the names") }
+  expect text_of(other, ".objections")
+    == "Another tab has corrected or forgotten them, so these names can’t be saved."
+  expect other.is_disabled("Save the names") and all_saved(other) == all_saved(tab)
+  other.press("escape")
+  expect other.is_focused(css("#families"))
+  expect other.texts(css("dialog h3")) == families_listed(tab)
+}
+
+test "correcting in a tab that's out of date loses nothing that the other saved" {
+  (tab, asleep) = (open_tab("/"), open_tab("/", browser: "asleep"))
+  founding = found_jnoeses(tab)
+  copy_saved(tab, asleep, true)
+  play(tab, founding.family, founding.solution[..2])
+  _ = found(tab, ["Fox", "Ann", "Bob", "Ely"], "go")
+  for step in ["Families", "Serve the Quills", "Hint"] { tab.click(step) }
+  copy_saved(tab, asleep, false)
+  for it in [tab, asleep] { correct(it, "The Jnoeses of Tenby", [("Surname", "Jones")]) }
+  expect all_saved(asleep) == all_saved(tab) and work_shown(asleep) == work_shown(tab)
+}
+
+test "a tab that missed a correction catches up at any press, says so, and loses nothing" {
+  set_time_limit(120s)
+  (tab, asleep) = (open_tab("/"), open_tab("/", browser: "asleep"))
+  founding = found_jnoeses(tab)
+  play(tab, founding.family, founding.solution[..1])
+  tab.click("Hint")
+  copy_saved(tab, asleep, true)
+  correct(tab, "The Jnoeses of Tenby", [("Surname", "Jones")])
+  copy_saved(tab, asleep, false)
+  expect text_of(asleep, "#book-title") == "The Chronicle of the Jnoeses"
+
+  steps: List<Text> = each(
+    [Text("Clear")].list(),
+    [css(".actions .primary")],
+    [css(".lineage button")],
+    ["Families", "Begin the Jnoeses again", css(".confirm .danger")],
+    ["Families", "Forget them", css(".confirm .danger")],
+  )
+
+  for step in steps { asleep.click(step) }
+  expect asleep.has_text(css(".toast"), "Another tab has changed this chronicle")
+  expect text_of(asleep, "#book-title") == "The Chronicle of the Joneses"
+  expect all_saved(asleep) == all_saved(tab)
 }
 
 test "the longest names can be saved by keyboard on a phone, and the focus goes back to the row" {

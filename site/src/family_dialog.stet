@@ -25,7 +25,9 @@ pub view FamilyDialog(on.close) {
   // A corrected family has a new row, so the focus can't find its own way back.
   fn return_to(family: Family) {
     @being_corrected = none
-    Window.focus(if shop.families.find(family) is some(place) { "correct-{place}" } else { "families" })
+    Window.focus(
+      if shop.families.find(family) is some(place) { "correct-{place}" } else { "families" }
+    )
   }
 
   <dialog.Dialog class="roomy" aria-labelledby="families-title" on.close={on.close()}>
@@ -41,7 +43,12 @@ pub view FamilyDialog(on.close) {
     </div>
     <ul id="families" tabindex="-1">
       for place, family in shop.families key family {
-        <FamilyRow place={place} chronicle={shop.chronicle_of(family)} on.choose={on.close()} on.correct={@being_corrected = family}/>
+        <FamilyRow
+          place={place}
+          chronicle={shop.chronicle_of(family)}
+          on.choose={on.close()}
+          on.correct={@being_corrected = family}
+        />
       }
     </ul>
   </dialog.Dialog>
@@ -129,7 +136,12 @@ view FamilyRow(place: Size, chronicle: Chronicle, on.choose, on.correct) {
         }
         if @founding is some(founding) {
           <CopyLink founding={founding} class="ghost small" aria-description={@title}></CopyLink>
-          <button id="correct-{place}" class="ghost small" aria-description={@title} on.click={on.correct()}>
+          <button
+            id="correct-{place}"
+            class="ghost small"
+            aria-description={@title}
+            on.click={on.correct()}
+          >
             "Correct their names"
           </button>
           <button class="ghost small" aria-description={@title} on.click={forget()}>

@@ -114,6 +114,22 @@ test "a link that the browser won't copy is shown" with Copier = LockedClipboard
   expect tab.is_focused(css(".uncopied input")) and not tab.is_visible("The link is copied.")
 }
 
+test "a link that's shown goes when the names are corrected" with Copier = LockedClipboard {} {
+  set_time_limit(120s)
+  tab = open_tab("/")
+  founding = found_joneses(tab)
+  play(tab, founding.family, founding.solution)
+  for step in ["Copy their link", "Families", css("dialog button", text: "Copy their link")] {
+    tab.click(step)
+  }
+
+  expect tab.count(css(".uncopied")) == 2
+  tab.click("Correct their names")
+  tab.type("Bride", "Mari")
+  tab.click("Save the names")
+  expect tab.count(css(".uncopied")) == 0
+}
+
 test "the longest names and motto fit a phone, from the form to the ending" {
   set_time_limit(3m)
   tab = open_tab("/")

@@ -133,12 +133,15 @@ pub fn correct(family: Family, names: Names) -> Bool {
 
 pub fn forget(family: Family) {
   @ledger.read_again()
-  was_at_bench = @founded.change(it => {
+  (was_at_bench, was_corrected) = @founded.change(it => {
     is_at_bench = it.at_bench() == family
+    listed = it.families()
+    is_corrected = not listed.has(family) and listed.any(other => other.heirs == family.heirs)
     it.forget(family)
-    is_at_bench
+    (is_at_bench, is_corrected)
   })
 
+  if was_corrected { explain_catching_up() }
   if was_at_bench {
     _ = @ledger.change(it => it.serve(ashdowns))
     show_new_scene()
