@@ -72,6 +72,12 @@ view OwnFamilies() {
       "“Copy their link” gives a friend the same motto and the same heirs, and none of your work."
     </p>
     <p>
+      <strong>"Correct them. "</strong>
+      "“Correct their names” changes the surname, the bride, the groom or the town at any time, even in "
+      "lives that are already written. The motto, the heirs and your work stay as they are. A link "
+      "keeps the names that it was copied with."
+    </p>
+    <p>
       <strong>"Forget them. "</strong>
       "That removes the family, its chronicle and its drafts. Their link still works, and starts them "
       "unplayed. The first four families can’t be forgotten."

@@ -22,7 +22,8 @@ test "the guide says what its examples and the words mean" with test_tabs {
   expect tab.texts(css(".glossary dt")) == [
     "marry", "stay single", "spend", "save", "leave home", "stay home", "for a thing", "against it",
   ]
-  expect tab.texts(css(".own strong")) == ["Found them.", "Send them.", "Forget them."]
+  expect tab.texts(css(".own strong"))
+    == ["Found them.", "Send them.", "Correct them.", "Forget them."]
   tab.press("escape")
   expect tab.count(css("dialog")) == 0
 }
