@@ -45,10 +45,12 @@ The proofs are about calls that return. They stop at the values: none covers wha
 | Surviving words keep their circular order. | A cut removes one unbroken stretch and an engraving adds words at one joint. The rest follow on as they did. A touch marks no word for the saw but its own, and just the unmarked words are kept. | That a press lands on the word under it, and that no two engravings on a ring are taken for each other. |
 | The ring goes down the family. | The first heir is handed the family's wedding ring, and each other the ring that the last one wore. Each chapter is for the family's next heir, who reads that ring by their own temperament. Saved work is kept up to the first that's refused. | Where each heir lives, and whose child they are. |
 | Your work is kept. | Serving a family changes no work. Giving adds one life, and taking back undoes one and keeps its work as a draft. None of those, and no draft, is saved over a chronicle that another tab has changed. No save changes another family's work or another heir's draft, but that beginning again clears its own family's. | That the page makes those saves and shows what was saved, after a reload or in another tab. That a ledger which can't be read gets a notice and is set aside. Two saves within a few milliseconds can still lose one, since a browser's storage has no lock. |
-| In a founded family, all 18 choices can turn out well. | A family is only added if it comes with work that makes all 18 turn out well, its motto is a sentence that sets the ring's size, and its heirs differ and go against their natures as they should. That holds because it's checked on every founding and every link. A family that's dealt has the names and the motto that it was given. | That dealing ends for every motto, and soon. That a good link is let in. The limits on names, the steps between sizes, and how the saws are counted. |
+| In a founded family, all 18 choices can turn out well. | A family is only added if it comes with work that makes all 18 turn out well, its motto is a sentence that sets the ring's size, and its heirs differ and go against their natures as they should. That holds because it's checked on every founding and every link. A family that's dealt has the names and the motto that it was given. | That dealing ends for every motto, and soon. That a good link is let in. The limits on the heirs' names, the steps between sizes, and how the saws are counted. |
 | The form points out the first word that no sentence could have. | No sentence of any length begins with the words up to that one, and one does with each shorter run. A motto passes just when it's a sentence. A word is punched just when it fits in 56 mm. | What the form says, and when its button is disabled. |
-| A founded family is the same for everyone who has its link. | A link decodes to the very family that it was made from. No change to the ledger alters a family. | That the page copies and opens that link, and that one which has lost its end is refused. |
+| A founded family's motto and heirs are the same for everyone who has its link. | A link decodes to the very family that it was made from. No change to the ledger alters a family, but that a correction alters its four names. | That the page copies and opens that link, and that one which has lost its end is refused. |
 | Founding, receiving or forgetting loses no other family's work. | In a ledger, each leaves every other family, its work and its drafts as they were. A new family starts unplayed, and one that's there already keeps its work. The four can't be forgotten. Serving, giving, taking back, drafting or beginning again for a forgotten family changes nothing. | Which of the two ledgers a save goes to, and so which family has the bench. The order of the list. |
+| A correction changes nothing but the names. | The family keeps its motto, its heirs, its solution, its drafts and its place in the ledger, and has the same ring and reading in every life, from which the decisions follow. No other family or work changes, and that ledger's bench keeps whoever it had. A correction that's refused, or that has the names as they were, changes nothing at all. | That the form makes that save and no other, and that closing it makes none. That the page, other tabs, the copied chronicle and later links have the corrected names. |
+| A family's names are ones that the founding form would accept. | A family that's founded, received or corrected has four trimmed names of 1 to 30 characters. A correction is accepted just when its names are like that, and it's for a founded family that's there and wouldn't become the same as another. | What the form says, and when its button is disabled. Names that have been edited in the browser's storage by hand aren't checked as they load. |
 | No heir is offered a move to their own town. | | All twelve destinations, in five spellings. |
 | An heir chooses only among readings that form a sentence, or finds no advice. | The chosen reading is a sentence that goes once round the ring, and there's none only if no starting place gives one. No reading scores higher. An heir never passes over one that grants their passion for one that doesn't, or one that's more welcome on some matter and no less on any. In a tie they take the one that reaches their passion sooner. | Which clauses the grammar has, how words are divided where there's a choice, each temperament's nature, and the tie-break by the alphabet. |
 | The circle has no beginning. | For a ring of any length and any words, an heir finds the same clauses wherever the stored list starts. | That the pointer is drawn at their first word. |
@@ -108,7 +110,7 @@ It's all in site/src. proofs/ only has searches that `stet prove` saved.
 | ring, draft | Resizing, and work that's still on the bench |
 | reading, chronicle | What an heir chooses and does, and the line of heirs |
 | families, tales, story | The people, what life offers them, and the prose |
-| wedding, dealer, charter, link | What a founder enters, dealing the heirs, the rules that they keep, and sending them |
+| names, wedding, dealer, charter, link | What a founder enters or corrects, dealing the heirs, the rules that they keep, and sending them |
 | master, band | The hint's search, and the geometry of the drawing |
 | ledger, shop | What's saved, and the page's state |
 | app, and the rest | The views |

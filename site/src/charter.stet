@@ -15,6 +15,9 @@ pub data Founding { family: Family, solution: List<Work> }
 pub type Charter { pub readonly founding: Founding }
   // All 18 choices can turn out well.
   claim Chronicle(@founding.family, @founding.solution).blessings() == 18
+  // Its names are ones that the form would accept, and have been trimmed.
+  claim @founding.family.is_well_named()
+    and @founding.family.renamed(@founding.family.names()) == @founding.family
   claim {
     family = @founding.family
     heirs = family.heirs

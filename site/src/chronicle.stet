@@ -103,6 +103,38 @@ pub fn Chronicle.new(family: Family, works: [Work]) -> Chronicle {
   chronicle
 }
 
+// Every ring, reading and decision is the same, whatever the family is called.
+pub proof fn names_change_no_life(family: Family, renamed: Family, works: [Work]) {
+  require renamed.is_same_line_as(family)
+  claim if Chronicle(renamed, works) returns one and Chronicle(family, works) returns other {
+    one.chapters == other.chapters
+  }
+
+  if Chronicle(renamed, works) returns one and Chronicle(family, works) returns other {
+    shared = min(one.chapters.size, other.chapters.size)
+    same_work_same_lives(one, other, shared)
+    prove one.ring() == other.ring() or one.chapters.size != other.chapters.size
+    prove if shared < one.chapters.size {
+      one.chapters[shared].work == works[shared] and one.chapters[shared].before == other.ring()
+    }
+
+    prove if shared < other.chapters.size {
+      other.chapters[shared].work == works[shared] and other.chapters[shared].before == one.ring()
+    }
+
+    prove one.chapters.size == other.chapters.size
+  }
+}
+
+proof fn same_work_same_lives(one: Chronicle, other: Chronicle, count: Int) {
+  require one.family.is_same_line_as(other.family)
+  require 0 <= count <= min(one.chapters.size, other.chapters.size)
+  require every i in 0..count { one.chapters[i].work == other.chapters[i].work }
+  claim every i in 0..count { one.chapters[i] == other.chapters[i] }
+
+  if count > 0 { same_work_same_lives(one, other, count - 1) }
+}
+
 // The ring as it stands, which is the one that the next heir will be handed.
 pub fn Chronicle.ring(self) -> Ring {
   // No earlier work can leave the goldsmith stuck, with any heir of any family.

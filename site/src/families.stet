@@ -1,4 +1,5 @@
 // The families whose rings come to the shop.
+import unicode
 import ./names { Names }
 import ./reading { Temperament }
 import ./ring { Girth, Ring }
@@ -81,7 +82,24 @@ pub fn Family.names(self) -> Names {
   Names { surname: @surname, bride: @bride, groom: @groom, town: @home }
 }
 
+// Whether each of the four names is 1 to 30 characters.
+pub spec fn Family.is_well_named(self) -> Bool {
+  every name in [@surname, @bride, @groom, @home] {
+    not name.is_empty() and unicode.grapheme_count(name) <= 30
+  }
+}
+
+// Whether the two differ in nothing but those names.
+pub spec fn Family.is_same_line_as(self, other: Family) -> Bool {
+  @girth == other.girth and @motto == other.motto and @heirs == other.heirs
+}
+
 pub fn Family.renamed(self, names: Names) -> Family {
+  claim result.is_same_line_as(self)
+  claim (result.surname, result.home) == (unicode.trim(names.surname), unicode.trim(names.town))
+  claim (result.bride, result.groom) == (unicode.trim(names.bride), unicode.trim(names.groom))
+  claim result.is_well_named() == names.are_in_order()
+
   Family {
     ..self,
     surname: names.trimmed(:surname),

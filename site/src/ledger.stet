@@ -2,7 +2,7 @@
 // was done are saved, and a chronicle is worked out from them.
 import json { Json }
 import ./charter { Charter, Founding }
-import ./chronicle { Chronicle }
+import ./chronicle { Chronicle, names_change_no_life }
 import ./families { Family, ashdowns, marrables, penhallows, quills, the_four }
 import ./names { Names }
 import ./ring { Work }
@@ -189,6 +189,38 @@ pub fn Ledger.obstacle_to_correcting(self, family: Family, names: Names) -> Obst
 
 // Changes a founded family's names. It keeps its key, and so its work and its place in the list.
 pub fn Ledger.correct(edit self, family: Family, names: Names) -> Bool {
+  spec corrected = family.renamed(names)
+  claim result
+    == ((old self).has(family)
+      and not the_four.has(family)
+      and corrected.is_well_named()
+      and (corrected == family or not (old self).has(corrected)))
+  claim if not result or corrected == family { identical(self, old self) }
+
+  // No work, no draft and no other family changes, and the bench keeps whoever it had.
+  claim identical(self, Ledger { ..old self, founded: @founded })
+  claim @founded.size == old @founded.size and every place, was in old @founded {
+    @founded[place]
+      == if result and was is some(it) and it.family == family {
+        some(Founding { ..it, family: corrected })
+      } else {
+        was
+      }
+  }
+
+  // Under its new names, the family has every life and draft that it had.
+  claim if result {
+    @works_of(corrected) == (old self).works_of(family)
+      and @key_of(corrected) == (old self).key_of(family)
+  }
+
+  claim if result
+      and (old self).chronicle_of(family) returns before
+      and @chronicle_of(corrected) returns after {
+    after.chapters == before.chapters and @draft_for(after) == (old self).draft_for(before)
+  }
+
+  proof names_change_no_life(family, corrected, @works_of(family))
   if not names.are_in_order() or @obstacle_to_correcting(family, names) is not none { return false }
   some(:founded(place)) = @key_of(family) else panic("they aren't founded")
   edit founding = @founded[place] else panic("they've been forgotten")

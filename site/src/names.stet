@@ -24,4 +24,6 @@ pub fn fault_in(name: Str) -> NameFault? {
   if unicode.grapheme_count(name) > longest_name { :overlong } else { none }
 }
 
-pub fn Names.are_in_order(self) -> Bool { Field.all.all(field => fault_in(@trimmed(field)) is none) }
+pub fn Names.are_in_order(self) -> Bool {
+  Field.all.all(field => fault_in(@trimmed(field)) is none)
+}

@@ -11,7 +11,9 @@ import ./words { words_of }
 
 pub const jones_names = Names { surname: " Jones ", bride: "Mair", groom: "Owen", town: "Tenby" }
 
-pub fn wedding_with(motto: Str) -> Wedding { Wedding { names: jones_names, motto: words_of(motto) } }
+pub fn wedding_with(motto: Str) -> Wedding {
+  Wedding { names: jones_names, motto: words_of(motto) }
+}
 
 pub fn random_motto(seed: u64) -> Motto {
   var rng = random.new(seed)
