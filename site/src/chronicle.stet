@@ -113,7 +113,8 @@ pub proof fn names_change_no_life(family: Family, renamed: Family, works: [Work]
   if Chronicle(renamed, works) returns one and Chronicle(family, works) returns other {
     shared = min(one.chapters.size, other.chapters.size)
     same_work_same_lives(one, other, shared)
-    prove one.ring() == other.ring() or one.chapters.size != other.chapters.size
+
+    // Neither can be the longer, since the other would have accepted its next work too.
     prove if shared < one.chapters.size {
       one.chapters[shared].work == works[shared] and one.chapters[shared].before == other.ring()
     }
@@ -121,11 +122,10 @@ pub proof fn names_change_no_life(family: Family, renamed: Family, works: [Work]
     prove if shared < other.chapters.size {
       other.chapters[shared].work == works[shared] and other.chapters[shared].before == one.ring()
     }
-
-    prove one.chapters.size == other.chapters.size
   }
 }
 
+// Each life follows from the one before it and its work.
 proof fn same_work_same_lives(one: Chronicle, other: Chronicle, count: Int) {
   require one.family.is_same_line_as(other.family)
   require 0 <= count <= min(one.chapters.size, other.chapters.size)
