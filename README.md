@@ -91,7 +91,7 @@ A known solution for each of the four, and for several founded families, is play
 - A link also carries the solution that was found as the heirs were dealt, which is how the page knows that there is one. It's never shown. So a new form in the grammar could make an old link unreadable, though a family that's already saved would still open.
 - A link that has been altered and still keeps every rule gives a different family. Escape is the same as "Not now".
 - Saved work that can be read but is refused gets no notice. It's hidden, and is erased when that family's ring is next given or taken back.
-- All tabs show the same family and the same bench. One that has missed a change catches up at its next save, and says so if it had to ignore the press. That includes any press for a family whose names have since been corrected.
+- All tabs show the same family and the same bench. One that has missed a change catches up at its next save, and says so if it had to ignore the press. It has to if the family's names have since been corrected.
 - An heir who marries leaves the ring to a child, wherever they've settled. Otherwise it goes back to a niece or a nephew.
 - No heir is offered a move to the town where they live, however it's capitalized, and with or without its accents. The tale names another place, so an heir in Edinburgh is asked to Durham.
 - Names appear as typed, trimmed. A character is what a reader would count as one, so an accent adds nothing. A surname that ends in s, x, z, ch or sh, in either case, takes "es" in the plural.
