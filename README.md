@@ -37,28 +37,33 @@ These must always hold:
 
 ## The rules it keeps
 
-The proofs are about calls that return. They stop at the values: none covers what the page draws, and just one the prose.
+Here *work* is one cut or one engraving, and a *draft* is work that's still on the bench. The *ledger* is what's saved: the founded families, and everyone's work and drafts. An heir's *passion* is the one course that their temperament wants above all.
+
+The proofs have these limits in common:
+- They're about the rules, and don't show that the page draws the right thing, calls the right rule or answers soon. Just one is about the prose.
+- Those about saving say what one save does to the ledger that it starts from. They don't show that a tab starts from the latest one, and it may not. **Another tab's save can be lost with no notice** if the two come within a few milliseconds, or if it's made while this tab waits for a hint, which can take seconds. REVIEWS.md has that bug.
+- They take the page's word for how wide a word is, which clauses the grammar has, what each word means, and which choices turn out well and how many. Those are only tested.
 
 | Rule | Proved | Only tested |
 |-|-|-|
-| The inscription always fits the band. | No ring's words are longer than its band, new words fit in the added gold, and each heir's ring is their size. Work is accepted just when it's of the right kind, changes a word and fits, though a plain band can be taken in as it is. Whatever was done before, the next heir's ring can be made. | A word's width, and that its letters are drawn on its own piece of gold. |
-| Surviving words keep their circular order. | A cut removes one unbroken stretch and an engraving adds words at one joint. The rest follow on as they did. A touch marks no word for the saw but its own, and just the unmarked words are kept. | That a press lands on the word under it, and that no two engravings on a ring are taken for each other. |
-| The ring goes down the family. | The first heir is handed the family's wedding ring, and each other the ring that the last one wore. Each chapter is for the family's next heir, who reads that ring by their own temperament. Saved work is kept up to the first that's refused. | Where each heir lives, and whose child they are. |
-| Your work is kept. | Serving a family changes no work. Giving adds one life, and taking back undoes one and keeps its work as a draft. None of those, and no draft, is saved over a chronicle that another tab has changed. No save changes another family's work or another heir's draft, but that beginning again clears its own family's. | That the page makes those saves and shows what was saved, after a reload or in another tab. That a ledger which can't be read gets a notice and is set aside. Two saves within a few milliseconds can still lose one, since a browser's storage has no lock. |
-| In a founded family, all 18 choices can turn out well. | A family is only added if it comes with work that makes all 18 turn out well, its motto is a sentence that sets the ring's size, and its heirs differ and go against their natures as they should. That holds because it's checked on every founding and every link. A family that's dealt has the names and the motto that it was given. | That dealing ends for every motto, and soon. That a good link is let in. The limits on the heirs' names, the steps between sizes, and how the saws are counted. |
-| The form points out the first word that no sentence could have. | No sentence of any length begins with the words up to that one, and one does with each shorter run. A motto passes just when it's a sentence. A word is punched just when it fits in 56 mm. | What the form says, and when its button is disabled. |
-| A founded family's motto and heirs are the same for everyone who has its link. | A link decodes to the very family that it was made from. No change to the ledger alters a family, but that a correction alters its four names. | That the page copies and opens that link, and that one which has lost its end is refused. |
-| Founding, receiving or forgetting loses no other family's work. | In a ledger, each leaves every other family, its work and its drafts as they were. A new family starts unplayed, and one that's there already keeps its work. The four can't be forgotten. Serving, giving, taking back, drafting or beginning again for a forgotten family changes nothing. | Which of the two ledgers a save goes to, and so which family has the bench. The order of the list. |
-| A correction changes nothing but the names. | The family keeps its motto, its heirs, its solution, its drafts and its place in the ledger, and has the same ring and reading in every life, from which the decisions follow. No other family or work changes, and that ledger's bench keeps whoever it had. A correction that's refused, or that has the names as they were, changes nothing at all. | That the form makes that save and no other, and that closing it makes none. That the page, other tabs, the copied chronicle and later links have the corrected names. |
-| A family's names are ones that the founding form would accept. | A family that's founded, received or corrected has four trimmed names of 1 to 30 characters. A correction is accepted just when its names are like that, and it's for a founded family that's there and wouldn't become the same as another. | What the form says, and when its button is disabled. Names that have been edited in the browser's storage by hand aren't checked as they load. |
+| The inscription always fits the band. | No ring's words are longer than its band, new words fit in the added gold, and each heir's ring is their size. Work is accepted just when it uses the right tool, changes a word and fits, though a plain band can be taken in as it is. Whatever was done before, the next heir's ring can be made. | That a word's letters are drawn on its own piece of gold. |
+| Surviving words keep their circular order. | A cut removes one unbroken stretch, and an engraving adds words at one joint. The rest follow on as they did. Choosing a word marks no other for the saw, and just the unmarked words are kept. | That a press lands on the word under it, and that a word which is on the ring twice isn't taken for its twin. |
+| The ring goes down the family. | The first heir is handed the family's wedding ring, and each other the ring that the last one wore. The heirs have it in turn, and each reads it by their own temperament. Saved work is kept, up to the first piece that's refused. | Where each heir lives, and whose child they are. |
+| Your work is kept. | Serving a family changes no work. Giving adds one life, and taking back undoes one and keeps its work as a draft. Giving, taking back and drafting are refused if the ledger's chronicle isn't the one that you were looking at. None of these changes another family's work or another heir's draft. Beginning again clears only that family's work and drafts. | That the page makes those saves and shows what was saved, after a reload or in another tab. That a ledger which can't be read gets a notice and is set aside. |
+| In a founded family, all 18 choices can turn out well. | A family is only added if it comes with work that makes all 18 turn out well. Its motto is a sentence and sets the ring's size, no two heirs share a name or a temperament, and each has a best course that's against their nature. All that holds because it's checked on every founding and every link. A family is dealt with the names and the motto that you gave. | That dealing ends for every motto. That a good link is let in. The limits on the heirs' names, the steps between their sizes, and that three need the saw. |
+| The form points out the first word that no sentence could have. | No sentence of any length begins with the words up to and including that one, and each shorter beginning can be finished. A motto passes just when it's a sentence. A word is punched just when the motto would still fit in 56 mm. | What the form says, and when its button is disabled. |
+| A founded family's motto and heirs are the same for everyone who has its link. | A link decodes to the very family that it was made from. No save changes a family's motto or heirs. | That the page copies and opens that link, and that one which has lost its end is refused. |
+| Founding, receiving or forgetting loses no other family's work. | Each leaves every other family, its work and its drafts as they were. A new family starts unplayed, and one that you already have keeps its work. The four can't be forgotten. No work on a forgotten family brings it back, or changes anything. | Which family the page then has at the bench, and the order of the list. |
+| A correction changes nothing but the names. | The family keeps its motto, its heirs, its drafts and its place among the others. Every life has the same ring and reading, from which the decisions follow. No other family or work changes. A correction that's refused, or that has the names as they were, changes nothing at all. | That the form makes that save and no other, and that closing it makes none. That the same family stays at the bench. That the page, other tabs, the copied chronicle and later links have the corrected names. |
+| A family's names are ones that the founding form would accept. | A family that's founded, received or corrected has four trimmed names of 1 to 30 characters. A correction with such names is refused only if the family isn't one of your founded ones, or would become the same as another. | What the form says, and when its button is disabled. Names that have been edited in the browser's storage by hand aren't checked as they load. |
 | No heir is offered a move to their own town. | | All twelve destinations, in five spellings. |
-| An heir chooses only among readings that form a sentence, or finds no advice. | The chosen reading is a sentence that goes once round the ring, and there's none only if no starting place gives one. No reading scores higher. An heir never passes over one that grants their passion for one that doesn't, or one that's more welcome on some matter and no less on any. In a tie they take the one that reaches their passion sooner. | Which clauses the grammar has, how words are divided where there's a choice, each temperament's nature, and the tie-break by the alphabet. |
-| The circle has no beginning. | For a ring of any length and any words, an heir finds the same clauses wherever the stored list starts. | That the pointer is drawn at their first word. |
-| Every decision credited to the ring follows from that heir's reading. | A credited decision is what the reading's first clause on that matter advises, and that clause has a word about the matter. Each of the 17 forms points the way that it should, given what its words mean. An heir follows their nature only where the reading is silent. | What each word means. That each tale tells what was decided, and ends happily just when that was best. How the advice is said to be taken, and the totals at the end. |
+| An heir chooses only among readings that form a sentence, or finds no advice. | The chosen reading is a sentence that goes once round the ring, and there's none only if no starting place gives one. If any reading grants the heir's passion, they take one that does. They never pass over a reading that suits them better on one of love, money and home, and no worse on the others. In a tie they take the one that reaches their passion sooner. | How words are divided into clauses where there's a choice, each temperament's nature, and the tie-break by the alphabet. |
+| The circle has no beginning. | For a ring of any length and any words, an heir finds the same sentence whichever word is stored first. | That the pointer is drawn at their first word. |
+| Every decision credited to the ring follows from that heir's reading. | A credited decision is what the reading's first clause on that matter advises, and that clause has a word about the matter. Each of the 17 forms of clause advises for or against as it should, given what its words mean. An heir follows their nature only where the reading is silent. | That each tale tells what was decided, and ends happily just when that was best. How the advice is said to be taken, and the totals at the end. |
 | The story says that every reading tells an heir to do something only when every reading does. | For an heir who finds advice, the story of their reading begins with "Though" just when every reading of the ring goes against their passion. | The rest of the sentence, including the course that it names, and that the page and the copy have it. |
-| The bench ticks just those choices that would go well. | | Each tick and cross, on the bench and in the phone's line by the buttons, and the heart, coins and house beside them. |
-
-It's also proved that the bench's words are the ones that the heir would be given, and that a hint is accepted, goes as well as it says, and can't be bettered for that heir by any other work. The rest of the page's state is only tested, but for two proofs, which rest on Stet's experimental model of a page: "Begin again" and "Forget them" never act without a yes.
+| The bench ticks just those choices that would go well. | The forecast is made from the very words that the heir would be given. | Each tick and cross, on the bench and in the phone's line by the buttons, and the heart, coins and house beside them. |
+| A hint is the best work for the heir at the bench. | Its work is accepted, and no other would make more of that heir's choices go well. | That the page lays it out, and what the old master says of it. |
+| "Begin again" and "Forget them" ask first. | Neither acts without a yes. This proof rests on Stet's experimental model of a page. | That a yes acts on the family that was asked about. |
 
 Some things are checked as the page runs. Work goes through the same refusals when it's given and when it's loaded, and a saved draft that the tools couldn't have made is ignored. Every family, however it was made or loaded, has a motto that fits its band, and six heirs whose sizes go in steps of 6 to 13 mm.
 
