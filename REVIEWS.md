@@ -44,3 +44,38 @@ All of it was on the built page, in Chromium only.
 - Storage that's full, blocked, cleared or unreadable. Correcting a family while another tab asks whether to forget it or begin it again. Double clicks and taps where a button gives way to the bench.
 
 Two oddities do no harm. A tab that's telling a life retells another family's last one if a second tab serves that family. An heir in "Edinburgh.", with the full stop, is offered a move to Edinburgh.
+
+## 2027-01-09, second review, of 825f94d
+
+One small bug, which needs a tab that has been open since an earlier release. The code hasn't changed since the review above, so its bug and its list still stand.
+
+### Bug: a tab from before founded families can no longer save
+
+1. Build dfaf031, the last commit before founded families, with `stet release`. Open it, and play Ada with "Hint". Leave the tab open.
+2. Serve today's release at the same address, and open it in a second tab. Press "Hint" for Jasper, and close that tab.
+3. In the first tab, play Jasper, Lettie and Walter. Then reload.
+
+**The right answer:** Joan is at the bench. README.md says that founded families are kept apart so that "a tab which is still running an earlier release can't harm them or be harmed", and nobody here has even founded one.
+
+**What it did:** the first tab told all three lives, and after the reload Jasper was at the bench and they were gone. It did say "Your changes couldn't be saved on this device", but not that a reload would cure that. It happened in 4 runs of 4.
+
+Nothing was lost if the second tab only opened the page, or only founded and played a family. A tab of 79b287d, the release before this one, saved as usual.
+
+### For the owner to decide
+
+- **If the browser is killed, the last minute or so of work is lost, with no notice.** I founded a family, played two lives, and killed the browser 30 seconds later. The family was gone, and founding it again deals other heirs. After 75 seconds it was kept, as it was when I quit properly after one second. `stet doc PAGES.saving` warns of this, but README.md just says that your work is saved.
+- **A spiteful link can hold the page for a minute on each visit.** README.md says that an accent adds nothing to a name's length, so a town of "e" and 100,000 of U+0301 is accepted. Its link has 267,000 characters, and the invitation took 17 s to appear. "Serve them" then took 62 s, and a reload 61 s. With 10,000 accents, each took under a second.
+- **A change to the grammar rewrites saved lives without a word,** as README.md says that it may. In a5e6769, saw "trust" for Ada, and add "and family" after "home" for Jasper. He stays single and sails. Today's page opens that same chronicle with him married and at home.
+- **The heir's arrow can't be seen in a light high-contrast theme,** where it's white on white. Nor can the saw's gauge. The text beside them still gives the reading and the millimetres.
+
+### What else I tried
+
+All of it was on the built page, in Chromium only.
+
+- Saves from four earlier commits, and a link from the last release. They all opened, with the same rings.
+- 3,000 random presses shared between two tabs, with founding, correcting, forgetting and beginning again. No press changed other work, and the tabs always showed the same family and lives.
+- A tab that was frozen, or left and returned to by Back, while another played on. Back and Forward after a link, and a link that arrives over an open form.
+- Double taps on "Begin again" where the question's own button lands under the finger, and Enter held down on it and on "Forget them". No second tap within 0.4 s got past the question, and nor did the held key.
+- Every scene, and every dialog but the invitation, at 12 sizes from 280 px wide, with phones on their sides. Each control could be reached.
+- Names typed through an input method, or with a byte order mark, a NUL or half a surrogate pair. Copying over plain HTTP, where the browser has no clipboard API.
+- Hints on ten repetitive rings with 13 mm of new gold, which took at most 1.4 s, and a list of 100 founded families, which opened in 0.3 s.
