@@ -1,5 +1,8 @@
+import json
 import test_tabs { BrowserTab, css, open_tab }
 import ./charter { Founding }
+import ./ledger { Ledger }
+import ./samples { charter_for }
 import ./steps {
   all_saved, copy_link, copy_saved, correct, families_listed, found, open_correction, play, styled,
   tab_to, text_of,
@@ -279,4 +282,25 @@ test "the longest names can be saved by keyboard on a phone, and the focus goes 
 
   expect tab.texts(css("dialog h3"))[4..] == ["The {name}s of {name}"]
   expect not tab.overflows_horizontally(css("dialog"))
+}
+
+test "a family that was saved with too long a name opens, and can be corrected or forgotten" {
+  town = "e" + "\u{301}".repeat(600)
+  charter = charter_for("go")
+  founding = charter.founding
+  var ledger = Ledger()
+  ledger.add(charter)
+  saved = json.encode(ledger).replace("Tenby", town).replace(founding.family.heirs[5].name, town)
+  tab = open_tab("/")
+  tab.store(:local, "founded", saved)
+  tab.reload()
+  play(tab, founding.family, founding.solution[..1])
+
+  if each(true, false) {
+    correct(tab, "The Joneses of {town}", [("Town", "Tenby")])
+    expect families_listed(tab)[4..] == ["The Joneses of Tenby"] and tab.count(css(".chapter")) == 1
+  } else {
+    for step in ["Families", "Forget them", css(".confirm .danger"), "Close"] { tab.click(step) }
+    expect families_listed(tab).size == 4
+  }
 }

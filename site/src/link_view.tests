@@ -154,3 +154,28 @@ test "the longest names and motto fit a phone, from the form to the ending" {
   expect not tab.overflows_horizontally(css("dialog.roomy"))
   expect not tab.overflows_horizontally(css(".confirm"))
 }
+
+test "a link whose town or heir has 50,000 accents can't be read, and changes nothing" {
+  var founding = charter_for("go").founding
+  name = "e" + "\u{301}".repeat(50_000)
+  if each(true, false) { founding.family.home = name } else { founding.family.heirs[5].name = name }
+  tab = open_tab("/#" + fragment_for(founding))
+  expect tab.texts(role(:alert)) == [notice] and all_saved(tab) == [none, none]
+}
+
+test "a town of 500 code points can be founded and sent, and neither form takes one more" {
+  town = "e" + "\u{301}".repeat(499)
+  objection = "The town has more than 500 Unicode code points, counting each accent as one."
+  tab = open_tab("/")
+  fill_form(tab, ["Jones", "Mair", "Owen", town + "\u{301}"], "go")
+  expect tab.is_disabled("Found them") and text_of(tab, ".objections") == objection
+  tab.type("Town", " {town} ")
+  tab.click("Found them")
+
+  friend = open_tab(copy_link(tab), browser: "friend")
+  friend.click("Serve them")
+  expect families_listed(friend)[4..] == ["The Joneses of {town}"]
+  for step in ["Families", "Correct their names"] { friend.click(step) }
+  friend.type("Town", town + "\u{301}")
+  expect friend.is_disabled("Save the names") and text_of(friend, ".objections") == objection
+}
