@@ -18,6 +18,8 @@ pub type Charter { pub readonly founding: Founding }
   // Its names are ones that the form would accept, and have been trimmed.
   claim @founding.family.is_well_named()
     and @founding.family.renamed(@founding.family.names()) == @founding.family
+  // Nor can an heir's name be long enough to hold up the page.
+  claim every heir in @founding.family.heirs { heir.name.char_count() <= 500 }
   claim {
     family = @founding.family
     heirs = family.heirs

@@ -82,10 +82,10 @@ pub fn Family.names(self) -> Names {
   Names { surname: @surname, bride: @bride, groom: @groom, town: @home }
 }
 
-// Whether each of the four names is 1 to 30 characters.
+// Whether each of the four names is 1 to 30 characters, and at most 500 code points.
 pub spec fn Family.is_well_named(self) -> Bool {
   every name in [@surname, @bride, @groom, @home] {
-    not name.is_empty() and unicode.grapheme_count(name) <= 30
+    not name.is_empty() and unicode.grapheme_count(name) <= 30 and name.char_count() <= 500
   }
 }
 
