@@ -18,7 +18,7 @@ It's written in Stet, whose pages are experimental, and it has only been tried i
 
 ## Families of your own
 
-**Founding.** Under "Families", press "Found a family". Type a surname, a bride, a groom and a town, each 1 to 30 characters once trimmed, and punch a motto of up to 56 mm. It must be a sentence from its first word. If it isn't, the form points out the first word that no sentence could have there, or says that it's unfinished. The wedding ring is as long as the motto, or 34 mm if that's more.
+**Founding.** Under "Families", press "Found a family". Type a surname, a bride, a groom and a town, each 1 to 30 characters and at most 500 Unicode code points once trimmed, and punch a motto of up to 56 mm. It must be a sentence from its first word. If it isn't, the form points out the first word that no sentence could have there, or says that it's unfinished. The wedding ring is as long as the motto, or 34 mm if that's more.
 
 **The heirs.** Each founding deals six afresh, in the usual years, a woman and a man by turns. Their names differ, and each temperament comes once. Each size is 34 to 56 mm, and 6 to 13 mm from the ring before, and exactly three need the saw. Each heir has a best course that's against their nature, and no two in a row have the same three. The family is listed after the four, and plays as they do.
 
@@ -33,7 +33,7 @@ These must always hold:
 - A founded family's motto and heirs never change, and are the same for everyone who has its link.
 - Founding, receiving or forgetting one family loses no other's work, in any tab, and everything that was saved before still opens.
 - After a correction, the family's motto, heirs and drafts are as they were, and so is every ring, reading and decision in its chronicle.
-- A family's names are always ones that the founding form would accept.
+- A family is only founded, received or corrected with names that the founding form would accept.
 
 ## The rules it keeps
 
@@ -55,7 +55,7 @@ The proofs have these limits in common:
 | A founded family's motto and heirs are the same for everyone who has its link. | A link decodes to the very family that it was made from. No save changes a family's motto or heirs. | That the page copies and opens that link, and that one which has lost its end is refused. |
 | Founding, receiving or forgetting loses no other family's work. | Each leaves every other family, its work and its drafts as they were. A new family starts unplayed, and one that you already have keeps its work. The four can't be forgotten. No work on a forgotten family brings it back, or changes anything. | Which family the page then has at the bench, and the order of the list. |
 | A correction changes nothing but the names. | The family keeps its motto, its heirs, its drafts and its place among the others. Every life has the same ring and reading, from which the decisions follow. No other family or work changes. A correction that's refused, or that has the names as they were, changes nothing at all. | That the form makes that save and no other, and that closing it makes none. That the same family stays at the bench. That the page, other tabs, the copied chronicle and later links have the corrected names. |
-| A family's names are ones that the founding form would accept. | A family that's founded, received or corrected has four trimmed names of 1 to 30 characters. A correction with such names is refused only if the family isn't one of your founded ones, or would become the same as another. | What the form says, and when its button is disabled. Names that have been edited in the browser's storage by hand aren't checked as they load. |
+| A family's names are ones that the founding form would accept. | A family that's founded, received or corrected has four trimmed names of 1 to 30 characters and at most 500 code points, and no heir's name has more code points than that. A correction with such names is refused only if the family isn't one of your founded ones, or would become the same as another. | What the form says, and when its button is disabled. Names aren't checked as they load, so a family that was saved with a longer one still opens, and can be corrected or forgotten. |
 | No heir is offered a move to their own town. | | All twelve destinations, in five spellings. |
 | An heir chooses only among readings that form a sentence, or finds no advice. | The chosen reading is a sentence that goes once round the ring, and there's none only if no starting place gives one. If any reading grants the heir's passion, they take one that does. They never pass over a reading that suits them better on one of love, money and home, and no worse on the others. In a tie they take the one that reaches their passion sooner. | How words are divided into clauses where there's a choice, each temperament's nature, and the tie-break by the alphabet. |
 | The circle has no beginning. | For a ring of any length and any words, an heir finds the same sentence whichever word is stored first. | That the pointer is drawn at their first word. |
@@ -99,7 +99,7 @@ A known solution for each of the four, and for several founded families, is play
 - All tabs show the same family and the same bench. One that has missed a change catches up at its next save, and says so if it had to ignore the press. It has to if the family's names have since been corrected.
 - An heir who marries leaves the ring to a child, wherever they've settled. Otherwise it goes back to a niece or a nephew.
 - No heir is offered a move to the town where they live, however it's capitalized, and with or without its accents. The tale names another place, so an heir in Edinburgh is asked to Durham.
-- Names appear as typed, trimmed. A character is what a reader would count as one, so an accent adds nothing. A surname that ends in s, x, z, ch or sh, in either case, takes "es" in the plural.
+- Names appear as typed, trimmed. A character is what a reader would count as one, so an accent adds nothing to the 30, though it's one of the 500 code points. A surname that ends in s, x, z, ch or sh, in either case, takes "es" in the plural.
 - Two families are the same one only if their names, town, motto and heirs are all the same. Any others keep their work apart. So a link whose names differ from yours, because one side has corrected them, adds a second family, unplayed, and leaves yours alone.
 - A correction is refused if it would make two of your families the same one, since one chronicle would have to go. The form says so, and either can be forgotten first.
 - If another tab corrects or forgets a family while its form is open, the form says so and can't be saved, so it never puts old names back.

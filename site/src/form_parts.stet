@@ -1,5 +1,5 @@
 // What the forms for a family have in common.
-import ./names { Field, Names, fault_in, longest_name }
+import ./names { Field, Names, fault_in, longest_name, most_code_points }
 import ./wedding { MottoFault }
 
 table label_of(field: Field) -> Str {
@@ -16,6 +16,9 @@ pub fn objections_to(names: Names, motto_fault: MottoFault? = none) -> Text {
     match fault_in(names.trimmed(field)) {
       some(:blank) => needs.push("a {field.name}")
       some(:overlong) => sentences.push("The {field.name} has more than {longest_name} characters.")
+      some(:overloaded) => sentences.push(
+        "The {field.name} has more than {most_code_points} Unicode code points, counting each accent as one."
+      )
       none => {}
     }
   }

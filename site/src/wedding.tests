@@ -27,7 +27,7 @@ test "the wedding ring is as long as the motto, or 34 mm if that's more" {
   expect wedding_with("love never lies seek home not gold").girth() == 35
 }
 
-test "each name is 1 to 30 characters once it's trimmed" {
+test "each name is 1 to 30 characters, and at most 500 code points, once it's trimmed" {
   (name, is_good) = each(
     (Text("J"), true),
     ("", false),
@@ -39,6 +39,9 @@ test "each name is 1 to 30 characters once it's trimmed" {
     ("e\u{301}".repeat(30), true),
     ("💍".repeat(30), true),
     ("💍".repeat(31), false),
+    (" 💍{"\u{301}".repeat(499)} ", true),
+    ("e{"\u{301}".repeat(500)}", false),
+    ("e{"\u{301}".repeat(16)}".repeat(30), false),
   )
 
   names = each(
