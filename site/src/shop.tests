@@ -5,6 +5,7 @@ import ./families { ashdowns, penhallows, the_four }
 import ./plain_game { random_game }
 import ./solutions { solution }
 import ./steps { do_work, engraved_words, fill_form, found_joneses, place_of, play, text_of }
+import ./words { words_of }
 
 with test_tabs
 
@@ -169,6 +170,37 @@ test "going back to look at an earlier heir loses none of the later work" {
   }
 
   expect tab.count(css(".book .passage.well")) == 9 and text_of(tab, ".new-gold button") == "go"
+}
+
+// Takes the ring back from Ada, and gives it to her again with this word sawn out.
+fn recut_for_ada(tab: BrowserTab, position: Size) {
+  for step in ["Take it back from Ada", "Clear"] { tab.click(step) }
+  play(tab, ashdowns, [:cut(position, 1)])
+}
+
+test "each cut for Ada keeps the later work that was done on it, until the family begins again" {
+  (trust, never_) = (0, 2)
+  tab = open_tab("/")
+  play(tab, ashdowns, [:cut(never_, 1), :engrave(0, [:never_]), :cut(1, 1)])
+  for name in ["Lettie", "Jasper"] { tab.click("Take it back from {name}") }
+  recut_for_ada(tab, trust)
+  do_work(tab, words_of("love never leave home keep gold"), :engrave(0, [:go]))
+  recut_for_ada(tab, never_)
+  tab.reload()
+  expect text_of(tab, ".advice") == "Keep gold; trust love; never leave home."
+  for step in ["Give it to Jasper", "Pass it on to Lettie"] { tab.click(step) }
+  expect text_of(tab, ".sawn").replace(" ", "") == "HOME"
+  expect text_of(tab, ".advice") == "Trust love; never leave; keep gold."
+
+  tab.click("Take it back from Jasper")
+  recut_for_ada(tab, trust)
+  expect text_of(tab, ".advice") == "Keep gold; go; love; never leave home."
+
+  for step in ["Families", "Begin the Ashdowns again", css(".confirm .danger")] { tab.click(step) }
+  play(tab, ashdowns, [:cut(trust, 1)])
+  expect tab.is_disabled("Clear")
+  recut_for_ada(tab, never_)
+  expect tab.is_disabled("Clear")
 }
 
 // Wanders off in one of the ways that change no work, and comes back to the same bench.
