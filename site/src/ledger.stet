@@ -124,10 +124,17 @@ spec fn Ledger.keeps_others(self, before: Ledger, changed: Family) -> Bool {
   }
 }
 
-// Whether every draft is still there, except the one for the heir who follows `served` others.
-spec fn Ledger.keeps_other_drafts(self, before: Ledger, family: Family, served: Int) -> Bool {
+// Whether every draft is still there, except the one that follows `run`. If its heir has 50 others,
+// the one that was changed longest ago may go too.
+spec fn Ledger.keeps_other_drafts(self, before: Ledger, family: Family, run: [Work]) -> Bool {
+  key = @key_of(family)
+  others =
+    before.drafts.filter(it => it.family == key and it.after.size == run.size and it.after != run)
+
   every it in before.drafts {
-    @drafts.has(it) or (it.family == @key_of(family) and it.after.size == served)
+    @drafts.has(it)
+      or (it.family == key and it.after == run)
+      or (others.size >= 50 and it == others[0])
   }
 }
 
@@ -289,7 +296,7 @@ pub fn Ledger.take_back(edit self, seen: Chronicle) -> Bool {
     @draft_after(seen.family, @works_of(seen.family)) == lived.last()
   }
 
-  claim @keeps_other_drafts(old self, seen.family, seen.chapters.size - 1)
+  claim @keeps_other_drafts(old self, seen.family, seen.works()[..seen.chapters.size - 1])
 
   key = @key_of(seen.family) else return false
   @family = key
@@ -307,7 +314,7 @@ pub fn Ledger.keep_draft(edit self, seen: Chronicle, work: Work) -> Bool {
   claim result
     == (@has(seen.family) and (old self).chronicle_of(seen.family).works() == seen.works())
   claim if result { @draft_for(seen) == work } else { @drafts == old @drafts }
-  claim @keeps_other_drafts(old self, seen.family, seen.chapters.size)
+  claim @keeps_other_drafts(old self, seen.family, seen.works())
 
   key = @key_of(seen.family) else return false
   @family = key

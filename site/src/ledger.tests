@@ -2,6 +2,7 @@
 // silently rewrite or shorten people's chronicles. The owner accepts that a new form may rewrite a
 // life, but none may be lost. If this fails, think of those people before you change the test.
 import json
+import random
 import ./dealer { deal }
 import ./families { the_four }
 import ./link { charter_in, fragment_for }
@@ -255,4 +256,64 @@ fn expect_as_listed(ledger: Ledger, records: Map<Who, Record>) {
       expect ledger.draft_after(family, works[..lives]) == works[lives]
     }
   }
+}
+
+// Each heir's drafts and the runs of work before them, with the one that was last changed first.
+type PlainDrafts { of_heirs: List<List<(List<Work>, Work)>> = List.filled(6, []) }
+
+fn PlainDrafts.after(self, run: [Work]) -> Work? {
+  @of_heirs[run.size].first_where(it => it.0 == run)?.1
+}
+
+fn PlainDrafts.change(edit self, run: [Work], work: Work?) {
+  edit drafts = @of_heirs[run.size]
+  drafts.retain(it => it.0 != run)
+  if work is some(it) { drafts.insert(0, (run.list(), it)) }
+  drafts.truncate(50)
+}
+
+test "however a family is played, each heir has the 50 drafts that were last changed" {
+  set_time_limit(120s)
+  var rng = random.new(each(1, 2, 3)), ledger = Ledger(), plain = PlainDrafts {}
+  var tried = Set<List<Work>>()
+  for step in 0..2500 {
+    seen = ledger.chronicle_of(ashdowns)
+    run = seen.works()
+    tried.add(run)
+    words = seen.ring().inscription.size
+    work = if run.size % 2 == 0 {
+      Work.cut(rng.below(max(words, 1)), min(words, 2))
+    } else {
+      Work.engrave(rng.below(max(words, 1)), [if rng.chance(0.5) { :go } else { :wait }])
+    }
+
+    match rng.below(8) {
+      0..=2 => {
+        expect ledger.keep_draft(seen, work)
+        if plain.after(run) != work { plain.change(run, work) }
+      }
+      3 => if rng.chance(0.2) {
+        expect ledger.keep_draft(
+          seen,
+          if work is :cut(_, _) { :cut(0, 0) } else { :engrave(0, []) },
+        )
+        plain.change(run, none)
+      }
+      4 | 5 => if run.size < 3
+          and seen.ring().refusal(ashdowns.heirs[run.size].girth, work) is none {
+        expect ledger.give(seen, work)
+      }
+      else => if run.last() is some(last) {
+        expect ledger.take_back(seen)
+        plain.change(run[..run.size - 1], last)
+      }
+    }
+
+    if step % 25 == 0 {
+      for it in tried { expect ledger.draft_after(ashdowns, it) == plain.after(it) }
+    }
+  }
+
+  expect plain.of_heirs.any(drafts => drafts.size == 50)
+  expect ledger.begin_again(ashdowns) and ledger.drafts.is_empty()
 }
