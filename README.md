@@ -49,7 +49,7 @@ The proofs have these limits in common:
 | The inscription always fits the band. | No ring's words are longer than its band, new words fit in the added gold, and each heir's ring is their size. Work is accepted just when it uses the right tool, changes a word and fits, though a plain band can be taken in as it is. Whatever was done before, the next heir's ring can be made. | That a word's letters are drawn on its own piece of gold. |
 | Surviving words keep their circular order. | A cut removes one unbroken stretch, and an engraving adds words at one joint. The rest follow on as they did. Choosing a word marks no other for the saw, and just the unmarked words are kept. | That a press lands on the word under it, and that a word which is on the ring twice isn't taken for its twin. |
 | The ring goes down the family. | The first heir is handed the family's wedding ring, and each other the ring that the last one wore. The heirs have it in turn, and each reads it by their own temperament. Saved work is kept, up to the first piece that's refused. | Where each heir lives, and whose child they are. |
-| Your work is kept. | Serving a family changes no work. Giving adds one life, and taking back undoes one and keeps its work as a draft. Giving, taking back and drafting are refused if the ledger's chronicle isn't the one that you were looking at. None of these changes another family's work or another heir's draft. Beginning again clears only that family's work and drafts. | That the page makes those saves and shows what was saved, after a reload or in another tab. That a ledger which can't be read gets a notice and is set aside. |
+| Your work is kept. | Serving a family changes no work. Giving adds one life, and taking back undoes one and keeps its work as a draft. Giving, taking back and drafting are refused if the ledger's chronicle isn't the one that you were looking at. None of these changes another family's work or any other draft, except that an heir's 51st takes the place of their oldest. Beginning again clears only that family's work and drafts. | That the oldest draft is the one that was changed longest ago. That the page makes those saves and shows what was saved, after a reload or in another tab. That a ledger which can't be read gets a notice and is set aside. |
 | In a founded family, all 18 choices can turn out well. | A family is only added if it comes with work that makes all 18 turn out well. Its motto is a sentence and sets the ring's size, no two heirs share a name or a temperament, and each has a best course that's against their nature. All that holds because it's checked on every founding and every link. A family is dealt with the names and the motto that you gave. | That dealing ends for every motto. That a good link is let in. The limits on the heirs' names, the steps between their sizes, and that three need the saw. |
 | The form points out the first word that no sentence could have. | No sentence of any length begins with the words up to and including that one, and each shorter beginning can be finished. A motto passes just when it's a sentence. A word is punched just when the motto would still fit in 56 mm. | What the form says, and when its button is disabled. |
 | A founded family's motto and heirs are the same for everyone who has its link. | A link decodes to the very family that it was made from. No save changes a family's motto or heirs. | That the page copies and opens that link, and that one which has lost its end is refused. |
@@ -89,7 +89,7 @@ A known solution for each of the four, and for several founded families, is play
 - If a reading contradicts itself, the heir obeys what comes first.
 - A temperament likes readings that agree with it, above all on its passion. In a tie it takes the one that reaches that matter sooner, and then goes by the alphabet.
 - Where an heir's reading goes against their passion, the story says so: "Though she is timid, every reading tells her to leave home. She starts at “leave”." If it agrees or is silent, the story is "Being timid, she starts at…".
-- Each heir has one draft, which "Hint" and "Clear" replace. Taking the ring back keeps the later heirs' drafts, and each is laid out again if the work before it is the same as it was.
+- An heir has a draft for each different run of work before them, which is laid out whenever that run is made again. "Hint" and "Clear" replace just the one on the bench. Each heir keeps the 50 that were most recently changed. Taking the ring back counts as a change, looking at a draft doesn't, and one that has been cleared isn't counted.
 - Only the work is saved, and heirs read it by today's grammar. So a new form may change what a saved life says and how it goes, but every saved chronicle and draft still opens, with all of its lives and the same words on every ring.
 - If the ledger can't be read, the families show as not begun, and a notice says that the saved work couldn't be read and hasn't been erased. You can play on. The notice stays until the next save, which moves the unread text to the key "ledger.unread".
 - Founded families and their work are in a second ledger, under the key "founded", so that a tab which is still running an earlier release can't harm them or be harmed. If it can't be read, they aren't listed, and the same notice stays until one is founded or received, which moves the text to "founded.unread".

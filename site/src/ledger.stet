@@ -24,9 +24,11 @@ fn Key.text(self) -> Text {
 data SavedDraft { family: Key, after: List<Work>, work: Work }
 SavedDraft is Json
 
+const most_drafts_per_heir = 50
+
 // `family` is the one at the bench. `works` has each family's work so far, under its key's text.
-// `drafts` has at most one for each heir, and keeps it when the ring is taken back from those
-// before them. A family that's forgotten leaves a gap in `founded`, so that no other's key changes.
+// `drafts` has one for each heir and run of work before them, and the last was changed most lately.
+// A family that's forgotten leaves a gap in `founded`, so that no other's key changes.
 pub type Ledger {
   family: Key = :ashdown,
   works: Map<Text, List<Work>> = Map(),
@@ -102,9 +104,17 @@ pub fn Ledger.draft_for(self, chronicle: Chronicle) -> Work? {
   @draft_after(chronicle.family, chronicle.works())
 }
 
-fn Ledger.put_draft(edit self, family: Key, after: [Work], work: Work) {
-  @drafts.retain(it => it.family != family or it.after.size != after.size)
-  @drafts.push(SavedDraft { family, after, work })
+// Replaces the draft that follows this run of work, or removes it if `work` is none.
+fn Ledger.put_draft(edit self, family: Key, after: [Work], work: Work?) {
+  claim @keeps_other_drafts(old self, family, after)
+
+  others =
+    @drafts.filter(it => it.family == family and it.after.size == after.size and it.after != after)
+
+  @drafts.retain(it => it.family != family or it.after != after)
+  some(in_hand) = work else return
+  if others.size >= most_drafts_per_heir { @drafts.retain(it => it != others[0]) }
+  @drafts.push(SavedDraft { family, after, work: in_hand })
 }
 
 fn Ledger.erase_work(edit self, family: Key) {
@@ -126,8 +136,7 @@ spec fn Ledger.keeps_others(self, before: Ledger, changed: Family) -> Bool {
 
 // Whether every draft is still there, except the one that follows `run`. If its heir has 50 others,
 // the one that was changed longest ago may go too.
-spec fn Ledger.keeps_other_drafts(self, before: Ledger, family: Family, run: [Work]) -> Bool {
-  key = @key_of(family)
+spec fn Ledger.keeps_other_drafts(self, before: Ledger, key: Key?, run: [Work]) -> Bool {
   others =
     before.drafts.filter(it => it.family == key and it.after.size == run.size and it.after != run)
 
@@ -296,7 +305,7 @@ pub fn Ledger.take_back(edit self, seen: Chronicle) -> Bool {
     @draft_after(seen.family, @works_of(seen.family)) == lived.last()
   }
 
-  claim @keeps_other_drafts(old self, seen.family, seen.works()[..seen.chapters.size - 1])
+  claim @keeps_other_drafts(old self, @key_of(seen.family), seen.works()[..seen.chapters.size - 1])
 
   key = @key_of(seen.family) else return false
   @family = key
@@ -308,17 +317,23 @@ pub fn Ledger.take_back(edit self, seen: Chronicle) -> Bool {
   true
 }
 
+// A bench that has been cleared has no draft, and so takes up none of the heir's 50.
+fn as_draft(work: Work) -> Work? {
+  if work is :cut(_, 0) | :engrave(0, []) { none } else { work }
+}
+
 // Saves the work in hand for the next heir, unless the chronicle has changed since it was seen.
 pub fn Ledger.keep_draft(edit self, seen: Chronicle, work: Work) -> Bool {
   claim @has_turned_to(old self, seen.family) and @works == old @works
   claim result
     == (@has(seen.family) and (old self).chronicle_of(seen.family).works() == seen.works())
-  claim if result { @draft_for(seen) == work } else { @drafts == old @drafts }
-  claim @keeps_other_drafts(old self, seen.family, seen.works())
+  claim if result { @draft_for(seen) == as_draft(work) } else { @drafts == old @drafts }
+  claim @keeps_other_drafts(old self, @key_of(seen.family), seen.works())
 
   key = @key_of(seen.family) else return false
   @family = key
   if not @is_as_seen(seen) { return false }
-  @put_draft(key, seen.works(), work)
+  draft = as_draft(work)
+  if @draft_for(seen) != draft { @put_draft(key, seen.works(), draft) }
   true
 }
