@@ -1,0 +1,56 @@
+#!/usr/bin/env node
+// Builds two earlier releases from git, and has their tabs save beside this one's. Run it from the
+// project's top.
+import { execSync } from "node:child_process"
+import { mkdtempSync, rmSync } from "node:fs"
+import { tmpdir } from "node:os"
+import { join } from "node:path"
+import { check, expect } from "../test/support/browser.mjs"
+
+const folder = mkdtempSync(join(tmpdir(), "ring-releases-"))
+process.on("exit", () => rmSync(folder, { recursive: true }))
+
+function build(commit) {
+  const [source, site] = [join(folder, commit), join(folder, `${commit}-site`)]
+  execSync(`mkdir "${source}" && git archive ${commit} | tar -x -C "${source}"`)
+  execSync(`stet build -o "${site}"`, { cwd: source, stdio: "ignore" })
+  return site
+}
+
+const latest = join(folder, "site")
+execSync(`stet build -o "${latest}"`, { stdio: "ignore" })
+
+// The last release before founded families, and the last before an heir had several drafts.
+const releases = { dfaf031: build("dfaf031"), "8bccdc6": build("8bccdc6") }
+
+function open(browser, site, fragment) {
+  browser.site = site
+  return browser.open(fragment)
+}
+
+const heir = tab => () => tab.texts(".bench .heir h2")
+const complaints = tab => () => tab.run(() => document.body.innerText.includes("be saved"))
+
+for (const [commit, earlier] of Object.entries(releases)) {
+  await check(`a tab of ${commit} goes on saving, and the page shows its work`, async browser => {
+    const old = await open(browser, earlier)
+    await old.playByHints(1)
+    const tab = await open(browser, latest)
+    await tab.press("Hint")
+    await tab.close()
+    await old.playByHints(3)
+    await expect(complaints(old), false, 0)
+    await old.reload()
+    await expect(heir(old), ["Joan the Aloof"])
+  })
+
+  await check(`the page and a tab of ${commit} that was opened later take turns`, async browser => {
+    const tabs = [await open(browser, latest), await open(browser, earlier)]
+    for (const turn of [0, 1, 0, 1]) await tabs[turn].playByHints(1)
+    for (const tab of tabs) {
+      await expect(complaints(tab), false, 0)
+      await tab.reload()
+      await expect(heir(tab), ["Joan the Aloof"])
+    }
+  })
+}
