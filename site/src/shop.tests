@@ -1,6 +1,7 @@
 import json
 import random
 import test_tabs { BrowserTab, css, open_blank_tab, open_tab, role, wait }
+import ./earlier_tab { expect_earlier_tabs_can_save }
 import ./families { ashdowns, penhallows, the_four }
 import ./plain_game { random_game }
 import ./solutions { solution }
@@ -373,4 +374,27 @@ test "a family can be founded and played when nothing can be saved, and no other
   expect progress[0].ends_with("3 of 3 turned out well.")
   expect progress[4].ends_with("3 of 3 turned out well.")
   expect tab.screen().contains("couldn't be saved")
+}
+
+test "whatever this release saves, a tab of an earlier one can save over it" {
+  set_time_limit(120s)
+  tab = open_tab("/")
+  for is_founded in [false, true] {
+    if is_founded { _ = found_joneses(tab) }
+    for step in [
+      "Hint", css(".actions .primary"), css(".telling button"), "Hint", "Clear",
+      css(".lineage button"), css(".actions .primary"), "Families",
+      css("[aria-label^=Begin]"), css(".confirm .danger"),
+    ] {
+      tab.click(step)
+      expect_earlier_tabs_can_save(tab)
+    }
+  }
+
+  steps.correct(tab, "The Joneses of Tenby", [("Town", "Ely")])
+  expect_earlier_tabs_can_save(tab)
+  for step in ["Families", "Forget them", css(".confirm .danger"), "Serve the Quills"] {
+    tab.click(step)
+    expect_earlier_tabs_can_save(tab)
+  }
 }

@@ -1,0 +1,39 @@
+// What a tab of an earlier release does with what's saved. These types are copied from those
+// releases, so never bring them up to date. slow/earlier_releases.mjs runs the real ones.
+import json { Json }
+import test_tabs { BrowserTab }
+import ./charter { Founding }
+import ./ring { Work }
+
+pub type OldKey = ashdown | marrable | quill | penhallow | founded(Size)
+pub data OldDraft { family: OldKey, after: List<Work>, work: Work }
+
+// As dfaf031 has it, which was before founded families.
+pub data LedgerOfFour {
+  family: OldKey = :ashdown,
+  works: Map<Text, List<Work>> = Map(),
+  drafts: List<OldDraft> = [],
+}
+
+pub LedgerOfFour is Json
+
+// As 8bccdc6 has it, which was before an heir had several drafts.
+pub data OldLedger {
+  family: OldKey = :ashdown,
+  works: Map<Text, List<Work>> = Map(),
+  drafts: List<OldDraft> = [],
+  founded: List<Founding?> = [],
+}
+
+pub OldLedger is Json
+
+// An earlier release won't save over a field that it doesn't know.
+pub fn expect_earlier_tabs_can_save(tab: BrowserTab) {
+  if tab.stored(:local, "ledger") is some(text) {
+    ledger = json.decode_strict<LedgerOfFour>(text)
+    expect ledger.family is not :founded(_)
+    expect ledger.drafts.all(it => it.family is not :founded(_))
+  }
+
+  if tab.stored(:local, "founded") is some(text) { _ = json.decode_strict<OldLedger>(text) }
+}
