@@ -44,13 +44,23 @@ for (const [commit, earlier] of Object.entries(releases)) {
     await expect(heir(old), ["Joan the Aloof"])
   })
 
-  await check(`the page and a tab of ${commit} that was opened later take turns`, async browser => {
-    const tabs = [await open(browser, latest), await open(browser, earlier)]
-    for (const turn of [0, 1, 0, 1]) await tabs[turn].playByHints(1)
-    for (const tab of tabs) {
-      await expect(complaints(tab), false, 0)
-      await tab.reload()
-      await expect(heir(tab), ["Joan the Aloof"])
-    }
-  })
+  for (const sites of [[latest, earlier], [earlier, latest]]) {
+    await check(`the page and a tab of ${commit} take turns, whichever is first`, async browser => {
+      const tabs = [await open(browser, sites[0]), await open(browser, sites[1])]
+      for (const turn of [1, 0, 1, 0]) await tabs[turn].playByHints(1)
+      for (const tab of tabs) {
+        await expect(complaints(tab), false, 0)
+        await tab.reload()
+        await expect(heir(tab), ["Joan the Aloof"])
+      }
+    })
+  }
 }
+
+await check("a tab of dfaf031 that 8bccdc6 has stopped can save once the page has", async browser => {
+  const tabs = []
+  for (const site of [releases.dfaf031, releases["8bccdc6"], latest]) tabs.push(await open(browser, site))
+  for (const turn of [0, 1, 2, 0]) await tabs[turn].playByHints(1)
+  await expect(complaints(tabs[0]), false, 0)
+  await expect(heir(tabs[2]), ["Joan the Aloof"])
+})

@@ -6,6 +6,7 @@ import ./chronicle { Chronicle }
 import ./dealer { deal }
 import ./draft { Draft }
 import ./families { Family, ashdowns, the_four }
+import ./keeper { keeper }
 import ./ledger { Ledger, Obstacle }
 import ./names { Names }
 import ./ring { Work }
@@ -14,8 +15,10 @@ import ./words { Word }
 
 // Founded families have a ledger to themselves. A tab that has been open since before there were
 // any can't read one that has them, and would save over it.
-live ledger = storage.slot("ledger", Ledger())
-live founded = storage.slot("founded", Ledger())
+live ledger_slot = storage.slot("ledger", Ledger())
+live founded_slot = storage.slot("founded", Ledger())
+live ledger = keeper("ledger", @ledger_slot)
+live founded = keeper("founded", @founded_slot)
 
 // Whether there's saved text that isn't a ledger. The next save there sets it aside, as
 // "ledger.unread" or "founded.unread".
