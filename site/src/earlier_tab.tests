@@ -37,3 +37,47 @@ pub fn expect_earlier_tabs_can_save(tab: BrowserTab) {
 
   if tab.stored(:local, "founded") is some(text) { _ = json.decode_strict<OldLedger>(text) }
 }
+
+fn OldLedger.name_at_bench(self) -> Text {
+  match @family {
+    :ashdown => "ashdown"
+    :marrable => "marrable"
+    :quill => "quill"
+    :penhallow => "penhallow"
+    :founded(place) => "{place}"
+  }
+}
+
+pub fn OldLedger.lives(self) -> List<Work> { @works.get(@name_at_bench()) else [] }
+
+// It keeps just one draft for each heir.
+pub fn OldLedger.draft(edit self, work: Work) {
+  (family, after) = (@family, @lives())
+  @drafts.retain(it => it.family != family or it.after.size != after.size)
+  @drafts.push(OldDraft { family, after, work })
+}
+
+pub fn OldLedger.give(edit self, work: Work) {
+  @draft(work)
+  @works[@name_at_bench()] = @lives() + [work]
+}
+
+pub fn OldLedger.take_back(edit self) {
+  var lives = @lives()
+  work = lives.pop() else panic("nobody has had the ring")
+  @works[@name_at_bench()] = lives
+  @draft(work)
+}
+
+pub fn OldLedger.begin_again(edit self) {
+  (family, name) = (@family, @name_at_bench())
+  @works.retain((it, _) => it != name)
+  @drafts.retain(it => it.family != family)
+}
+
+// Saves a change as a tab of 8bccdc6 would.
+pub fn in_earlier_tab(tab: BrowserTab, key: Str, change: fn(edit OldLedger)) {
+  var ledger = json.decode<OldLedger>(tab.stored(:local, key) else "\{}")
+  change(edit ledger)
+  tab.store(:local, key, json.encode(ledger))
+}

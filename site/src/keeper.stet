@@ -25,14 +25,14 @@ pub helper keeper(key: Str, slot: storage.slot<Ledger>) {
   fn write(ledger: Ledger) {
     found = Storage.get(:local, key)
     is_saved = (not @is_unreadable or Storage.set(:local, "{key}.unread", found))
-      and Storage.set(:local, key, text_of(ledger))
+      and Storage.set(:local, key, as_written(ledger))
     if is_saved { slot.read_again() } else { slot.set(ledger) }
   }
 }
 
 // Leaves out an empty list of founded families, which a tab from before there were any would
 // refuse.
-fn text_of(ledger: Ledger) -> Text {
+fn as_written(ledger: Ledger) -> Text {
   text = json.encode(ledger)
   if text.strip_suffix(`,"founded":[]}`) is some(rest) { rest + "}" } else { text }
 }
