@@ -94,6 +94,7 @@ A known solution for each of the four, and for several founded families, is play
 - If the ledger can't be read, the families show as not begun, and a notice says that the saved work couldn't be read and hasn't been erased. You can play on. The notice stays until the next save, which moves the unread text to the key "ledger.unread".
 - Founded families and their work are in a second ledger, under the key "founded", so that a tab which is still running an earlier release can't harm them or be harmed. If it can't be read, they aren't listed, and the same notice stays until one is founded or received, which moves the text to "founded.unread".
 - A tab of an earlier release goes on saving beside this one, and each shows the other's work. The ledger is written as dfaf031 would write it, which is the last release before founded families. So if 8bccdc6 has saved in the same browser, a tab from between those two says that it can't save, until it's reloaded.
+- Such a tab still keeps one draft for each heir, but only at the cost of those that it made itself since this release last saved. The others come back from a duplicate of the ledger, which is stored inside it.
 - A link also carries the solution that was found as the heirs were dealt, which is how the page knows that there is one. It's never shown. So a new form in the grammar could make an old link unreadable, though a family that's already saved would still open.
 - A link that has been altered and still keeps every rule gives a different family. Escape is the same as "Not now".
 - Saved work that can be read but is refused gets no notice. It's hidden, and is erased when that family's ring is next given or taken back.
@@ -118,7 +119,7 @@ It's all in site/src. proofs/ only has searches that `stet prove` saved.
 | families, tales, story | The people, what life offers them, and the prose |
 | names, wedding, dealer, charter, link | What a founder enters or corrects, dealing the heirs, the rules that they keep, and sending them |
 | master, band | The hint's search, and the geometry of the drawing |
-| ledger, keeper, shop | What's saved, keeping it in the browser, and the page's state |
+| ledger, stored, keeper, shop | What's saved, the form that it's stored in, keeping it in the browser, and the page's state |
 | app, and the rest | The views |
 
 The page uses Stet's look, icons, dialogs, toasts and tooltips. It leaves out extra/undo, because the saved list of work is already the history and outlasts a reload, and extra/data_table, because the guide's short lists of definitions and the list of families have nothing to sort or filter.

@@ -1,11 +1,12 @@
 // Keeps a ledger in the browser, where tabs of earlier releases may be saving it too.
-import json
 import storage
 import ./ledger { Ledger }
+import ./stored { Stored, text_for, with_duplicate }
 
 // `slot` has the ledger that's under `key`.
 pub helper keeper(key: Str, slot: storage.slot<Ledger>) {
-  pub live value = slot.value
+  live stored = Stored(slot.value)
+  pub live value = @stored.current
   pub live is_unreadable = slot.is_unreadable
 
   pub fn read_again() { slot.read_again() }
@@ -15,7 +16,7 @@ pub helper keeper(key: Str, slot: storage.slot<Ledger>) {
     slot.read_again()
     var ledger = copy @value
     answer = make_change(edit ledger)
-    if ledger != @value { write(ledger) }
+    if ledger != @value { write(with_duplicate(ledger)) }
     answer
   }
 
@@ -25,14 +26,7 @@ pub helper keeper(key: Str, slot: storage.slot<Ledger>) {
   fn write(ledger: Ledger) {
     found = Storage.get(:local, key)
     is_saved = (not @is_unreadable or Storage.set(:local, "{key}.unread", found))
-      and Storage.set(:local, key, as_written(ledger))
+      and Storage.set(:local, key, text_for(ledger))
     if is_saved { slot.read_again() } else { slot.set(ledger) }
   }
-}
-
-// Leaves out an empty list of founded families, which a tab from before there were any would
-// refuse.
-fn as_written(ledger: Ledger) -> Text {
-  text = json.encode(ledger)
-  if text.strip_suffix(`,"founded":[]}`) is some(rest) { rest + "}" } else { text }
 }

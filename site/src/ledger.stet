@@ -337,3 +337,39 @@ pub fn Ledger.keep_draft(edit self, seen: Chronicle, work: Work) -> Bool {
   if @draft_for(seen) != draft { @put_draft(key, seen.works(), draft) }
   true
 }
+
+// A note is kept as a name in `works` that begins so, which no release takes for a family's.
+const note_lead = "note: "
+
+pub fn Ledger.note(self) -> Text? {
+  @works.keys().filter_map(name => name.strip_prefix(note_lead).map(it => Text(it))).first()
+}
+
+// A draft for a seventh heir. An earlier release only removes it along with all of the family's.
+fn seal_of(family: Key) -> SavedDraft {
+  SavedDraft { family, after: List.filled(6, :cut(0, 0)), work: :cut(0, 0) }
+}
+
+// The ledger with a note, and with a seal for each family that has drafts.
+pub fn Ledger.sealed(self, note: Str) -> Ledger {
+  var ledger = copy self
+  ledger.works[note_lead + note] = []
+  for family in Set.of(@drafts.map(it => it.family)) { ledger.drafts.push(seal_of(family)) }
+  ledger
+}
+
+// Takes off the note and the seals, and puts back the drafts that an earlier release has thrown away
+// since this was `written`. If a family's seal has gone, it was begun again or forgotten.
+pub fn Ledger.unsealed(self, written: Ledger) -> Ledger {
+  claim result.family == @family and result.founded == @founded
+
+  sealed = Set.of(@drafts.filter(it => it == seal_of(it.family)).map(it => it.family))
+  var ledger = Ledger { ..self, drafts: written.drafts.filter(it => sealed.has(it.family)) }
+  ledger.works.retain((name, _) => not name.starts_with(note_lead))
+  known = Set.of(ledger.drafts + sealed.keys().map(seal_of))
+  for it in @drafts {
+    if not known.has(it) { ledger.put_draft(it.family, it.after, it.work) }
+  }
+
+  ledger
+}
