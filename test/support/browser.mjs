@@ -29,7 +29,7 @@ export async function check(title, steps) {
 }
 
 // Waits for the page to give this answer.
-export async function expect(ask, wanted, seconds = 30) {
+export async function expect(ask, wanted, seconds = 20) {
   const deadline = Date.now() + seconds * 1000
   for (;;) {
     const answer = await ask()
@@ -158,6 +158,14 @@ class Tab {
 
   async playByHints(count) {
     for (let i = 0; i < count; i++) await this.steps("Hint", "Give it to", "Pass it on")
+  }
+
+  // Each founded family's heading, and the first sentence of its progress.
+  async foundedFamilies() {
+    await this.press("Families")
+    const [headings, progress] = [await this.texts("#families h3"), await this.texts("#families .progress")]
+    await this.press("Close")
+    return headings.map((heading, i) => `${heading}: ${progress[i].split(".")[0]}`).slice(4)
   }
 
   async fillForm(names, motto) {

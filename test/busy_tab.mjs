@@ -1,0 +1,53 @@
+#!/usr/bin/env node
+// A tab that's busy doesn't hear what others save, and only a real browser behaves so.
+import { check, expect, sleep } from "./support/browser.mjs"
+
+// Their motto is "go" 14 times, so a hint for Craig takes a second or more.
+const joneses = "#family=gUpSgmhONFZmwpXbCAPCavkJYsCOxcBZD8KV2wICwmr5AGLACJDAazXCldsMC8Jq-QFiwDRWwFkIh0YQaBYCKLM4blPJcS6ARVRlbmJ5RE1haXJuwGs1wGs1wGs1wGs1wGs1wGs1wGs1wGs1wGs1wGs1wGs1wGs1wGs1wGs1pgU2BDgU3zDJcWbwAWPAFf7At7LAs5RGQW1lbGlhGCPAmmMCY8CiNcDG7MCzlEVJc2FhYxgswNfLA2PAojXAt7LAs5RIR2VydHJ1ZGUYJsAgDgRjwKI1wMbswLOURkVybmVzdBgvwCZdBWPAojXAxuzAG9hGQnJlbmRhGCnAJnsGY8CiNcC3ssAb2EVDcmFpZxg2wAosRE93ZW4YKkVKb25lcw"
+
+async function bringCraigToTheBench(browser) {
+  const tab = await browser.open(joneses)
+  await tab.press("Serve them")
+  const cut = count => [1, 2, 3].slice(0, count).map(word => `Cut go, word ${word}`)
+  const engrave = ["Engrave go", "Engrave go", "Engrave go"]
+  for (const work of [cut(3), engrave, cut(2), engrave, cut(2)]) {
+    await tab.steps(...work, "Give it to", "Pass it on")
+  }
+
+  return tab
+}
+
+// Presses in `other` while `busy` is still being answered.
+async function meanwhile(busy, other, label) {
+  await Promise.all([busy, sleep(300).then(() => other.press(label))])
+  await sleep(500)
+}
+
+async function beforeAndAfterReload(tabs, look) {
+  for (const tab of tabs) await look(tab)
+  for (const tab of tabs) {
+    await tab.reload()
+    await look(tab)
+  }
+}
+
+await check("a family that's founded during a slow hint is kept", async browser => {
+  const [tab, other] = [await bringCraigToTheBench(browser), await browser.open()]
+  await other.fillForm(["Fox", "Fox", "Fox", "Fox"], "go")
+  await meanwhile(tab.press("Hint"), other, "Found them")
+  await beforeAndAfterReload([tab, other], async it => {
+    await expect(() => it.foundedFamilies(), ["The Joneses of Tenby: Craig is next", "The Foxes of Fox: Not begun"])
+  })
+})
+
+await check("a life that's given during a slow hint is kept, and the hint is dropped", async browser => {
+  const [tab, other] = [await bringCraigToTheBench(browser), await browser.open()]
+  await other.press("Engrave go")
+  await meanwhile(tab.press("Hint"), other, "Give it to Craig")
+  await expect(() => tab.texts(".toast"), ["Another tab has changed this chronicle. Here it is as it now stands.×"])
+  for (const it of [tab, other]) {
+    await it.reload()
+    await expect(() => it.foundedFamilies(), ["The Joneses of Tenby: Finished"])
+    await expect(async () => (await it.texts(".book blockquote")).map(it => it.match(/go/gi).length), [11, 14, 12, 15, 13, 14])
+  }
+})
