@@ -51,3 +51,41 @@ await check("a life that's given during a slow hint is kept, and the hint is dro
     await expect(async () => (await it.texts(".book blockquote")).map(it => it.match(/go/gi).length), [11, 14, 12, 15, 13, 14])
   }
 })
+
+await check("whatever a busy tab goes on to save, the other's save is kept", async browser => {
+  const [tab, other] = [await browser.open(joneses), await browser.open()]
+
+  // Every kind of save, each with the presses that lead up to it.
+  const presses = [
+    ["Serve them"],
+    ["Cut go, word 1"],
+    ["Clear"],
+    ["Hint"],
+    ["Give it to"],
+    ["Pass it on", "Add the gold before go, word 2"],
+    ["Engrave go"],
+    ["Rub out go,"],
+    ["Families", "Correct their names", () => tab.type(["Jones", "Mair", "Owen", "Ely"]), "Save the names"],
+    ["Close", "Take it back from"],
+    ["Give it to"],
+    ["Families", "Begin the Joneses again", "Begin again"],
+    [() => tab.fillForm(["Lamb", "Ann", "Bob", "Ely"], "go"), "Found them"],
+    ["Families", "Serve the Joneses"],
+    ["Families", "Forget them", "Forget them"],
+  ]
+
+  await other.fillForm(["Fox", "Fox", "Fox", "Fox"], "go")
+  await other.steps("Found them", "Families")
+  for (const [turn, steps] of presses.entries()) {
+    for (const step of steps.slice(0, -1)) await (typeof step === "string" ? tab.press(step) : step())
+    await other.press("Correct their names", { first: true })
+    await other.type(["Fox", "Fox", "Fox", `Town ${turn}`])
+    await meanwhile(tab.press(steps.at(-1), { busyMs: 800 }), other, "Save the names")
+    for (const it of [tab, other]) {
+      await expect(() => it.run(town => localStorage.founded.includes(town), `"Town ${turn}"`), true, 0)
+        .catch(() => { throw Error(`"${steps.at(-1)}" undid the other tab's save`) })
+    }
+  }
+
+  await expect(() => other.texts("#families li:nth-child(n + 5) h3"), ["The Foxes of Town 14", "The Joneses of Ely"])
+})

@@ -139,16 +139,18 @@ class Tab {
 
   close() { return this.send("Page.close") }
 
-  // Presses the last control whose label begins with these words, after keeping the tab busy for `busyMs`.
-  async press(label, busyMs = 0) {
-    await expect(() => this.run((label, busyMs) => {
+  // Presses the last control whose label begins with these words, or else the first. The tab is kept
+  // busy for `busyMs` beforehand.
+  async press(label, { busyMs = 0, first = false } = {}) {
+    await expect(() => this.run((label, busyMs, first) => {
       const control = [...document.querySelectorAll("button:enabled, [role=button]")]
-        .findLast(it => `${(it.ariaLabel ?? it.textContent).trim()} `.startsWith(`${label} `))
+        .filter(it => `${(it.ariaLabel ?? it.textContent).trim()} `.startsWith(`${label} `))
+        .at(first ? 0 : -1)
       if (!control) return `no "${label}"`
       for (const end = Date.now() + busyMs; Date.now() < end;);
       control.dispatchEvent(new MouseEvent("click", { bubbles: true, cancelable: true }))
       return "pressed"
-    }, label, busyMs), "pressed")
+    }, label, busyMs, first), "pressed")
     await sleep(100)
   }
 
@@ -168,12 +170,17 @@ class Tab {
     return headings.map((heading, i) => `${heading}: ${progress[i].split(".")[0]}`).slice(4)
   }
 
-  async fillForm(names, motto) {
-    await this.steps("Families", "Found a family")
-    await this.run(names => document.querySelectorAll(".names input").forEach((input, i) => {
+  // Fills in the surname, the bride, the groom and the town.
+  type(names) {
+    return this.run(names => document.querySelectorAll(".names input").forEach((input, i) => {
       input.value = names[i]
       input.dispatchEvent(new Event("input", { bubbles: true }))
     }), names)
+  }
+
+  async fillForm(names, motto) {
+    await this.steps("Families", "Found a family")
+    await this.type(names)
     await this.steps(...motto.split(" ").map(word => `Engrave ${word}`))
   }
 }
