@@ -41,7 +41,7 @@ Here *work* is one cut or one engraving, and a *draft* is work that's still on t
 
 The proofs have these limits in common:
 - They're about the rules, and don't show that the page draws the right thing, calls the right rule or answers soon. Just one is about the prose.
-- Those about saving say what one save does to the ledger that it starts from. They don't show that a tab starts from the latest one, and it may not. **Another tab's save can be lost with no notice** if the two come within a few milliseconds, or if it's made while this tab waits for a hint, which can take seconds. REVIEWS.md has that bug.
+- Those about saving say what one save does to the ledger that it starts from. It's proved that a tab stops to catch up before it saves, but only tested that it then has the latest ledger, however long it has been busy. **If two tabs save within a few milliseconds, one's save can be lost with no notice.**
 - They take the page's word for how wide a word is, which clauses the grammar has, what each word means, and which choices turn out well and how many. Those are only tested.
 
 | Rule | Proved | Only tested |
@@ -98,7 +98,7 @@ A known solution for each of the four, and for several founded families, is play
 - A link also carries the solution that was found as the heirs were dealt, which is how the page knows that there is one. It's never shown. So a new form in the grammar could make an old link unreadable, though a family that's already saved would still open.
 - A link that has been altered and still keeps every rule gives a different family. Escape is the same as "Not now".
 - Saved work that can be read but is refused gets no notice. It's hidden, and is erased when that family's ring is next given or taken back.
-- All tabs show the same family and the same bench. One that has missed a change catches up at its next save, and says so if it had to ignore the press. It has to if the family's names have since been corrected.
+- All tabs show the same family and the same bench. One that has missed a change catches up at its next save, and says so if it had to ignore the press. It has to if the family's names have since been corrected. A hint is dropped in the same way if its heir has had the ring by the time that it's ready.
 - An heir who marries leaves the ring to a child, wherever they've settled. Otherwise it goes back to a niece or a nephew.
 - No heir is offered a move to the town where they live, however it's capitalized, and with or without its accents. The tale names another place, so an heir in Edinburgh is asked to Durham.
 - Names appear as typed, trimmed. A character is what a reader would count as one, so an accent adds nothing to the 30, though it's one of the 500 code points. A surname that ends in s, x, z, ch or sh, in either case, takes "es" in the plural.

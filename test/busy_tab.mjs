@@ -17,10 +17,9 @@ async function bringCraigToTheBench(browser) {
   return tab
 }
 
-// Presses in `other` while `busy` is still being answered.
-async function meanwhile(busy, other, label) {
-  await Promise.all([busy, sleep(300).then(() => other.press(label))])
-  await sleep(500)
+// Presses "Hint" in one tab, and something in the other before the hint appears.
+function duringHint(tab, other, label) {
+  return Promise.all([tab.press("Hint"), sleep(200).then(() => other.press(label))])
 }
 
 async function beforeAndAfterReload(tabs, look) {
@@ -34,7 +33,7 @@ async function beforeAndAfterReload(tabs, look) {
 await check("a family that's founded during a slow hint is kept", async browser => {
   const [tab, other] = [await bringCraigToTheBench(browser), await browser.open()]
   await other.fillForm(["Fox", "Fox", "Fox", "Fox"], "go")
-  await meanwhile(tab.press("Hint"), other, "Found them")
+  await duringHint(tab, other, "Found them")
   await beforeAndAfterReload([tab, other], async it => {
     await expect(() => it.foundedFamilies(), ["The Joneses of Tenby: Craig is next", "The Foxes of Fox: Not begun"])
   })
@@ -43,7 +42,7 @@ await check("a family that's founded during a slow hint is kept", async browser 
 await check("a life that's given during a slow hint is kept, and the hint is dropped", async browser => {
   const [tab, other] = [await bringCraigToTheBench(browser), await browser.open()]
   await other.press("Engrave go")
-  await meanwhile(tab.press("Hint"), other, "Give it to Craig")
+  await duringHint(tab, other, "Give it to Craig")
   await expect(() => tab.texts(".toast"), ["Another tab has changed this chronicle. Here it is as it now stands.×"])
   for (const it of [tab, other]) {
     await it.reload()
@@ -80,11 +79,12 @@ await check("whatever a busy tab goes on to save, the other's save is kept", asy
     for (const step of steps.slice(0, -1)) await (typeof step === "string" ? tab.press(step) : step())
     await other.press("Correct their names", { first: true })
     await other.type(["Fox", "Fox", "Fox", `Town ${turn}`])
-    await meanwhile(tab.press(steps.at(-1), { busyMs: 800 }), other, "Save the names")
-    for (const it of [tab, other]) {
-      await expect(() => it.run(town => localStorage.founded.includes(town), `"Town ${turn}"`), true, 0)
-        .catch(() => { throw Error(`"${steps.at(-1)}" undid the other tab's save`) })
-    }
+    const correcting = () => other.texts(".correcting h2")
+    browser.whileBusy = () => other.press("Save the names").then(() => expect(correcting, []))
+    await tab.press(steps.at(-1), { isBusy: true })
+    await sleep(200)
+    await expect(() => other.texts("#families li:nth-child(5) h3"), [`The Foxes of Town ${turn}`])
+      .catch(() => { throw Error(`"${steps.at(-1)}" undid the other tab's save`) })
   }
 
   await expect(() => other.texts("#families li:nth-child(n + 5) h3"), ["The Foxes of Town 14", "The Joneses of Ely"])

@@ -21,6 +21,9 @@ with Copier = BrowserCopier {}
 claim before Ledger.begin_again(_, _) { dialog.confirm returned true }
 claim before Ledger.forget(_, _) { dialog.confirm returned true }
 
+// No handler saves before the tab has caught up with the others.
+claim before Storage.set(_, _, _) { shop.catch_up returned _ }
+
 view Page() {
   var is_reading_guide = false
   var is_choosing_family = false

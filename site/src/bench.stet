@@ -14,9 +14,11 @@ import ./saw_view { SawPanel, SawTargets }
 import ./shop
 import ./story { Origin }
 
-fn ask_master(draft: Draft) {
+action ask_master(draft: Draft) {
+  overlap if running
+
   suggestion = suggestion_for(draft) else panic("every ring can be resized somehow")
-  shop.lay_out(suggestion.work)
+  if not await shop.lay_out(suggestion.work) { return }
   toasts.show(
     if suggestion.blessings == 3 {
       "The old master lays this out for you. He hasn’t thought about the heirs to come."

@@ -16,7 +16,8 @@ pub view CorrectionDialog(family: Family, on.close: Family) {
   }
 
   fn save() {
-    if shop.correct(family, @names) { on.close(family.renamed(@names)) }
+    typed = @names
+    if await shop.correct(family, typed) { await on.close(family.renamed(typed)) }
   }
 
   <dialog.Dialog
@@ -28,7 +29,7 @@ pub view CorrectionDialog(family: Family, on.close: Family) {
       <h2 id="correction-title">"Correct their names"</h2>
       <button class="ghost" on.click={on.close(family)}>"Close"</button>
     </header>
-    <form on.submit={save()}>
+    <form on.submit={await save()}>
       <p class="how">
         "The whole chronicle will use these, even the lives that are already written. A link that you’ve already sent keeps the old ones."
       </p>

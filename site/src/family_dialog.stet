@@ -75,6 +75,13 @@ view FamilyRow(place: Size, chronicle: Chronicle, on.choose, on.correct) {
   live title = "The {@family.plural()} of {@family.home}"
   live founding = shop.founding_of(@family)
 
+  action serve() {
+    skip if running
+
+    await shop.serve(@family)
+    await on.choose()
+  }
+
   action begin_again() {
     skip if running
 
@@ -85,7 +92,7 @@ view FamilyRow(place: Size, chronicle: Chronicle, on.choose, on.correct) {
       accept: "Begin again",
       is_destructive: true,
     ) {
-      shop.begin_again(@family)
+      await shop.begin_again(@family)
       await on.choose()
     }
   }
@@ -99,7 +106,7 @@ view FamilyRow(place: Size, chronicle: Chronicle, on.choose, on.correct) {
       accept: "Forget them",
       is_destructive: true,
     ) {
-      shop.forget(@family)
+      await shop.forget(@family)
       Window.focus("families")
     }
   }
@@ -115,14 +122,7 @@ view FamilyRow(place: Size, chronicle: Chronicle, on.choose, on.correct) {
       }
       <p class="how progress">{progress(chronicle)}</p>
       <div class="row">
-        <button
-          class="primary small"
-          aria-label="Serve the {@family.plural()}"
-          on.click={
-            shop.serve(@family)
-            on.choose()
-          }
-        >
+        <button class="primary small" aria-label="Serve the {@family.plural()}" on.click={serve()}>
           "Serve them"
         </button>
         if not chronicle.chapters.is_empty() {

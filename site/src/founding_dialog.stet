@@ -13,8 +13,8 @@ pub view FoundingDialog(on.close, on.found) {
 
   fn found() {
     if not @wedding.is_in_order() { return }
-    shop.found(@wedding)
-    on.found()
+    await shop.found(@wedding)
+    await on.found()
   }
 
   <dialog.Dialog class="roomy founding" aria-labelledby="founding-title" on.close={on.close()}>
@@ -22,7 +22,7 @@ pub view FoundingDialog(on.close, on.found) {
       <h2 id="founding-title">"Found a family"</h2>
       <button class="ghost" on.click={on.close()}>"Close"</button>
     </header>
-    <form on.submit={found()}>
+    <form on.submit={await found()}>
       <NameFields names={edit @wedding.names}/>
       <div>
         <MottoBand wedding={@wedding} on.rub_out={@wedding.rub_out(value)}/>

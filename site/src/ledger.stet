@@ -358,8 +358,8 @@ pub fn Ledger.sealed(self, note: Str) -> Ledger {
   ledger
 }
 
-// Takes off the note and the seals, and puts back the drafts that an earlier release has thrown away
-// since this was `written`. If a family's seal has gone, it was begun again or forgotten.
+// Takes off the note and the seals, and puts back the drafts that an earlier release has thrown
+// away since this was `written`. If a family's seal has gone, it was begun again or forgotten.
 pub fn Ledger.unsealed(self, written: Ledger) -> Ledger {
   claim result.family == @family and result.founded == @founded
 
@@ -368,7 +368,7 @@ pub fn Ledger.unsealed(self, written: Ledger) -> Ledger {
   ledger.works.retain((name, _) => not name.starts_with(note_lead))
   known = Set.of(ledger.drafts + sealed.keys().map(seal_of))
   for it in @drafts {
-    if not known.has(it) { ledger.put_draft(it.family, it.after, it.work) }
+    if not known.has(it) { ledger.put_draft(it.family, it.after, copy it.work) }
   }
 
   ledger

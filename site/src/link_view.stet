@@ -60,8 +60,8 @@ pub view Arrival(on.welcome) {
       on.answer={
         router.replace("/")
         if value {
-          shop.welcome(charter)
-          on.welcome()
+          await shop.welcome(charter)
+          await on.welcome()
         }
       }
     />

@@ -45,11 +45,19 @@ pub live chapters_written =
   @chronicle.chapters.size - (if @chapter_being_told is none { 0 } else { 1 })
 
 // The work in hand, or none when the last heir has had the ring.
-pub live draft = @chronicle.next_heir().map(heir => {
-  var in_hand = Draft(@chronicle.ring(), heir)
-  if @ledger_in_use.draft_for(@chronicle) is some(work) { in_hand.lay_out(work) }
+pub live draft = draft_on(@chronicle)
+
+fn draft_on(seen: Chronicle) -> Draft? {
+  var in_hand = Draft(seen.ring(), try seen.next_heir())
+  saved = if the_four.has(seen.family) {
+    @ledger.value.draft_for(seen)
+  } else {
+    @founded.value.draft_for(seen)
+  }
+
+  if saved is some(work) { in_hand.lay_out(work) }
   in_hand
-})
+}
 
 pub fn chronicle_of(family: Family) -> Chronicle {
   if the_four.has(family) {
@@ -61,6 +69,31 @@ pub fn chronicle_of(family: Family) -> Chronicle {
 
 // Gives none for one of the four.
 pub fn founding_of(family: Family) -> Founding? { @founded.value.founding_of(family) }
+
+// While a tab is busy, its storage stays as it was, and other tabs' saves wait in a queue. This
+// lets the browser have turns until three in a row are short, by when the queue is empty. The
+// allowance grows, so that it ends even where every turn is long, as in a hidden tab.
+action listen() {
+  skip if running
+
+  var short_turns = 0, allowance = 10ms
+  while short_turns < 3 {
+    start = Clock.monotonic()
+    await sleep(0ms)
+    if Clock.monotonic() - start <= allowance {
+      short_turns += 1
+    } else {
+      (short_turns, allowance) = (0, allowance * 2)
+    }
+  }
+}
+
+// Every save comes straight after this, with no slow work between. Presses that wait together go on
+// in the order that they were made.
+pub fn catch_up() {
+  listen()
+  await until not listen.running
+}
 
 // Changes the ledger that has the family, which brings them to the bench, and catches up with both.
 fn save(family: Family, change: pure fn(edit Ledger) -> Bool) -> Bool {
@@ -78,24 +111,44 @@ fn explain_catching_up() {
   toasts.show("Another tab has changed this chronicle. Here it is as it now stands.")
 }
 
-fn touch(change: fn(edit Draft)) {
-  var changed = copy @draft else return
+// Returns false if the heir's draft wasn't changed.
+fn touch(change: fn(edit Draft)) -> Bool {
+  seen = @chronicle
+  await catch_up()
+  var changed = draft_on(seen) else return false
   change(edit changed)
-  (seen, work) = (@chronicle, changed.work)
-  if not save(seen.family, it => it.keep_draft(seen, work)) { explain_catching_up() }
+  work = changed.work
+  is_kept = save(seen.family, it => it.keep_draft(seen, work))
+  if not is_kept { explain_catching_up() }
+  is_kept
 }
 
-pub fn saw(position: Size) { touch(it => it.saw(position)) }
+pub action saw(position: Size) {
+  overlap if running
+  _ = await touch(it => it.saw(position))
+}
 
-pub fn open_at(joint: Size) { touch(it => it.open_at(joint)) }
+pub action open_at(joint: Size) {
+  overlap if running
+  _ = await touch(it => it.open_at(joint))
+}
 
-pub fn punch(word: Word) { touch(it => it.punch(word)) }
+pub action punch(word: Word) {
+  overlap if running
+  _ = await touch(it => it.punch(word))
+}
 
-pub fn rub_out(place: Size) { touch(it => it.rub_out(place)) }
+pub action rub_out(place: Size) {
+  overlap if running
+  _ = await touch(it => it.rub_out(place))
+}
 
-pub fn lay_out(work: Work) { touch(it => it.lay_out(work)) }
+pub action clear_draft() {
+  overlap if running
+  _ = await touch(it => it.clear())
+}
 
-pub fn clear_draft() { touch(it => it.clear()) }
+pub fn lay_out(work: Work) -> Bool { await touch(it => it.lay_out(work)) }
 
 // The button that changes the scene goes with it, and may have been far down the page.
 fn show_new_scene(is_life_told: Bool = false) {
@@ -106,20 +159,23 @@ fn show_new_scene(is_life_told: Bool = false) {
 
 pub fn serve(family: Family) {
   if family == @chronicle.family { return }
+  await catch_up()
   if not save(family, it => it.serve(family)) { explain_catching_up() }
   show_new_scene()
 }
 
 // Brings a founded family to the bench, and adds it unless it's there already.
 pub fn welcome(charter: Charter) {
+  await catch_up()
   @ledger.read_again()
   @founded.change(it => it.add(charter))
   show_new_scene()
 }
 
-pub fn found(wedding: Wedding) { welcome(deal(wedding, Random.bytes(8).load_le64(0))) }
+pub fn found(wedding: Wedding) { await welcome(deal(wedding, Random.bytes(8).load_le64(0))) }
 
 pub fn begin_again(family: Family) {
+  await catch_up()
   if not save(family, it => it.begin_again(family)) { explain_catching_up() }
   show_new_scene()
 }
@@ -130,11 +186,13 @@ pub fn obstacle_to_correcting(family: Family, names: Names) -> Obstacle? {
 
 // Unlike the other saves, this leaves the bench and the scene as they are.
 pub fn correct(family: Family, names: Names) -> Bool {
+  await catch_up()
   @ledger.read_again()
   @founded.change(it => it.correct(family, names))
 }
 
 pub fn forget(family: Family) {
+  await catch_up()
   @ledger.read_again()
   (was_at_bench, was_corrected) = @founded.change(it => {
     is_at_bench = it.at_bench() == family
@@ -151,10 +209,13 @@ pub fn forget(family: Family) {
   }
 }
 
-pub fn give_ring() {
-  finished = @draft else return
-  if finished.refusal() is not none { return }
+pub action give_ring() {
+  skip if running
+
   seen = @chronicle
+  await catch_up()
+  finished = draft_on(seen) else return
+  if finished.refusal() is not none { return explain_catching_up() }
   is_given = save(seen.family, it => it.give(seen, finished.work))
   if not is_given { explain_catching_up() }
   show_new_scene(is_life_told: is_given)
@@ -163,9 +224,12 @@ pub fn give_ring() {
 pub fn finish_telling() { show_new_scene() }
 
 // Puts the last heir's ring back on the bench, with its work laid out as it was.
-pub fn take_ring_back() {
+pub action take_ring_back() {
+  skip if running
+
   seen = @chronicle
   if seen.chapters.is_empty() { return }
+  await catch_up()
   if not save(seen.family, it => it.take_back(seen)) { explain_catching_up() }
   show_new_scene()
 }

@@ -17,7 +17,8 @@ pub fn Stored.new(found: Ledger) -> Stored {
 
 pub fn with_duplicate(ledger: Ledger) -> Ledger { ledger.sealed(json.encode(Duplicate { ledger })) }
 
-// Leaves out an empty list of founded families, which a tab from before there were any would refuse.
+// Leaves out an empty list of founded families, which a tab from before there were any would
+// refuse.
 pub fn text_for(ledger: Ledger) -> Text {
   text = json.encode(ledger)
   if text.strip_suffix(`,"founded":[]}`) is some(rest) { rest + "}" } else { text }

@@ -43,10 +43,13 @@ class Browser {
   // The folder that's being served.
   site = process.env.SITE
   profile = mkdtempSync(join(tmpdir(), "ring-"))
+  // What happens while a tab is kept busy.
+  whileBusy = async () => {}
   replies = new Map()
   calls = 0
 
   server = createServer((request, response) => {
+    if (request.url === "/busy") return this.whileBusy().finally(() => response.end())
     const file = join(this.site, request.url === "/" ? "index.html" : request.url)
     try {
       const body = readFileSync(file)
@@ -139,18 +142,23 @@ class Tab {
 
   close() { return this.send("Page.close") }
 
-  // Presses the last control whose label begins with these words, or else the first. The tab is kept
-  // busy for `busyMs` beforehand.
-  async press(label, { busyMs = 0, first = false } = {}) {
-    await expect(() => this.run((label, busyMs, first) => {
+  // Presses the last control whose label begins with these words, or else the first. With `isBusy`,
+  // the tab is first blocked until the browser's `whileBusy` is over.
+  async press(label, { isBusy = false, first = false } = {}) {
+    await expect(() => this.run((label, isBusy, first) => {
       const control = [...document.querySelectorAll("button:enabled, [role=button]")]
         .filter(it => `${(it.ariaLabel ?? it.textContent).trim()} `.startsWith(`${label} `))
         .at(first ? 0 : -1)
       if (!control) return `no "${label}"`
-      for (const end = Date.now() + busyMs; Date.now() < end;);
+      if (isBusy) {
+        const request = new XMLHttpRequest()
+        request.open("GET", "/busy", false)
+        request.send()
+      }
+
       control.dispatchEvent(new MouseEvent("click", { bubbles: true, cancelable: true }))
       return "pressed"
-    }, label, busyMs, first), "pressed")
+    }, label, isBusy, first), "pressed")
     await sleep(100)
   }
 
