@@ -6,7 +6,7 @@ A word puzzle that writes a family chronicle. You are the goldsmith, and one wed
 - The circle has no beginning, so each heir starts reading wherever it suits their temperament. The bench shows every reading, the one they'd take, and what they'd then do about love, money and home.
 - Give them the ring, read their life, and pass it on. What you leave on the band is what the next heir inherits.
 
-There are four families, and in each all 18 choices can turn out well. You can ask for a hint, take the ring back, and copy a finished chronicle. Your work is saved in the browser, including what's still on the bench.
+There are four families, and in each all 18 choices can turn out well. You can ask for a hint, take the ring back, and copy a finished chronicle. Your work is saved in the browser, including what's still on the bench, and whatever you did five seconds or more before a crash comes back a moment after the page opens.
 
 You can also found a family of your own, correct its names, and send it to a friend.
 
@@ -119,7 +119,7 @@ It's all in site/src. proofs/ only has searches that `stet prove` saved.
 | families, tales, story | The people, what life offers them, and the prose |
 | names, wedding, dealer, charter, link | What a founder enters or corrects, dealing the heirs, the rules that they keep, and sending them |
 | master, band | The hint's search, and the geometry of the drawing |
-| ledger, stored, keeper, shop | What's saved, the form that it's stored in, keeping it in the browser, and the page's state |
+| ledger, stored, keeper, backups, shop | What's saved, the form that it's stored in, keeping it in the browser, and the page's state |
 | app, and the rest | The views |
 
 The page uses Stet's look, icons, dialogs, toasts and tooltips. It leaves out extra/undo, because the saved list of work is already the history and outlasts a reload, and extra/data_table, because the guide's short lists of definitions and the list of families have nothing to sort or filter.

@@ -8,6 +8,7 @@ import ./book { Book }
 import ./ending { Ending }
 import ./family_dialog { FamilyDialog }
 import ./guide { Guide }
+import ./keeper { hear_other_tabs }
 import ./ledger { Ledger }
 import ./lineage { Lineage }
 import ./link_view { Arrival, BrowserCopier, Copier }
@@ -21,8 +22,8 @@ with Copier = BrowserCopier {}
 claim before Ledger.begin_again(_, _) { dialog.confirm returned true }
 claim before Ledger.forget(_, _) { dialog.confirm returned true }
 
-// No handler saves before the tab has caught up with the others.
-claim before Storage.set(_, _, _) { shop.catch_up returned _ }
+// Nothing is saved before the tab has stopped to hear the others.
+claim before Storage.set(_, _, _) { hear_other_tabs returned _ }
 
 view Page() {
   var is_reading_guide = false

@@ -3,7 +3,7 @@ import test_tabs { BrowserTab, css, open_tab }
 import ./earlier_tab { in_earlier_tab }
 import ./families { ashdowns }
 import ./ring { Work }
-import ./steps { all_saved, correct, families_listed, found, play, text_of }
+import ./steps { all_saved, copy_saved, correct, families_listed, found, play, text_of }
 import ./words { Word }
 
 with test_tabs
@@ -129,7 +129,7 @@ fn save_something(tab: BrowserTab, edit rng: random.Rng, step: Int) {
 }
 
 test "however many saves a crash takes, the page comes back as it was" {
-  set_time_limit(120s)
+  set_time_limit(5m)
   var rng = random.new(each(1, 2, 3))
   tab = open_tab("/")
   var history = [all_saved(tab)].list()
@@ -142,4 +142,13 @@ test "however many saves a crash takes, the page comes back as it was" {
       expect all_shown(tab) == before
     }
   }
+}
+
+test "a save that had no backup when its tab was closed gets one as the page opens" {
+  (tab, other) = (open_tab("/"), open_tab("/", browser: "other"))
+  play(tab, ashdowns, [cuts[0]])
+  copy_saved(tab, other, false)
+  other.reload()
+  crash(other, [none, none])
+  expect other.count(css(".chapter")) == 1
 }

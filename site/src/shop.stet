@@ -6,7 +6,7 @@ import ./chronicle { Chronicle }
 import ./dealer { deal }
 import ./draft { Draft }
 import ./families { Family, ashdowns, the_four }
-import ./keeper { keeper }
+import ./keeper { hear_other_tabs, keeper }
 import ./ledger { Ledger, Obstacle }
 import ./names { Names }
 import ./ring { Work }
@@ -19,6 +19,7 @@ live ledger_slot = storage.slot("ledger", Ledger())
 live founded_slot = storage.slot("founded", Ledger())
 live ledger = keeper("ledger", @ledger_slot)
 live founded = keeper("founded", @founded_slot)
+live is_recovered = @ledger.is_recovered and @founded.is_recovered
 
 // Whether there's saved text that isn't a ledger. The next save there sets it aside, as
 // "ledger.unread" or "founded.unread".
@@ -70,29 +71,13 @@ pub fn chronicle_of(family: Family) -> Chronicle {
 // Gives none for one of the four.
 pub fn founding_of(family: Family) -> Founding? { @founded.value.founding_of(family) }
 
-// While a tab is busy, its storage stays as it was, and other tabs' saves wait in a queue. This
-// lets the browser have turns until three in a row are short, by when the queue is empty. The
-// allowance grows, so that it ends even where every turn is long, as in a hidden tab.
-action listen() {
-  skip if running
-
-  var short_turns = 0, allowance = 10ms
-  while short_turns < 3 {
-    start = Clock.monotonic()
-    await sleep(0ms)
-    if Clock.monotonic() - start <= allowance {
-      short_turns += 1
-    } else {
-      (short_turns, allowance) = (0, allowance * 2)
-    }
+// Waits until the ledgers have what other tabs have saved, and what a crash had taken.
+fn catch_up() {
+  loop {
+    await hear_other_tabs()
+    if @is_recovered { return }
+    await until @is_recovered
   }
-}
-
-// Every save comes straight after this, with no slow work between. Presses that wait together go on
-// in the order that they were made.
-pub fn catch_up() {
-  listen()
-  await until not listen.running
 }
 
 // Changes the ledger that has the family, which brings them to the bench, and catches up with both.

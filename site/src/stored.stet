@@ -3,19 +3,25 @@
 import json { Json }
 import ./ledger { Ledger }
 
-data Duplicate { ledger: Ledger }
+// Each save has a higher number than the one before.
+data Duplicate { number: Int, ledger: Ledger }
 Duplicate is Json { is_saved = true }
 
-// `written` is the ledger as this release last saved it. `current` also has whatever earlier ones
-// have done since.
-pub data Stored { written: Ledger, current: Ledger }
+// `written` is the ledger as this release saved it, in the save with that number, or else it's empty
+// and the number is 0. `current` also has whatever earlier releases have done since.
+pub data Stored { number: Int, written: Ledger, current: Ledger }
 
 pub fn Stored.new(found: Ledger) -> Stored {
-  duplicate = json.try_decode<Duplicate>(found.note() else "") else Duplicate { ledger: Ledger() }
-  Stored { written: duplicate.ledger, current: found.unsealed(duplicate.ledger) }
+  duplicate = json.try_decode<Duplicate>(found.note() else "")
+  written = duplicate?.ledger else Ledger()
+  Stored { number: duplicate?.number else 0, written, current: found.unsealed(written) }
 }
 
-pub fn with_duplicate(ledger: Ledger) -> Ledger { ledger.sealed(json.encode(Duplicate { ledger })) }
+pub fn Stored.is_amended(self) -> Bool { @current != @written }
+
+pub fn with_duplicate(ledger: Ledger, number: Int) -> Ledger {
+  ledger.sealed(json.encode(Duplicate { number, ledger }))
+}
 
 // Leaves out an empty list of founded families, which a tab from before there were any would
 // refuse.
