@@ -5,7 +5,7 @@ import { execSync } from "node:child_process"
 import { mkdtempSync, rmSync } from "node:fs"
 import { tmpdir } from "node:os"
 import { join } from "node:path"
-import { check, expect } from "../test/support/browser.mjs"
+import { check, expect, sleep } from "../test/support/browser.mjs"
 
 const folder = mkdtempSync(join(tmpdir(), "ring-releases-"))
 process.on("exit", () => rmSync(folder, { recursive: true }))
@@ -63,4 +63,34 @@ await check("a tab of dfaf031 that 8bccdc6 has stopped can save once the page ha
   for (const turn of [0, 1, 2, 0]) await tabs[turn].playByHints(1)
   await expect(complaints(tabs[0]), false, 0)
   await expect(heir(tabs[2]), ["Joan the Aloof"])
+})
+
+await check("a busy tab of 8bccdc6 doesn't undo a founding", async browser => {
+  const [old, tab] = [await open(browser, releases["8bccdc6"]), await open(browser, latest)]
+  await old.fillForm(["Jones", "Mair", "Owen", "Tenby"], "go")
+  await old.press("Found them")
+  await tab.fillForm(["Fox", "Ann", "Bob", "Ely"], "go")
+  browser.whileBusy = () => tab.press("Found them")
+  await old.press("Hint", { isBusy: true })
+  for (const it of [tab, old]) {
+    await expect(() => it.foundedFamilies(), ["The Joneses of Tenby: Not begun", "The Foxes of Ely: Not begun"])
+  }
+})
+
+await check("recovery keeps what dfaf031 has saved since the crash", async browser => {
+  let tab = await open(browser, latest)
+  await tab.playByHints(1)
+  await sleep(12_000)
+  await tab.playByHints(1)
+  await tab.steps("Families", "Serve the Quills")
+  await tab.playByHints(1)
+  await sleep(5000)
+  await browser.crash()
+
+  const old = await open(browser, releases.dfaf031)
+  await expect(heir(old), ["Jasper the Lavish"])
+  await old.playByHints(3)
+  tab = await open(browser, latest)
+  await tab.press("Families")
+  await expect(async () => (await tab.texts(".progress")).map(it => it.split(".")[0]), ["Joan is next", "Not begun", "Fintan is next", "Not begun"])
 })

@@ -1,6 +1,6 @@
 // Copies of stored text, which are kept as files. A browser writes a file to disk at once, but may
-// put off the rest of its storage for a minute. Each is named by the number of its save, so one that
-// a busy tab writes late can't take the place of a newer one.
+// put off the rest of its storage for a minute. Each is named by the number of its save, so one
+// that a busy tab writes late can't take the place of a newer one.
 import browser
 import widgets/toasts
 

@@ -76,8 +76,13 @@ pub fn OldLedger.begin_again(edit self) {
 }
 
 // Saves a change as a tab of 8bccdc6 would.
-pub fn in_earlier_tab(tab: BrowserTab, key: Str, change: fn(edit OldLedger)) {
+pub fn in_earlier_tab(
+  tab: BrowserTab,
+  key: Str,
+  change: fn(edit OldLedger),
+  is_heard: Bool = true,
+) {
   var ledger = json.decode<OldLedger>(tab.stored(:local, key) else "\{}")
   change(edit ledger)
-  tab.store(:local, key, json.encode(ledger))
+  tab.store(:local, key, json.encode(ledger), is_heard: is_heard)
 }

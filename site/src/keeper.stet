@@ -30,9 +30,10 @@ pub fn hear_other_tabs() {
   await until not listen.running
 }
 
-fn stored_in(backup: Backup) -> Stored? {
-  Stored(try json.try_decode<Ledger>(try await Files.read_text(backup.file)))
-}
+fn ledger_in(text: Text?) -> Ledger? { Stored(try json.try_decode<Ledger>(try text)).current }
+
+// A crash is unlikely to take more turns than this with a tab of an earlier release.
+const findings_kept = 20
 
 // `slot` has the ledger that's under `key`.
 pub helper keeper(key: Str, slot: storage.slot<Ledger>) {
@@ -45,7 +46,12 @@ pub helper keeper(key: Str, slot: storage.slot<Ledger>) {
 
   var backup_number = 0
 
+  // A busy tab of an earlier release can undo saves too, so its changes get the same check.
   task recover {
+    restart on @stored
+
+    if @is_recovered and not @stored.is_amended() { return }
+    @is_recovered = false
     await compare_with_backup()
     @is_recovered = true
   }
@@ -54,15 +60,29 @@ pub helper keeper(key: Str, slot: storage.slot<Ledger>) {
     newest = (await backups_in("{key}/saved")).last()
     @backup_number = newest?.number else 0
     if newest is some(backup) and backup.number > @stored.number {
-      saved = await stored_in(backup) else return
-      await hear_other_tabs()
-      slot.read_again()
-      if saved.number <= @stored.number or @is_unreadable or @stored.is_amended() { return }
-      write(saved.current)
+      await restore(backup)
     } else if @stored.number > @backup_number and Storage.get(:local, key) is some(text) {
       // The tab that saved it was closed before it had made the backup.
       backups.back_up("{key}/saved", @stored.number, text, 1)
     }
+  }
+
+  fn restore(backup: Backup) {
+    stale = @stored
+    var ledger = ledger_in(await Files.read_text(backup.file)) else return
+
+    // What the lost saves first found there, if it wasn't as this release had left it.
+    since = (await backups_in("{key}/found")).filter(it => it.number > stale.number)
+    finding = if @is_unreadable { since.last() } else { since.first() }
+    found = if finding is some(it) { await Files.read_text(it.file) } else { none }
+    ledger.take_in(stale.written, ledger_in(found) else stale.written, stale.current)
+
+    await hear_other_tabs()
+    slot.read_again()
+
+    // Text that can't be read is newer than the backup, unless the lost saves had set it aside.
+    is_newly_unreadable = @is_unreadable and Storage.get(:local, key) != found
+    if @stored == stale and not is_newly_unreadable { write(ledger) }
   }
 
   pub fn read_again() { slot.read_again() }
@@ -84,11 +104,18 @@ pub helper keeper(key: Str, slot: storage.slot<Ledger>) {
     number = max(max(@stored.number, @backup_number) + 1, Clock.now().ms())
     whole = with_duplicate(ledger, number)
     (found, text) = (Storage.get(:local, key), text_for(whole))
+    is_as_left = not @stored.is_amended() and not @is_unreadable
     is_saved = (not @is_unreadable or Storage.set(:local, "{key}.unread", found))
       and Storage.set(:local, key, text)
     if not is_saved { return slot.set(whole) }
 
+    if not is_as_left and found is some(it) {
+      backups.back_up("{key}/found", number, it, findings_kept)
+    }
+
     backups.back_up("{key}/saved", number, text, 1)
-    slot.read_again()
+
+    // A slot that holds a ledger that wasn't saved won't let go of it for one that it reads.
+    if slot.has_failed { slot.set(whole) } else { slot.read_again() }
   }
 }

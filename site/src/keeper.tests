@@ -1,9 +1,13 @@
 import random
 import test_tabs { BrowserTab, css, open_tab }
+import ./charter { Founding }
+import ./chronicle { Chronicle }
 import ./earlier_tab { in_earlier_tab }
-import ./families { ashdowns }
+import ./families { Family, ashdowns }
 import ./ring { Work }
-import ./steps { all_saved, copy_saved, correct, families_listed, found, play, text_of }
+import ./samples { charter_for }
+import ./solutions { solution }
+import ./steps { all_saved, copy_saved, correct, do_work, families_listed, found, play, text_of }
 import ./words { Word }
 
 with test_tabs
@@ -151,4 +155,150 @@ test "a save that had no backup when its tab was closed gets one as the page ope
   other.reload()
   crash(other, [none, none])
   expect other.count(css(".chapter")) == 1
+}
+
+const lives: List<Work> = solution(ashdowns)
+
+const other_way = Work.engrave(0, [:go])
+
+fn lives_in(tab: BrowserTab) -> Int { tab.count(css(".book .chapter")) }
+
+// Plays one more Ashdown in this release, of whom `served` have had the ring.
+fn play_next(tab: BrowserTab, served: Size) {
+  chapter = Chronicle(ashdowns, lives).chapters[served]
+  do_work(tab, chapter.before.inscription.map(it => it.word), chapter.work)
+  for step in [css(".actions .primary"), css(".telling button")] { tab.click(step) }
+}
+
+test "a crash doesn't bring back an earlier release's saves over this one's" {
+  set_time_limit(120s)
+  tab = open_tab("/")
+  var history = [all_saved(tab)].list()
+  for served in 0..4 {
+    if served == 1 {
+      play_next(tab, served)
+    } else {
+      in_earlier_tab(tab, "ledger", old_tab => old_tab.give(lives[served]))
+    }
+
+    history.push(all_saved(tab))
+  }
+
+  for step in each(
+    [Text("Hint")].list(),
+    ["Take it back from Walter", "Take it back from Lettie", "Clear"],
+    ["Families", "Begin the Ashdowns again", css(".confirm .danger")],
+  ) {
+    tab.click(step)
+  }
+
+  before = all_shown(tab)
+  crash(tab, history[each(0..5)])
+  expect all_shown(tab) == before
+}
+
+test "recovery doesn't undo what an earlier release has saved since the backup" {
+  tab = open_tab("/")
+  play(tab, ashdowns, lives[..2])
+  is_begun_again = each(true, false)
+  in_earlier_tab(tab, "ledger", old_tab => {
+    if is_begun_again { old_tab.begin_again() } else { old_tab.give(lives[2]) }
+  })
+
+  tab.reload()
+  expect lives_in(tab) == if is_begun_again { 0 } else { 3 }
+}
+
+test "what an earlier release does after a crash is kept, beside what's recovered" {
+  set_time_limit(120s)
+  (jaspers, lives_after) = each((lives[1], 3), (other_way, 2))
+  tab = open_tab("/")
+  play_next(tab, 0)
+  on_disk = all_saved(tab)
+  for served in 1..3 { play_next(tab, served) }
+  _ = found(tab, ["Fox", "Ann", "Bob", "Ely"], "go")
+  tab.click("Hint")
+  foxes = text_of(tab, ".bench")
+
+  lose_saves_since(tab, on_disk)
+  joneses = charter_for("go").founding
+  in_earlier_tab(tab, "ledger", old_tab => old_tab.give(jaspers), is_heard: false)
+  in_earlier_tab(tab, "founded", old_tab => {
+    (old_tab.founded, old_tab.family) = ([joneses], :founded(0))
+    old_tab.give(joneses.solution[0])
+  }, is_heard: false)
+
+  tab.reload()
+  expect text_of(tab, "#book-title") == "The Chronicle of the Joneses" and lives_in(tab) == 1
+  for step in ["Families", "Serve the Foxes"] { tab.click(step) }
+  expect text_of(tab, ".bench") == foxes
+  for step in ["Families", "Serve the Ashdowns"] { tab.click(step) }
+  expect lives_in(tab) == lives_after
+}
+
+test "an earlier release's lives after a crash are kept, even if it was this one's first visit" {
+  tab = open_tab("/")
+  in_earlier_tab(tab, "ledger", old_tab => old_tab.give(lives[0]))
+  on_disk = all_saved(tab)
+  play_next(tab, 1)
+  lose_saves_since(tab, on_disk)
+  for work in lives[1..3] {
+    in_earlier_tab(tab, "ledger", old_tab => old_tab.give(work), is_heard: false)
+  }
+
+  tab.reload()
+  expect lives_in(tab) == 3
+}
+
+test "a busy tab of an earlier release undoes nothing, and what it saves is kept too" {
+  set_time_limit(120s)
+  tab = open_tab("/")
+  joneses = found(tab, ["Jones", "Mair", "Owen", "Tenby"], "go")
+  last_heard = all_saved(tab)
+  play(tab, joneses.family, joneses.solution[..1])
+  _ = found(tab, ["Fox", "Ann", "Bob", "Ely"], "go")
+
+  lose_saves_since(tab, last_heard)
+  change = each("hint", "correct", "forget")
+  in_earlier_tab(tab, "founded", old_tab => match change {
+    "hint" => old_tab.draft(:engrave(0, [:wait]))
+    "correct" => old_tab.founded[0] = Founding {
+      ..joneses,
+      family: Family { ..joneses.family, home: "Rhyl" },
+    }
+    else => (old_tab.founded[0], old_tab.family) = (none, :ashdown)
+  })
+
+  town = if change == "correct" { "Rhyl" } else { "Tenby" }
+  expect families_listed(tab).last() == "The Foxes of Ely"
+  expect families_listed(tab).has("The Joneses of {town}") == (change != "forget")
+  if change == "forget" { return }
+  for step in ["Families", "Serve the Joneses"] { tab.click(step) }
+  expect lives_in(tab) == 1
+}
+
+test "work that's done after a ledger couldn't be read outlasts a crash, and the text is kept" {
+  tab = open_tab("/")
+  tab.store(:local, "ledger", "banana")
+  play_next(tab, 0)
+  tab.store(:local, "ledger.unread", none)
+  crash(tab, [some("banana"), none])
+  expect lives_in(tab) == 1 and tab.stored(:local, "ledger.unread") == "banana"
+
+  // This text is new, so it may hold newer work.
+  crash(tab, [some("cherry"), none])
+  expect tab.count(css(".alert")) == 1 and tab.stored(:local, "ledger") == "cherry"
+}
+
+test "work that couldn't be saved is saved with the next, once there's room" {
+  tab = open_tab("/")
+  play_next(tab, 0)
+  tab.set_storage_full(true)
+  play_next(tab, 1)
+  expect tab.screen().contains("couldn't be saved")
+  tab.set_storage_full(false)
+  play_next(tab, 2)
+  expect lives_in(tab) == 3 and not tab.screen().contains("couldn't be saved")
+  tab.reload()
+  expect lives_in(tab) == 3
 }

@@ -10,13 +10,14 @@ import ./keeper { hear_other_tabs, keeper }
 import ./ledger { Ledger, Obstacle }
 import ./names { Names }
 import ./ring { Work }
+import ./stored { text_for }
 import ./wedding { Wedding }
 import ./words { Word }
 
 // Founded families have a ledger to themselves. A tab that has been open since before there were
 // any can't read one that has them, and would save over it.
-live ledger_slot = storage.slot("ledger", Ledger())
-live founded_slot = storage.slot("founded", Ledger())
+live ledger_slot = storage.slot("ledger", Ledger(), to_text: text_for)
+live founded_slot = storage.slot("founded", Ledger(), to_text: text_for)
 live ledger = keeper("ledger", @ledger_slot)
 live founded = keeper("founded", @founded_slot)
 live is_recovered = @ledger.is_recovered and @founded.is_recovered

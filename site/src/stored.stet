@@ -7,8 +7,8 @@ import ./ledger { Ledger }
 data Duplicate { number: Int, ledger: Ledger }
 Duplicate is Json { is_saved = true }
 
-// `written` is the ledger as this release saved it, in the save with that number, or else it's empty
-// and the number is 0. `current` also has whatever earlier releases have done since.
+// `written` is the ledger as this release saved it, in the save with that number, or else it's
+// empty and the number is 0. `current` also has whatever earlier releases have done since.
 pub data Stored { number: Int, written: Ledger, current: Ledger }
 
 pub fn Stored.new(found: Ledger) -> Stored {

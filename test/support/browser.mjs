@@ -128,6 +128,12 @@ class Tab {
     return reply.result.value
   }
 
+  // Has the function called as each later page begins to load.
+  async onEachLoad(code) {
+    await this.send("Page.enable")
+    await this.send("Page.addScriptToEvaluateOnNewDocument", { source: `(${code})()` })
+  }
+
   texts(selector) {
     return this.run(selector => [...document.querySelectorAll(selector)].map(it => it.textContent), selector)
   }
