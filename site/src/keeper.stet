@@ -32,7 +32,8 @@ pub fn hear_other_tabs() {
 
 fn ledger_in(text: Text?) -> Ledger? { Stored(try json.try_decode<Ledger>(try text)).current }
 
-// A crash is unlikely to take more turns than this with a tab of an earlier release.
+// Each save is backed up in the folder "saved". If it found text that this release hadn't left
+// there, that goes in "found", which has to reach back as far as a crash can.
 const findings_kept = 20
 
 // `slot` has the ledger that's under `key`.
@@ -44,6 +45,7 @@ pub helper keeper(key: Str, slot: storage.slot<Ledger>) {
   // A save has to wait for this, or it would hide what a crash has taken.
   pub var is_recovered = false
 
+  // The newest backup's, when they were last looked at.
   var backup_number = 0
 
   // A busy tab of an earlier release can undo saves too, so its changes get the same check.

@@ -388,6 +388,7 @@ fn begins_with(works: [Work], first: [Work]) -> Bool {
 // into this ledger. This adds its changes, as the newer ones. But it may have made some before
 // those saves, which then found the ledger as `seen`, and those changes aren't made again.
 pub fn Ledger.take_in(edit self, was: Ledger, seen: Ledger, now: Ledger) {
+  // Each family's key in `now` and its key here, which differ if both have added families.
   var keys: List<(Key, Key)> = [Key.ashdown, :marrable, :quill, :penhallow].map(it => (it, it))
   for place, entry in now.founded {
     if was.founded.get(place) is some(before) {

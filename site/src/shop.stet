@@ -97,7 +97,7 @@ fn explain_catching_up() {
   toasts.show("Another tab has changed this chronicle. Here it is as it now stands.")
 }
 
-// Returns false if the heir's draft wasn't changed.
+// Returns false if another tab has changed the chronicle since the press, which is then ignored.
 fn touch(change: fn(edit Draft)) -> Bool {
   seen = @chronicle
   await catch_up()
