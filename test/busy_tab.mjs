@@ -89,3 +89,15 @@ await check("whatever a busy tab goes on to save, the other's save is kept", asy
 
   await expect(() => other.texts("#families li:nth-child(n + 5) h3"), ["The Foxes of Town 14", "The Joneses of Ely"])
 })
+
+await check("presses that come together are answered in turn", async browser => {
+  const tab = await browser.open()
+  await tab.playByHints(1)
+  await tab.press("Engrave go")
+  await tab.run(() => {
+    for (const selector of ["[aria-label='Engrave wait']", ".actions .primary"]) document.querySelector(selector).click()
+  })
+
+  await tab.press("Take it back from Jasper")
+  await expect(() => tab.texts(".new-gold button"), ["go", "wait"])
+})

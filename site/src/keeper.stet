@@ -42,20 +42,23 @@ pub helper keeper(key: Str, slot: storage.slot<Ledger>) {
   pub live value = @stored.current
   pub live is_unreadable = slot.is_unreadable
 
-  // A save has to wait for this, or it would hide what a crash has taken.
-  pub var is_recovered = false
+  // What was stored when it was last compared with the backup.
+  var compared: Stored? = none
+
+  // A save has to wait for this, or it would hide what a crash has taken. A busy tab of an earlier
+  // release can undo saves too, so each of its changes gets the same check.
+  pub live is_recovered = @compared is some(it) and (it == @stored or not @stored.is_amended())
 
   // The newest backup's, when they were last looked at.
   var backup_number = 0
 
-  // A busy tab of an earlier release can undo saves too, so its changes get the same check.
   task recover {
+    run while not @is_recovered
     restart on @stored
 
-    if @is_recovered and not @stored.is_amended() { return }
-    @is_recovered = false
+    before = @stored
     await compare_with_backup()
-    @is_recovered = true
+    @compared = before
   }
 
   fn compare_with_backup() {
@@ -89,9 +92,8 @@ pub helper keeper(key: Str, slot: storage.slot<Ledger>) {
 
   pub fn read_again() { slot.read_again() }
 
-  // Edits the newest ledger, and saves it if that has changed anything.
+  // Edits the ledger as it was last read, and saves it if that has changed anything.
   pub fn change<R: Owned>(make_change: pure fn(edit Ledger) -> R) -> R {
-    slot.read_again()
     var ledger = copy @value
     answer = make_change(edit ledger)
     if ledger != @value { write(ledger) }

@@ -29,6 +29,9 @@ pub live is_ledger_unreadable = @ledger.is_unreadable or @founded.is_unreadable
 // Whether the page is still telling the life of the heir who was just given the ring.
 var is_telling = false
 
+// How many times a tool has changed a draft in this tab.
+var touches = 0
+
 pub live families = @founded.value.families()
 
 // While the founded families' ledger is turned to one of the four, the other says which.
@@ -76,17 +79,16 @@ pub fn founding_of(family: Family) -> Founding? { @founded.value.founding_of(fam
 fn catch_up() {
   loop {
     await hear_other_tabs()
+    @ledger.read_again()
+    @founded.read_again()
     if @is_recovered { return }
     await until @is_recovered
   }
 }
 
-// Changes the ledger that has the family, which brings them to the bench, and catches up with both.
+// Changes the ledger that has the family, which brings them to the bench.
 fn save(family: Family, change: pure fn(edit Ledger) -> Bool) -> Bool {
-  if not the_four.has(family) {
-    @ledger.read_again()
-    return @founded.change(change)
-  }
+  if not the_four.has(family) { return @founded.change(change) }
 
   is_done = @ledger.change(change)
   _ = @founded.change(it => it.serve(ashdowns))
@@ -105,7 +107,7 @@ fn touch(change: fn(edit Draft)) -> Bool {
   change(edit changed)
   work = changed.work
   is_kept = save(seen.family, it => it.keep_draft(seen, work))
-  if not is_kept { explain_catching_up() }
+  if is_kept { @touches += 1 } else { explain_catching_up() }
   is_kept
 }
 
@@ -153,7 +155,6 @@ pub fn serve(family: Family) {
 // Brings a founded family to the bench, and adds it unless it's there already.
 pub fn welcome(charter: Charter) {
   await catch_up()
-  @ledger.read_again()
   @founded.change(it => it.add(charter))
   show_new_scene()
 }
@@ -173,13 +174,11 @@ pub fn obstacle_to_correcting(family: Family, names: Names) -> Obstacle? {
 // Unlike the other saves, this leaves the bench and the scene as they are.
 pub fn correct(family: Family, names: Names) -> Bool {
   await catch_up()
-  @ledger.read_again()
   @founded.change(it => it.correct(family, names))
 }
 
 pub fn forget(family: Family) {
   await catch_up()
-  @ledger.read_again()
   (was_at_bench, was_corrected) = @founded.change(it => {
     is_at_bench = it.at_bench() == family
     listed = it.families()
@@ -198,10 +197,13 @@ pub fn forget(family: Family) {
 pub action give_ring() {
   skip if running
 
-  seen = @chronicle
+  (seen, shown, touches_shown) = (@chronicle, @draft, @touches)
   await catch_up()
-  finished = draft_on(seen) else return
-  if finished.refusal() is not none { return explain_catching_up() }
+
+  // The heir gets the work that was on the bench, unless earlier presses here have changed it
+  // since.
+  finished = (if @touches == touches_shown { shown } else { draft_on(seen) }) else return
+  if finished.refusal() is not none { return }
   is_given = save(seen.family, it => it.give(seen, finished.work))
   if not is_given { explain_catching_up() }
   show_new_scene(is_life_told: is_given)

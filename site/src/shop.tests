@@ -5,7 +5,9 @@ import ./earlier_tab { expect_earlier_tabs_can_save }
 import ./families { ashdowns, penhallows, the_four }
 import ./plain_game { random_game }
 import ./solutions { solution }
-import ./steps { do_work, engraved_words, fill_form, found_joneses, place_of, play, text_of }
+import ./steps {
+  copy_saved, do_work, engraved_words, fill_form, found_joneses, place_of, play, text_of,
+}
 import ./words { words_of }
 
 with test_tabs
@@ -136,6 +138,16 @@ test "a tab that's out of date catches up, and doesn't give or take back over la
   expect tab.count(css(".book .chapter")) == 3
   expect text_of(tab, ".bench .heir h2") == "Walter the Thrifty"
   expect tab.has_text(css(".toast"), "Another tab has changed this chronicle")
+}
+
+test "a tab that's out of date gives the work that it shows, and not another tab's draft" {
+  (tab, asleep) = (open_tab("/"), open_tab("/", browser: "asleep"))
+  tab.click("Cut never, word 3")
+  copy_saved(tab, asleep, true)
+  tab.click("Cut trust, word 1")
+  copy_saved(tab, asleep, false)
+  for step in ["Give it to Ada", "Pass it on to Jasper"] { asleep.click(step) }
+  expect asleep.texts(css(".book blockquote")) == ["Leave home; keep gold; trust love."]
 }
 
 // Another version of the page may have saved it, and may be back.
