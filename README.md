@@ -48,7 +48,7 @@ These must always hold:
 
 The proofs have these limits in common:
 - They're about the rules, and don't show that the page draws the right thing, calls the right rule or answers soon. Just one is about the prose.
-- Those about saving say what one save does to the ledger that it starts from. It's proved that a tab stops to catch up before it saves, but only tested that it then has the latest ledger, however long it has been busy. **If two tabs save within a few milliseconds, one's save can be lost with no notice.** With thousands of drafts, a save takes longer, and that can be a tenth of a second.
+- Those about saving say what one save does to the ledger that it starts from, and don't cover storing it or recovering it. It's proved that a tab stops to catch up before it saves, but only tested that it then has the latest ledger, however long it has been busy. **If two tabs save within a few milliseconds, one's save can be lost with no notice.** With thousands of drafts, a save takes longer, and that can be a tenth of a second.
 - They take the page's word for how wide a word is, which clauses the grammar has, what each word means, and which choices turn out well and how many. Those are only tested.
 
 | Rule | Proved | Only tested |
