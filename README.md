@@ -94,7 +94,7 @@ A known solution for each of the four, and for several founded families, is play
 - A letter takes 1 mm, and so does the star after each word. You may cut more than you need to, or leave new gold bare, but must change at least one word. Only newly added gold can be engraved, so spare gold can't be engraved later. The drawing spreads it evenly between the words.
 - A sentence is one that the page's small grammar accepts, from its 35 words.
 - Two things can be denied at once, as in "Never leave home and family" and "Fear not love and gold". That's one clause, which advises on each thing as it would on that thing alone, and the first decides if both are about one matter. The verb must be able to take both, and takes the second whenever the rest is still a sentence.
-- The grammar still lacks some good English: a "never" that follows two things ("Leave home and family never"), a denied comparison ("Never seek luck before gold"), three things after one verb, and two things before a verdict such as "fades".
+- The grammar still lacks some good English: a "never" that follows two things ("Leave home and family never"), a denied comparison ("Never seek luck before gold"), three things after one verb, and two things before a verdict such as "fades". Nor does it have "Seek love but not gold", "Marry before travel" or "Keep gold not".
 - If a reading contradicts itself, the heir obeys what comes first.
 - A temperament likes readings that agree with it, above all on its passion. In a tie it takes the one that reaches that matter sooner, and then goes by the alphabet.
 - Where an heir's reading goes against their passion, the story says so: "Though she is timid, every reading tells her to leave home. She starts at “leave”." If it agrees or is silent, the story is "Being timid, she starts at…".
@@ -117,6 +117,9 @@ A known solution for each of the four, and for several founded families, is play
 - A correction is refused if it would make two of your families the same one, since one chronicle would have to go. The form says so, and either can be forgotten first.
 - If another tab corrects or forgets a family while its form is open, the form says so and can't be saved, so it never puts old names back.
 - Correcting the town can change the place that a tale offers, since no heir is offered their own town. What they decide stays the same.
+- The heir's arrow and the saw's gauge can't be seen in a light high-contrast theme. The text beside them still gives the reading and the millimetres.
+- One founded family that can't be read hides them all.
+- A link with a full stop after it can't be read.
 
 ## The code
 
