@@ -1,6 +1,6 @@
 import test_tabs { css, open_tab }
 import ./families { ashdowns, marrables }
-import ./steps { icons_in, play, styled, text_of }
+import ./steps { icons_in, play, serve, styled, text_of }
 
 with test_tabs
 
@@ -108,7 +108,7 @@ test "Tab brings every control on the bench into view, in any small window" {
 
 test "the saw's instructions only speak of words that are on the ring" {
   tab = open_tab("/")
-  for step in ["Families", "Serve the Marrables"] { tab.click(step) }
+  serve(tab, "Marrables")
   left = each(0, 1, 2)
   play(tab, marrables, [:engrave(0, [:go]), :cut(0, 8 - left)])
   how = text_of(tab, ".tools h2 + .how")

@@ -5,7 +5,7 @@ import ./families { Family, the_four }
 import ./phrasebook { doing, matter_of }
 import ./plain_game { Turn, random_game, spelled }
 import ./plain_reader { nature_of, sentences_round }
-import ./steps { do_work, engraved_words, icons_in, text_of }
+import ./steps { do_work, engraved_words, icons_in, pass_it_on, serve, text_of }
 import ./tales { tale_for }
 import ./words { Matter }
 
@@ -83,8 +83,7 @@ test "the page shows a random game just as the plain game has it" {
   family = each(the_four)
   turns = random_game(family, each(1, 2))
   tab = open_tab("/")
-  tab.click("Families")
-  tab.click("Serve the {family.surname}s")
+  serve(tab, "{family.surname}s")
   for turn in turns {
     do_work(tab, turn.before, turn.work)
     expect_forecast(tab, turn)
@@ -92,7 +91,7 @@ test "the page shows a random game just as the plain game has it" {
     expect engraved_words(tab) == spelled(turn.after)
     expect text_of(tab, ".worn .advice") == advice(turn)
     expect_chapter(tab, ".telling", turn)
-    tab.click(css(".telling button"))
+    tab.click(pass_it_on)
   }
 
   tab.reload()

@@ -4,8 +4,8 @@ import ./charter { Founding }
 import ./ledger { Ledger }
 import ./samples { charter_for }
 import ./steps {
-  all_saved, copy_link, copy_saved, correct, families_listed, found, open_correction, play, styled,
-  tab_to, text_of,
+  all_saved, copy_link, copy_saved, correct, families_listed, forget, found, give_it,
+  open_correction, play, serve, styled, tab_to, take_it_back, text_of, yes,
 }
 
 with test_tabs
@@ -98,7 +98,8 @@ test "the form says why names can't be saved, and closing it saves nothing" {
 test "saving the names as they were changes nothing" {
   tab = open_tab("/")
   _ = found_jnoeses(tab)
-  for step in ["Hint", "Families", "Serve the Quills"] { tab.click(step) }
+  tab.click("Hint")
+  serve(tab, "Quills")
   saved = all_saved(tab)
   correct(tab, "The Jnoeses of Tenby", [("Town", each("Tenby", " Tenby "))])
   expect all_saved(tab) == saved and tab.count(css("dialog")) == 0
@@ -108,9 +109,8 @@ test "a corrected family keeps its place in the list, and the bench stays as it 
   tab = open_tab("/")
   _ = found(tab, ["Fox", "Ann", "Bob", "Ely"], "go")
   birches = found(tab, ["Birch", "Ann", "Bob", "Wells"], "go")
-  (served, heir) =
-    each(("Serve the Quills", Text("Honora")), ("Serve the Birches", birches.family.heirs[0].name))
-  for step in ["Families", served] { tab.click(step) }
+  (served, heir) = each(("Quills", Text("Honora")), ("Birches", birches.family.heirs[0].name))
+  serve(tab, served)
   scene = text_of(tab, "main")
 
   correct(tab, "The Foxes of Ely", [("Surname", "Lamb")])
@@ -135,7 +135,7 @@ test "the ring on the bench stays as it was turned" {
 test "a life that's being told goes on being told, with the corrected names" {
   tab = open_tab("/")
   _ = found_jnoeses(tab)
-  for step in ["Hint", css(".actions .primary")] { tab.click(step) }
+  for step in ["Hint", give_it] { tab.click(step) }
   correct(tab, "The Jnoeses of Tenby", [("Bride", "Mari")])
   expect text_of(tab, ".telling .kinship") == "daughter of Mari and Owen"
 }
@@ -198,17 +198,18 @@ test "a form that's open while another tab corrects or forgets the family saves 
   set_time_limit(120s)
   (tab, other) = (open_tab("/"), open_tab("/", browser: "other"))
   _ = found_jnoeses(tab)
-  copy_saved(tab, other, true)
+  copy_saved(tab, other)
   open_correction(other, "The Jnoeses of Tenby")
   other.type("Bride", each("Mair", "Mari"))
   if each(true, false) {
     correct(tab, "The Jnoeses of Tenby", [("Surname", "Jones")])
   } else {
-    for step in ["Families", "Forget them", css(".confirm .danger"), "Close"] { tab.click(step) }
+    forget(tab, "The Jnoeses of Tenby")
+    tab.click("Close")
   }
 
   is_heard = each(true, false)
-  copy_saved(tab, other, is_heard)
+  copy_saved(tab, other, is_heard: is_heard)
   if not is_heard { other.click("Save the names") }
   expect text_of(other, ".objections")
     == "Another tab has corrected or forgotten them, so these names can’t be saved."
@@ -221,11 +222,12 @@ test "a form that's open while another tab corrects or forgets the family saves 
 test "correcting in a tab that's out of date loses nothing that the other saved" {
   (tab, asleep) = (open_tab("/"), open_tab("/", browser: "asleep"))
   founding = found_jnoeses(tab)
-  copy_saved(tab, asleep, true)
+  copy_saved(tab, asleep)
   play(tab, founding.family, founding.solution[..2])
   _ = found(tab, ["Fox", "Ann", "Bob", "Ely"], "go")
-  for step in ["Families", "Serve the Quills", "Hint"] { tab.click(step) }
-  copy_saved(tab, asleep, false)
+  serve(tab, "Quills")
+  tab.click("Hint")
+  copy_saved(tab, asleep, is_heard: false)
   for it in [tab, asleep] { correct(it, "The Jnoeses of Tenby", [("Surname", "Jones")]) }
   expect all_saved(asleep) == all_saved(tab) and work_shown(asleep) == work_shown(tab)
 }
@@ -236,17 +238,17 @@ test "a tab that missed a correction catches up at any press, says so, and loses
   founding = found_jnoeses(tab)
   play(tab, founding.family, founding.solution[..1])
   tab.click("Hint")
-  copy_saved(tab, asleep, true)
+  copy_saved(tab, asleep)
   correct(tab, "The Jnoeses of Tenby", [("Surname", "Jones")])
-  copy_saved(tab, asleep, false)
+  copy_saved(tab, asleep, is_heard: false)
   expect text_of(asleep, "#book-title") == "The Chronicle of the Jnoeses"
 
   steps: List<Text> = each(
     [Text("Clear")].list(),
-    [css(".actions .primary")],
-    [css(".lineage button")],
-    ["Families", "Begin the Jnoeses again", css(".confirm .danger")],
-    ["Families", "Forget them", css(".confirm .danger")],
+    [give_it],
+    [take_it_back],
+    ["Families", "Begin the Jnoeses again", yes],
+    ["Families", "Forget them", yes],
   )
 
   for step in steps { asleep.click(step) }
@@ -300,7 +302,8 @@ test "a family that was saved with too long a name opens, and can be corrected o
     correct(tab, "The Joneses of {town}", [("Town", "Tenby")])
     expect families_listed(tab)[4..] == ["The Joneses of Tenby"] and tab.count(css(".chapter")) == 1
   } else {
-    for step in ["Families", "Forget them", css(".confirm .danger"), "Close"] { tab.click(step) }
+    forget(tab, "The Joneses of {town}")
+    tab.click("Close")
     expect families_listed(tab).size == 4
   }
 }

@@ -3,14 +3,14 @@ import test_tabs { BrowserTab, css, open_tab }
 import ./chronicle { Chronicle }
 import ./families { Family, ashdowns, marrables, quills }
 import ./ring { Work }
-import ./steps { do_work, engraved_words, play, text_of }
+import ./steps { do_work, engraved_words, play, serve, text_of }
 
 with test_tabs
 
 // Passes the ring on after each of the earlier works, and leaves `work` on the bench.
 fn bench_with(family: Family, earlier: [Work], work: Work) -> BrowserTab {
   tab = open_tab("/")
-  for step in ["Families", "Serve the {family.surname}s"] { tab.click(step) }
+  serve(tab, "{family.surname}s")
   play(tab, family, earlier)
   do_work(tab, Chronicle(family, earlier).ring().inscription.map(it => it.word), work)
   tab

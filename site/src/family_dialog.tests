@@ -2,21 +2,16 @@ import test_tabs { BrowserTab, css, open_tab }
 import ./families { Family, ashdowns, marrables, penhallows, quills }
 import ./solutions { solution }
 import ./steps {
-  all_saved, copy_link, copy_saved, engraved_words, families_listed, found, found_joneses, place_of,
-  play, text_of,
+  all_saved, copy_link, copy_saved, engraved_words, families_listed, forget, found, found_joneses,
+  give_it, place_of, play, serve, take_it_back, text_of, yes,
 }
 
 with test_tabs
 
-fn serve(tab: BrowserTab, family: Family) {
-  tab.click("Families")
-  tab.click("Serve the {family.surname}s")
-}
-
 test "each of the other families can be played to a perfect end" {
   tab = open_tab("/")
   family = each(marrables, quills, penhallows)
-  serve(tab, family)
+  serve(tab, "{family.surname}s")
   play(tab, family, solution(family))
   expect text_of(tab, ".score") == "18 of 18"
   tab.click("Serve another family")
@@ -27,7 +22,7 @@ test "a family's chronicle and draft are kept while another is served, and don't
   tab = open_tab("/")
   play(tab, ashdowns, [:cut(0, 1)])
   tab.click("Engrave go")
-  serve(tab, marrables)
+  serve(tab, "Marrables")
   expect engraved_words(tab) == "keep family and love never follow luck"
   expect tab.count(css(".book .chapter")) == 0
 
@@ -49,17 +44,9 @@ test "beginning again asks first" {
   expect tab.texts(css(".progress"))[0] == "Jasper is next. 3 of 3 turned out well."
 
   tab.click("Begin the Ashdowns again")
-  tab.click(css(".confirm .danger"))
+  tab.click(yes)
   expect tab.count(css("dialog")) == 0
   expect engraved_words(tab) == "trust love never leave home keep gold"
-}
-
-fn forget_the_last(tab: BrowserTab) {
-  for step in ["Families", css("dialog li:last-child button", text: "Forget them")] {
-    tab.click(step)
-  }
-
-  tab.click(css(".confirm .danger"))
 }
 
 test "forgetting asks first, and gives the bench back to the Ashdowns as they were" {
@@ -67,10 +54,10 @@ test "forgetting asks first, and gives the bench back to the Ashdowns as they we
   play(tab, ashdowns, [:cut(2, 1)])
   tab.click("Engrave go")
   bench = text_of(tab, "main")
-  serve(tab, quills)
+  serve(tab, "Quills")
   founding = found_joneses(tab)
   heirs = text_of(tab, ".lineage ol")
-  for step in ["Hint", css(".actions .primary")] { tab.click(step) }
+  for step in ["Hint", give_it] { tab.click(step) }
   (link, saved) = (copy_link(tab), all_saved(tab))
 
   tab.click("Families")
@@ -80,7 +67,7 @@ test "forgetting asks first, and gives the bench back to the Ashdowns as they we
   tab.click("Cancel")
   expect all_saved(tab) == saved and tab.count(css("dialog h3")) == 5
 
-  for step in ["Forget them", css(".confirm .danger")] { tab.click(step) }
+  for step in ["Forget them", yes] { tab.click(step) }
   expect tab.count(css("dialog h3")) == 4 and tab.is_focused(css("#families"))
   expect text_of(tab, "main") == bench
   expect tab.stored(:local, "founded") is some(left) and not left.contains("Jones")
@@ -95,12 +82,10 @@ test "forgetting a family that isn't at the bench leaves the bench alone" {
   tab = open_tab("/")
   _ = found_joneses(tab)
   _ = found(tab, ["Fox", "Ann", "Bob", "Hull"], "wait")
-  for step in ["Families", "Serve the Joneses", "Hint", css(".actions .primary")] {
-    tab.click(step)
-  }
-
+  serve(tab, "Joneses")
+  for step in ["Hint", give_it] { tab.click(step) }
   scene = text_of(tab, "main")
-  forget_the_last(tab)
+  forget(tab, "The Foxes of Hull")
   expect tab.texts(css("dialog h3"))[4..] == ["The Joneses of Tenby"]
   expect text_of(tab, "main") == scene and tab.count(css(".telling")) == 1
 }
@@ -110,9 +95,9 @@ test "another tab follows when a family is forgotten, even while it's asking abo
   founding = found_joneses(tab)
   play(tab, founding.family, founding.solution[..1])
   for step in ["Families", each("Begin the Joneses again", "Forget them")] { other.click(step) }
-  forget_the_last(tab)
+  forget(tab, "The Joneses of Tenby")
   expect text_of(other, "#book-title") == "The Chronicle of the Ashdowns"
-  if other.count(css(".confirm")) > 0 { other.click(css(".confirm .danger")) }
+  if other.count(css(".confirm")) > 0 { other.click(yes) }
   other.reload()
   expect families_listed(other).size == 4
 }
@@ -121,22 +106,22 @@ test "nothing that's pressed in a tab that missed the forgetting brings the fami
   set_time_limit(120s)
   (tab, asleep) = (open_tab("/"), open_tab("/", browser: "asleep"))
   play(tab, ashdowns, [:cut(2, 1)])
-  serve(tab, quills)
+  serve(tab, "Quills")
   founding = found_joneses(tab)
   play(tab, founding.family, founding.solution[..1])
   tab.click("Hint")
-  copy_saved(tab, asleep, true)
-  forget_the_last(tab)
-  copy_saved(tab, asleep, false)
+  copy_saved(tab, asleep)
+  forget(tab, "The Joneses of Tenby")
+  copy_saved(tab, asleep, is_heard: false)
   expect text_of(asleep, "#book-title") == "The Chronicle of the Joneses"
 
   steps: List<Text> = each(
     [Text("Hint")].list(),
     ["Clear"],
-    [css(".actions .primary")],
-    [css(".lineage button")],
-    ["Families", "Begin the Joneses again", css(".confirm .danger")],
-    ["Families", "Forget them", css(".confirm .danger")],
+    [give_it],
+    [take_it_back],
+    ["Families", "Begin the Joneses again", yes],
+    ["Families", "Forget them", yes],
   )
 
   for step in steps { asleep.click(step) }

@@ -1,7 +1,7 @@
 import test_tabs { css, open_blank_tab, open_tab }
 import ./steps {
-  all_saved, copy_saved, engraved_words, families_listed, fill_form, found, found_joneses, play,
-  punch_in_form, tab_to, text_of,
+  all_saved, begin_again, copy_saved, engraved_words, families_listed, fill_form, found,
+  found_joneses, give_it, play, punch_in_form, serve, tab_to, text_of,
 }
 
 with test_tabs
@@ -29,9 +29,9 @@ test "the Joneses are founded, and keep their heirs" {
   expect text_of(tab, ".lineage ol") == heirs
   tab.click("Hint")
   expect tab.count(css(".prospect.well")) == 3
-  tab.click(css(".actions .primary"))
+  tab.click(give_it)
   expect text_of(tab, ".lineage ol") != heirs
-  for step in ["Families", "Begin the Joneses again", css(".confirm .danger")] { tab.click(step) }
+  begin_again(tab, "Joneses")
   expect text_of(tab, ".lineage ol") == heirs
 }
 
@@ -122,7 +122,7 @@ test "two more families of Ashdowns keep their work apart, and leave the old led
     expect not tab.texts(css(".offer"))[2].contains("room in Edinburgh")
   }
 
-  for step in ["Hint", css(".actions .primary"), "Families"] { tab.click(step) }
+  for step in ["Hint", give_it, "Families"] { tab.click(step) }
   expect text_of(tab, "#families-title") == "Six families, six rings"
   expect tab.texts(css("dialog h3"))[4..] == List.filled(2, Text("The Ashdowns of Edinburgh"))
   progress = tab.texts(css(".progress"))
@@ -136,10 +136,10 @@ test "founding in a tab that's out of date loses nothing that the other saved" {
   (tab, other) = (open_tab("/"), open_tab("/", browser: "other"))
   theirs = found(other, ["Fox", "Ann", "Bob", "Hull"], "wait")
   play(other, theirs.family, theirs.solution[..1])
-  copy_saved(other, tab, false)
+  copy_saved(other, tab, is_heard: false)
   _ = found_joneses(tab)
   expect families_listed(tab)[4..] == ["The Foxes of Hull", "The Joneses of Tenby"]
-  for step in ["Families", "Serve the Foxes"] { tab.click(step) }
+  serve(tab, "Foxes")
   expect tab.count(css(".book .chapter")) == 1
 }
 

@@ -1,23 +1,20 @@
 import random
 import test_tabs { BrowserTab, css, open_tab }
 import ./charter { Founding }
-import ./chronicle { Chronicle }
 import ./earlier_tab { in_earlier_tab }
 import ./families { Family, ashdowns }
 import ./ring { Work }
 import ./samples { charter_for }
 import ./solutions { solution }
-import ./steps { all_saved, copy_saved, correct, do_work, families_listed, found, play, text_of }
+import ./steps {
+  all_saved, begin_again, copy_saved, correct, families_listed, forget, found, give_it, pass_it_on,
+  play, recut_for_ada, serve, take_it_back, text_of, yes,
+}
 import ./words { Word }
 
 with test_tabs
 
 const cuts: List<Work> = [:cut(0, 1), :cut(1, 1), :cut(2, 1)]
-
-fn recut_for_ada(tab: BrowserTab, cut: Work) {
-  for step in ["Take it back from Ada", "Clear"] { tab.click(step) }
-  play(tab, ashdowns, [cut])
-}
 
 fn engraving(tab: BrowserTab) -> Text { text_of(tab, ".new-gold button") }
 
@@ -25,10 +22,10 @@ test "a tab of an earlier release changes only the draft that it works on" {
   tab = open_tab("/")
   play(tab, ashdowns, [cuts[0]])
   tab.click("Engrave go")
-  recut_for_ada(tab, cuts[1])
+  recut_for_ada(tab, 1)
   in_earlier_tab(tab, "ledger", old_tab => old_tab.draft(:engrave(0, [:wait])))
   expect engraving(tab) == "wait"
-  recut_for_ada(tab, cuts[0])
+  recut_for_ada(tab, 0)
   expect engraving(tab) == "go"
 }
 
@@ -59,7 +56,7 @@ test "whichever release works on Jasper, he has his draft for each cut until eit
           in_earlier_tab(tab, "ledger", old_tab => old_tab.take_back())
           in_earlier_tab(tab, "ledger", old_tab => old_tab.give(cuts[cut]))
         } else {
-          recut_for_ada(tab, cuts[cut])
+          recut_for_ada(tab, cut)
         }
       }
       else => {
@@ -67,10 +64,7 @@ test "whichever release works on Jasper, he has his draft for each cut until eit
           in_earlier_tab(tab, "ledger", old_tab => old_tab.begin_again())
           in_earlier_tab(tab, "ledger", old_tab => old_tab.give(cuts[cut]))
         } else {
-          for step in ["Families", "Begin the Ashdowns again", css(".confirm .danger")] {
-            tab.click(step)
-          }
-
+          begin_again(tab, "Ashdowns")
           play(tab, ashdowns, [cuts[cut]])
         }
 
@@ -108,12 +102,12 @@ fn save_something(tab: BrowserTab, edit rng: random.Rng, step: Int) {
   row = "#families li:nth-child({place + 1})"
   match rng.below(10) {
     0..=2 => if tab.count(css(".bench")) > 0 {
-      for target in ["Hint", css(".actions .primary"), css(".telling button")] { tab.click(target) }
+      for target in ["Hint", give_it, pass_it_on] { tab.click(target) }
     }
     3 => if tab.count(css(".bench")) > 0 {
       tab.click(if tab.is_disabled("Clear") { "Hint" } else { "Clear" })
     }
-    4 => if tab.count(css(".chapter")) > 0 { tab.click(css(".lineage button")) }
+    4 => if tab.count(css(".chapter")) > 0 { tab.click(take_it_back) }
     5 => _ = found(tab, ["Fox", "Ann", "Bob", "Town {step}"], "keep gold")
     6 => for target in ["Families", css("{row} .primary")] { tab.click(target) }
     7 => {
@@ -121,13 +115,12 @@ fn save_something(tab: BrowserTab, edit rng: random.Rng, step: Int) {
       again = css("{row} [aria-label^=Begin]")
       has_begun = tab.count(again) > 0
       if has_begun { tab.click(again) }
-      tab.click(if has_begun { css(".confirm .danger") } else { "Close" })
+      tab.click(if has_begun { yes } else { "Close" })
     }
     8 => if listed.size > 4 { correct(tab, listed[4], [("Town", "Town {step}")]) }
     else => if listed.size > 4 {
-      tab.click("Families")
-      tab.click(css("button[aria-description='{listed[4]}']", text: "Forget them"))
-      for target in [css(".confirm .danger"), "Close"] { tab.click(target) }
+      forget(tab, listed[4])
+      tab.click("Close")
     }
   }
 }
@@ -151,7 +144,7 @@ test "however many saves a crash takes, the page comes back as it was" {
 test "a save that had no backup when its tab was closed gets one as the page opens" {
   (tab, other) = (open_tab("/"), open_tab("/", browser: "other"))
   play(tab, ashdowns, [cuts[0]])
-  copy_saved(tab, other, false)
+  copy_saved(tab, other, is_heard: false)
   other.reload()
   crash(other, [none, none])
   expect other.count(css(".chapter")) == 1
@@ -163,20 +156,13 @@ const other_way = Work.engrave(0, [:go])
 
 fn lives_in(tab: BrowserTab) -> Int { tab.count(css(".book .chapter")) }
 
-// Plays one more Ashdown in this release, of whom `served` have had the ring.
-fn play_next(tab: BrowserTab, served: Size) {
-  chapter = Chronicle(ashdowns, lives).chapters[served]
-  do_work(tab, chapter.before.inscription.map(it => it.word), chapter.work)
-  for step in [css(".actions .primary"), css(".telling button")] { tab.click(step) }
-}
-
 test "a crash doesn't bring back an earlier release's saves over this one's" {
   set_time_limit(120s)
   tab = open_tab("/")
   var history = [all_saved(tab)].list()
   for served in 0..4 {
     if served == 1 {
-      play_next(tab, served)
+      play(tab, ashdowns, lives[..2], from: 1)
     } else {
       in_earlier_tab(tab, "ledger", old_tab => old_tab.give(lives[served]))
     }
@@ -187,7 +173,7 @@ test "a crash doesn't bring back an earlier release's saves over this one's" {
   for step in each(
     [Text("Hint")].list(),
     ["Take it back from Walter", "Take it back from Lettie", "Clear"],
-    ["Families", "Begin the Ashdowns again", css(".confirm .danger")],
+    ["Families", "Begin the Ashdowns again", yes],
   ) {
     tab.click(step)
   }
@@ -213,9 +199,9 @@ test "what an earlier release does after a crash is kept, beside what's recovere
   set_time_limit(120s)
   (jaspers, lives_after) = each((lives[1], 3), (other_way, 2))
   tab = open_tab("/")
-  play_next(tab, 0)
+  play(tab, ashdowns, lives[..1])
   on_disk = all_saved(tab)
-  for served in 1..3 { play_next(tab, served) }
+  play(tab, ashdowns, lives[..3], from: 1)
   _ = found(tab, ["Fox", "Ann", "Bob", "Ely"], "go")
   tab.click("Hint")
   foxes = text_of(tab, ".bench")
@@ -230,9 +216,9 @@ test "what an earlier release does after a crash is kept, beside what's recovere
 
   tab.reload()
   expect text_of(tab, "#book-title") == "The Chronicle of the Joneses" and lives_in(tab) == 1
-  for step in ["Families", "Serve the Foxes"] { tab.click(step) }
+  serve(tab, "Foxes")
   expect text_of(tab, ".bench") == foxes
-  for step in ["Families", "Serve the Ashdowns"] { tab.click(step) }
+  serve(tab, "Ashdowns")
   expect lives_in(tab) == lives_after
 }
 
@@ -240,7 +226,7 @@ test "an earlier release's lives after a crash are kept, even if it was this one
   tab = open_tab("/")
   in_earlier_tab(tab, "ledger", old_tab => old_tab.give(lives[0]))
   on_disk = all_saved(tab)
-  play_next(tab, 1)
+  play(tab, ashdowns, lives[..2], from: 1)
   lose_saves_since(tab, on_disk)
   for work in lives[1..3] {
     in_earlier_tab(tab, "ledger", old_tab => old_tab.give(work), is_heard: false)
@@ -273,14 +259,14 @@ test "a busy tab of an earlier release undoes nothing, and what it saves is kept
   expect families_listed(tab).last() == "The Foxes of Ely"
   expect families_listed(tab).has("The Joneses of {town}") == (change != "forget")
   if change == "forget" { return }
-  for step in ["Families", "Serve the Joneses"] { tab.click(step) }
+  serve(tab, "Joneses")
   expect lives_in(tab) == 1
 }
 
 test "work that's done after a ledger couldn't be read outlasts a crash, and the text is kept" {
   tab = open_tab("/")
   tab.store(:local, "ledger", "banana")
-  play_next(tab, 0)
+  play(tab, ashdowns, lives[..1])
   tab.store(:local, "ledger.unread", none)
   crash(tab, [some("banana"), none])
   expect lives_in(tab) == 1 and tab.stored(:local, "ledger.unread") == "banana"
@@ -292,12 +278,12 @@ test "work that's done after a ledger couldn't be read outlasts a crash, and the
 
 test "work that couldn't be saved is saved with the next, once there's room" {
   tab = open_tab("/")
-  play_next(tab, 0)
+  play(tab, ashdowns, lives[..1])
   tab.set_storage_full(true)
-  play_next(tab, 1)
+  play(tab, ashdowns, lives[..2], from: 1)
   expect tab.screen().contains("couldn't be saved")
   tab.set_storage_full(false)
-  play_next(tab, 2)
+  play(tab, ashdowns, lives[..3], from: 2)
   expect lives_in(tab) == 3 and not tab.screen().contains("couldn't be saved")
   tab.reload()
   expect lives_in(tab) == 3

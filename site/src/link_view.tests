@@ -4,8 +4,8 @@ import ./link { fragment_for }
 import ./names { Names }
 import ./samples { charter_for, wedding_with }
 import ./steps {
-  all_saved, copy_link, engraved_words, families_listed, fill_form, found, found_joneses, play,
-  text_of,
+  all_saved, copy_link, engraved_words, families_listed, fill_form, found, found_joneses, give_it,
+  play, serve, take_it_back, text_of,
 }
 import ./wedding { Wedding }
 
@@ -46,9 +46,7 @@ test "the link of a family that you have returns you to its chronicle as it stan
   play(tab, founding.family, founding.solution[..2])
   tab.click("Hint")
   (link, bench) = (copy_link(tab), text_of(tab, ".bench"))
-  if each(true, false) {
-    for step in ["Families", "Serve the Quills"] { tab.click(step) }
-  }
+  if each(true, false) { serve(tab, "Quills") }
 
   tab.visit(link)
   tab.click("Serve them")
@@ -59,7 +57,7 @@ test "the link of a family that you have returns you to its chronicle as it stan
 test "two tabs that both accept a link add its family once" {
   link = "/#" + fragment_for(charter_for("go").founding)
   (tab, other) = (open_tab(link), open_tab(link))
-  for step in ["Serve them", "Hint", css(".actions .primary")] { tab.click(step) }
+  for step in ["Serve them", "Hint", give_it] { tab.click(step) }
   other.click("Serve them")
   expect other.count(css(".book .chapter")) == 1 and families_listed(other).size == 5
 }
@@ -145,9 +143,9 @@ test "the longest names and motto fit a phone, from the form to the ending" {
   expect not tab.overflows_horizontally(css("dialog"))
   tab.click("Serve them")
   expect not tab.overflows_horizontally(css("html"))
-  for step in ["Hint", css(".actions .primary")] { tab.click(step) }
+  for step in ["Hint", give_it] { tab.click(step) }
   expect not tab.overflows_horizontally(css("html"))
-  for step in [css(".lineage button"), "Clear"] { tab.click(step) }
+  for step in [take_it_back, "Clear"] { tab.click(step) }
   play(tab, charter.founding.family, charter.founding.solution)
   expect not tab.overflows_horizontally(css("html"))
   for step in ["Families", "Forget them"] { tab.click(step) }

@@ -6,20 +6,12 @@ import ./families { ashdowns, penhallows, the_four }
 import ./plain_game { random_game }
 import ./solutions { solution }
 import ./steps {
-  copy_saved, do_work, engraved_words, fill_form, found_joneses, place_of, play, text_of,
+  copy_saved, do_work, engraved_words, fill_form, found_joneses, give, give_it, pass_it_on,
+  place_of, play, recut_for_ada, take_it_back, text_of, yes,
 }
 import ./words { words_of }
 
 with test_tabs
-
-// Gives the ring to the next heir, of whom `served` have had it, with the work of the solution.
-fn serve_next(tab: BrowserTab, family: Family, served: Size) {
-  if tab.count(css(".telling")) > 0 { tab.click(css(".telling button")) }
-  if not tab.is_disabled("Clear") { tab.click("Clear") }
-  chapter = Chronicle(family, solution(family)).chapters[served]
-  do_work(tab, chapter.before.inscription.map(it => it.word), chapter.work)
-  tab.click("Give it to {chapter.life.heir.name}")
-}
 
 test "two tabs that take turns lose no family's work, and show the same chronicle" {
   set_time_limit(120s)
@@ -33,14 +25,11 @@ test "two tabs that take turns lose no family's work, and show the same chronicl
     match rng.below(10) {
       0 => tab.reload()
       1 | 2 => {
-        tab.click("Families")
-        tab.click("Serve the {other.surname}s")
+        steps.serve(tab, "{other.surname}s")
         family = other
       }
       3 => if served[place_of(other)] > 0 {
-        tab.click("Families")
-        tab.click("Begin the {other.surname}s again")
-        tab.click(css(".confirm .danger"))
+        steps.begin_again(tab, "{other.surname}s")
         (family, served[place_of(other)]) = (other, 0)
       }
       4 => if count > 0 {
@@ -48,7 +37,9 @@ test "two tabs that take turns lose no family's work, and show the same chronicl
         served[place_of(family)] -= 1
       }
       else => if count < 6 {
-        serve_next(tab, family, count)
+        if tab.count(css(".telling")) > 0 { tab.click(pass_it_on) }
+        if not tab.is_disabled("Clear") { tab.click("Clear") }
+        give(tab, Chronicle(family, solution(family)).chapters[count])
         served[place_of(family)] += 1
       }
     }
@@ -107,10 +98,10 @@ test "a draft is dropped when another tab turns to a family whose ring is just t
 
   // Both rings end up as plain bands of 40 mm.
   play(tab, ashdowns, [:cut(0, 7), :engrave(0, [:go]), :cut(0, 1)])
-  for step in ["Families", "Serve the Penhallows"] { tab.click(step) }
+  steps.serve(tab, "Penhallows")
   play(tab, penhallows, [:engrave(0, [:go]), :cut(0, 8)])
   tab.click("Engrave go")
-  for step in ["Families", "Serve the Ashdowns"] { other.click(step) }
+  steps.serve(other, "Ashdowns")
   expect text_of(tab, ".bench .heir h2") == "Walter the Thrifty"
   expect tab.is_disabled("Give it to Walter")
 }
@@ -123,7 +114,8 @@ fn save_unheard(tab: BrowserTab, works: List<Work>) {
 
 test "a tab that's out of date doesn't wipe a family by serving it" {
   tab = open_tab("/")
-  for step in ["Families", "Serve the Quills", "Families"] { tab.click(step) }
+  steps.serve(tab, "Quills")
+  tab.click("Families")
   save_unheard(tab, solution(ashdowns))
   tab.click("Serve the Ashdowns")
   expect tab.count(css(".book .chapter")) == 6
@@ -143,9 +135,9 @@ test "a tab that's out of date catches up, and doesn't give or take back over la
 test "a tab that's out of date gives the work that it shows, and not another tab's draft" {
   (tab, asleep) = (open_tab("/"), open_tab("/", browser: "asleep"))
   tab.click("Cut never, word 3")
-  copy_saved(tab, asleep, true)
+  copy_saved(tab, asleep)
   tab.click("Cut trust, word 1")
-  copy_saved(tab, asleep, false)
+  copy_saved(tab, asleep, is_heard: false)
   for step in ["Give it to Ada", "Pass it on to Jasper"] { asleep.click(step) }
   expect asleep.texts(css(".book blockquote")) == ["Leave home; keep gold; trust love."]
 }
@@ -155,7 +147,7 @@ test "looking at a family doesn't erase saved work that this version refuses" {
   tab = open_tab("/")
   works = `"quill":[{"cut":[4,2]},{"engrave":[5,["solitude","solitude"]]}]`
   tab.store(:local, "ledger", `{"works":{` + works + "}}")
-  for step in ["Families", "Serve the Quills"] { tab.click(step) }
+  steps.serve(tab, "Quills")
   expect tab.stored(:local, "ledger") is some(saved) and saved.contains(works)
 }
 
@@ -179,16 +171,10 @@ test "going back to look at an earlier heir loses none of the later work" {
   for name in ["Ada", "Jasper", "Lettie"] {
     expect not tab.is_disabled("Give it to {name}")
     tab.click("Give it to {name}")
-    tab.click(css(".telling button"))
+    tab.click(pass_it_on)
   }
 
   expect tab.count(css(".book .passage.well")) == 9 and text_of(tab, ".new-gold button") == "go"
-}
-
-// Takes the ring back from Ada, and gives it to her again with this word sawn out.
-fn recut_for_ada(tab: BrowserTab, position: Size) {
-  for step in ["Take it back from Ada", "Clear"] { tab.click(step) }
-  play(tab, ashdowns, [:cut(position, 1)])
 }
 
 test "each cut for Ada keeps the later work that was done on it, until the family begins again" {
@@ -209,7 +195,7 @@ test "each cut for Ada keeps the later work that was done on it, until the famil
   recut_for_ada(tab, trust)
   expect text_of(tab, ".advice") == "Keep gold; go; love; never leave home."
 
-  for step in ["Families", "Begin the Ashdowns again", css(".confirm .danger")] { tab.click(step) }
+  steps.begin_again(tab, "Ashdowns")
   play(tab, ashdowns, [:cut(trust, 1)])
   expect tab.is_disabled("Clear")
   recut_for_ada(tab, never_)
@@ -222,17 +208,16 @@ fn wander(tab: BrowserTab, edit rng: random.Rng, family: Family, served: Size) {
   match rng.below(4) {
     0 => tab.reload()
     1 => {
-      for step in ["Families", "Serve the {other.surname}s", "Hint"] { tab.click(step) }
-      for step in ["Families", "Serve the {family.surname}s"] { tab.click(step) }
+      steps.serve(tab, "{other.surname}s")
+      tab.click("Hint")
+      steps.serve(tab, "{family.surname}s")
     }
     2 => {
-      for step in ["Families", "Serve the {other.surname}s", "Hint"] { tab.click(step) }
+      steps.serve(tab, "{other.surname}s")
+      tab.click("Hint")
       tab.click("Give it to {other.heirs[0].name}")
-      for step in ["Families", "Begin the {other.surname}s again", css(".confirm .danger")] {
-        tab.click(step)
-      }
-
-      for step in ["Families", "Serve the {family.surname}s"] { tab.click(step) }
+      steps.begin_again(tab, "{other.surname}s")
+      steps.serve(tab, "{family.surname}s")
     }
     else => {
       heirs = family.heirs[rng.below(served + 1)..served]
@@ -240,7 +225,7 @@ fn wander(tab: BrowserTab, edit rng: random.Rng, family: Family, served: Size) {
       if rng.chance(0.5) { tab.reload() }
       for heir in heirs {
         tab.click("Give it to {heir.name}")
-        tab.click(css(".telling button"))
+        tab.click(pass_it_on)
       }
     }
   }
@@ -251,7 +236,7 @@ test "however you wander off in a game, you find the bench and the book as you l
   family = each(the_four)
   var rng = random.new(u64(place_of(family)))
   tab = open_tab("/")
-  for step in ["Families", "Serve the {family.surname}s"] { tab.click(step) }
+  steps.serve(tab, "{family.surname}s")
   for served, turn in random_game(family, 3) {
     do_work(tab, turn.before, turn.work)
     left = (engraved_words(tab), text_of(tab, ".sawn"), text_of(tab, ".book"))
@@ -261,7 +246,7 @@ test "however you wander off in a game, you find the bench and the book as you l
     }
 
     tab.click("Give it to {turn.heir.name}")
-    tab.click(css(".telling button"))
+    tab.click(pass_it_on)
   }
 }
 
@@ -276,7 +261,7 @@ test "a saved draft that the tools couldn't have made is left off the bench" {
 test "beginning again clears the family's drafts too" {
   tab = open_tab("/")
   play(tab, ashdowns, [:cut(2, 1), :engrave(0, [:go])])
-  for step in ["Families", "Begin the Ashdowns again", css(".confirm .danger")] { tab.click(step) }
+  steps.begin_again(tab, "Ashdowns")
   expect tab.is_disabled("Clear")
   play(tab, ashdowns, [:cut(2, 1)])
   expect tab.is_disabled("Clear")
@@ -381,7 +366,7 @@ test "a family can be founded and played when nothing can be saved, and no other
   tab.set_storage_full(true)
   play(tab, ashdowns, [:cut(2, 1)])
   fill_form(tab, ["Fox", "Ann", "Bob", "Hull"], "wait")
-  for step in ["Found them", "Hint", css(".actions .primary"), "Families"] { tab.click(step) }
+  for step in ["Found them", "Hint", give_it, "Families"] { tab.click(step) }
   progress = tab.texts(css(".progress"))
   expect progress[0].ends_with("3 of 3 turned out well.")
   expect progress[4].ends_with("3 of 3 turned out well.")
@@ -394,9 +379,9 @@ test "whatever this release saves, a tab of an earlier one can save over it" {
   for is_founded in [false, true] {
     if is_founded { _ = found_joneses(tab) }
     for step in [
-      "Hint", css(".actions .primary"), css(".telling button"), "Hint", "Clear",
-      css(".lineage button"), css(".actions .primary"), "Families",
-      css("[aria-label^=Begin]"), css(".confirm .danger"),
+      "Hint", give_it, pass_it_on, "Hint", "Clear",
+      take_it_back, give_it, "Families",
+      css("[aria-label^=Begin]"), yes,
     ] {
       tab.click(step)
       expect_earlier_tabs_can_save(tab)
@@ -405,7 +390,7 @@ test "whatever this release saves, a tab of an earlier one can save over it" {
 
   steps.correct(tab, "The Joneses of Tenby", [("Town", "Ely")])
   expect_earlier_tabs_can_save(tab)
-  for step in ["Families", "Forget them", css(".confirm .danger"), "Serve the Quills"] {
+  for step in ["Families", "Forget them", yes, "Serve the Quills"] {
     tab.click(step)
     expect_earlier_tabs_can_save(tab)
   }

@@ -2,11 +2,17 @@
 import json
 import test_tabs { BrowserTab, css }
 import ./charter { Founding }
-import ./chronicle { Chronicle }
-import ./families { Family, the_four }
+import ./chronicle { Chapter, Chronicle }
+import ./families { Family, ashdowns, the_four }
 import ./ledger { Ledger }
 import ./ring { Work }
 import ./words { Word }
+
+// Buttons whose labels depend on the heir, or on the question that's being asked.
+pub const give_it = css(".actions .primary")
+pub const pass_it_on = css(".telling button")
+pub const take_it_back = css(".lineage button")
+pub const yes = css(".confirm .danger")
 
 // The words that are drawn on the large ring, clockwise from the top.
 pub fn engraved_words(tab: BrowserTab) -> Text {
@@ -33,13 +39,42 @@ pub fn do_work(tab: BrowserTab, words: [Word], work: Work) {
   }
 }
 
-// Does each work, gives the ring to its heir, and moves on.
-pub fn play(tab: BrowserTab, family: Family, works: [Work]) {
-  for chapter in Chronicle(family, works).chapters {
-    do_work(tab, chapter.before.inscription.map(it => it.word), chapter.work)
-    tab.click("Give it to {chapter.life.heir.name}")
-    tab.click(css(".telling button"))
+// Does the chapter's work, and gives the ring to its heir, whose life is then being told.
+pub fn give(tab: BrowserTab, chapter: Chapter) {
+  do_work(tab, chapter.before.inscription.map(it => it.word), chapter.work)
+  tab.click("Give it to {chapter.life.heir.name}")
+}
+
+// Gives each heir the ring, and passes it on. `from` is how many of them have had it already.
+pub fn play(tab: BrowserTab, family: Family, works: [Work], from: Size = 0) {
+  for chapter in Chronicle(family, works).chapters[from..] {
+    give(tab, chapter)
+    tab.click(pass_it_on)
   }
+}
+
+// Takes the ring back from Ada, and gives it to her again with the word at this position sawn out.
+pub fn recut_for_ada(tab: BrowserTab, position: Size) {
+  for step in ["Take it back from Ada", "Clear"] { tab.click(step) }
+  play(tab, ashdowns, [:cut(position, 1)])
+}
+
+// This and the next take the surname in the plural, as in "Quills".
+pub fn serve(tab: BrowserTab, family: Str) {
+  for step in ["Families", "Serve the {family}"] { tab.click(step) }
+}
+
+pub fn begin_again(tab: BrowserTab, family: Str) {
+  for step in ["Families", "Begin the {family} again", yes] { tab.click(step) }
+}
+
+// Forgets the family whose row has this heading, and leaves "Families" open.
+pub fn forget(tab: BrowserTab, title: Str) {
+  for step in ["Families", button_for(title, "Forget them"), yes] { tab.click(step) }
+}
+
+fn button_for(title: Str, label: Str) -> Text {
+  css("button[aria-description='{title}']", text: label)
 }
 
 // The number in an inline style, such as the 50 in "width: 50%".
@@ -102,8 +137,7 @@ pub fn found_joneses(tab: BrowserTab) -> Founding {
 
 // Opens the form that corrects the family whose row has this heading.
 pub fn open_correction(tab: BrowserTab, title: Str) {
-  tab.click("Families")
-  tab.click(css("button[aria-description='{title}']", text: "Correct their names"))
+  for step in ["Families", button_for(title, "Correct their names")] { tab.click(step) }
 }
 
 // Types each name in the field that has that label, saves them, and goes back to the bench.
@@ -133,8 +167,9 @@ pub fn all_saved(tab: BrowserTab) -> List<Text?> {
   ["ledger", "founded"].map(key => tab.stored(:local, key))
 }
 
-// Gives `tab` what another browser has saved, as if one of its own tabs had.
-pub fn copy_saved(from: BrowserTab, tab: BrowserTab, is_heard: Bool) {
+// Gives `tab` what another browser has saved, as if one of its own tabs had. A tab that's asleep
+// doesn't hear of it.
+pub fn copy_saved(from: BrowserTab, tab: BrowserTab, is_heard: Bool = true) {
   for key in ["ledger", "founded"] {
     if from.stored(:local, key) is some(text) { tab.store(:local, key, text, is_heard: is_heard) }
   }
