@@ -174,3 +174,23 @@ pub fn copy_saved(from: BrowserTab, tab: BrowserTab, is_heard: Bool = true) {
     if from.stored(:local, key) is some(text) { tab.store(:local, key, text, is_heard: is_heard) }
   }
 }
+
+// A killed browser comes back with its storage as it was a while before, but with all its files.
+pub fn lose_saves_since(tab: BrowserTab, on_disk: [Text?]) {
+  for i, key in ["ledger", "founded"] { tab.store(:local, key, on_disk[i], is_heard: false) }
+}
+
+pub fn crash(tab: BrowserTab, on_disk: [Text?]) {
+  lose_saves_since(tab, on_disk)
+  tab.reload()
+}
+
+// Every family and how far it has got, and the book and the bench of the one that's being served.
+pub fn all_shown(tab: BrowserTab) -> List<Text> {
+  tab.click("Families")
+  rows = tab.texts(css("#families li"))
+  tab.click("Close")
+  rows + tab.texts(css(".book, .bench"))
+}
+
+pub fn lives_in(tab: BrowserTab) -> Int { tab.count(css(".book .chapter")) }
