@@ -1,5 +1,5 @@
 #!/usr/bin/env node
-// Builds two earlier releases from git, and has their tabs save beside this one's. Run it from the
+// Builds three earlier releases from git, and has their tabs save beside this one's. Run it from the
 // project's top.
 import { execSync } from "node:child_process"
 import { mkdtempSync, rmSync } from "node:fs"
@@ -20,8 +20,9 @@ function build(commit) {
 const latest = join(folder, "site")
 execSync(`stet build -o "${latest}"`, { stdio: "ignore" })
 
-// The last release before founded families, and the last before an heir had several drafts.
-const releases = { dfaf031: build("dfaf031"), "8bccdc6": build("8bccdc6") }
+// The last release before founded families, the last before an heir had several drafts, and the
+// first with backups.
+const releases = Object.fromEntries(["dfaf031", "8bccdc6", "1016f0f"].map(it => [it, build(it)]))
 
 function open(browser, site, fragment) {
   browser.site = site
@@ -93,4 +94,24 @@ await check("recovery keeps what dfaf031 has saved since the crash", async brows
   tab = await open(browser, latest)
   await tab.press("Families")
   await expect(async () => (await tab.texts(".progress")).map(it => it.split(".")[0]), ["Joan is next", "Not begun", "Fintan is next", "Not begun"])
+})
+
+await check("what a crash took from 1016f0f is recovered from its backups", async browser => {
+  let tab = await open(browser, releases["1016f0f"])
+  await tab.playByHints(1)
+  await sleep(12_000)
+  await tab.fillForm(["Jones", "Mair", "Owen", "Tenby"], "seek love not gold")
+  await tab.press("Found them")
+  await tab.playByHints(2)
+  await tab.press("Hint")
+  await expect(async () => (await tab.texts(".book .chapter, .actions .primary:enabled")).length, 3)
+  const work = () => tab.texts("#book-title, .lineage li, .book .chapter, .bench")
+  const before = await work()
+  await sleep(5000)
+  await browser.crash()
+
+  tab = await open(browser, latest)
+  await expect(work, before)
+  await tab.press("Families")
+  await expect(async () => (await tab.texts(".progress"))[0], "Jasper is next. 3 of 3 turned out well.")
 })

@@ -8,6 +8,21 @@ import ./steps {
 
 with test_tabs
 
+test "the heading counts the families, in words up to twelve" {
+  set_time_limit(120s)
+  tab = open_tab("/")
+  var headings = List<Text>()
+  for count in 0..=9 {
+    if count > 0 { _ = found(tab, ["Fox", "Ann", "Bob", "Town {count}"], "go") }
+    tab.click("Families")
+    headings.push(text_of(tab, "#families-title"))
+    tab.click("Close")
+  }
+
+  expect headings[0] == "Four families, four rings"
+  expect headings[8..] == ["Twelve families, twelve rings", "13 families, 13 rings"]
+}
+
 test "each of the other families can be played to a perfect end" {
   tab = open_tab("/")
   family = each(marrables, quills, penhallows)
@@ -90,6 +105,19 @@ test "forgetting a family that isn't at the bench leaves the bench alone" {
   expect text_of(tab, "main") == scene and tab.count(css(".telling")) == 1
 }
 
+test "forgetting a family while one of the four is at the bench leaves their life being told" {
+  tab = open_tab("/")
+  _ = found(tab, ["Fox", "Ann", "Bob", "Ely"], "go")
+  serve(tab, "Quills")
+  for step in ["Hint", "Give it to Honora"] { tab.click(step) }
+  forget(tab, "The Foxes of Ely")
+  tab.click("Close")
+  expect text_of(tab, ".telling h2") == "Honora the Aloof"
+  tab.reload()
+  expect text_of(tab, ".bench .heir h2") == "Fintan the Restless"
+  expect families_listed(tab).size == 4
+}
+
 test "another tab follows when a family is forgotten, even while it's asking about them" {
   (tab, other) = (open_tab("/"), open_tab("/"))
   founding = found_joneses(tab)
@@ -125,10 +153,8 @@ test "nothing that's pressed in a tab that missed the forgetting brings the fami
   )
 
   for step in steps { asleep.click(step) }
-  if not steps.has("Forget them") {
-    expect asleep.has_text(css(".toast"), "Another tab has changed this chronicle")
-  }
-
+  expect asleep.screen().contains("Another tab has changed this chronicle")
+    == not steps.has("Forget them")
   expect text_of(asleep, ".bench .heir h2") == "Jasper the Lavish"
   asleep.reload()
   expect all_saved(asleep) == all_saved(tab) and families_listed(asleep).size == 4

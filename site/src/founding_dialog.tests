@@ -62,6 +62,11 @@ test "the form says what else is wrong, and Enter doesn't get past it" {
     (joneses, "", "They still need a motto."),
     (["Jones", "Mair", "   ", "Tenby"], "go", "They still need a groom."),
     (["Jones", "Mair", "Owen", long], "go", "The town has more than 30 characters."),
+    (
+      ["", "Mair", " ", long],
+      "gold keep",
+      "They still need a surname and a groom. The town has more than 30 characters. The motto isn’t a sentence.",
+    ),
   )
 
   tab = open_tab("/")

@@ -1,4 +1,5 @@
 // Loading what's saved, a storage that's full, and crashes.
+import json
 import random
 import test_tabs { BrowserTab, css, open_tab }
 import ./families { ashdowns }
@@ -21,6 +22,26 @@ test "a ledger that's already saved tells the same lives" {
   tab.reload()
   expect tab.texts(css(".book blockquote"))
     == ["Fear not love; travel; spend gold.", "Fear not love, and never travel; spend gold."]
+}
+
+// If this fails, think of the saves that people have, and the tabs that they've left open.
+test "a save is stored and backed up in the form that earlier releases know" {
+  tab = open_tab("/")
+  earlier = `{"works":{"quill":[{"cut":[4,2]}]}}`
+  tab.store(:local, "ledger", earlier)
+  tab.click("Cut never, word 3")
+  text = tab.stored(:local, "ledger") else panic("nothing was saved")
+  number = (text.cut_text(`\"number\":`).1 else panic("it has no number")).cut(',').0
+
+  works = `"works":{"quill":[{"cut":[4,2]}]`
+  drafts = `"drafts":[{"family":"ashdown","after":[],"work":{"cut":[2,1]}}`
+  duplicate = `{"family":"ashdown",` + works + "}," + drafts + `],"founded":[]}`
+  note = json.quote(`note: {"number":` + number + `,"ledger":` + duplicate + "}")
+  six_cuts = List.filled(6, `{"cut":[0,0]}`).join(",")
+  seal = `{"family":"ashdown","after":[` + six_cuts + `],"work":{"cut":[0,0]}}`
+  expect text == `{"family":"ashdown",` + "{works},{note}:[]},{drafts},{seal}]}"
+  expect tab.stored_file("ledger/saved/{number}")?.text() == text
+  expect tab.stored_file("ledger/found/{number}")?.text() == earlier
 }
 
 test "the game goes on when it can't be saved, and says so" {

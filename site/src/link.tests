@@ -22,6 +22,11 @@ test "a link that's already been sent has the same family" {
     ]
 }
 
+// A friend may open it in a tab of an earlier release.
+test "a family's link is written as it always was" {
+  expect charter_in(sent).map(charter => fragment_for(charter.founding)) == sent
+}
+
 test "any family comes through its link whole, and not at all if the link has lost its end" (
   seed: u64,
   name: Text,

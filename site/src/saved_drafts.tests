@@ -22,6 +22,30 @@ test "work that's still on the bench outlasts a reload" {
   expect engraved_words(tab) == "keep gold trust love leave home never but"
 }
 
+fn chosen_joint(tab: BrowserTab) -> Text? {
+  tab.attribute(css(`.joint[aria-pressed="true"]`), "aria-label")
+}
+
+test "a joint that's been chosen outlasts a reload, though there's nothing yet to clear" {
+  tab = open_tab("/")
+  play(tab, ashdowns, [:cut(2, 1)])
+  tab.click("Add the gold before keep, word 3")
+  tab.reload()
+  expect chosen_joint(tab) == "Add the gold before keep, word 3"
+  expect tab.is_disabled("Clear") and tab.is_disabled("Give it to Jasper")
+
+  tab.click("Hint")
+  expect text_of(tab, ".new-gold button") == "never"
+  expect text_of(tab, ".advice") == "Keep gold; trust love; never leave home."
+  expect tab.has_text(
+    css(".toast"),
+    "The old master lays this out for you. He hasn’t thought about the heirs to come.",
+  )
+
+  tab.click("Clear")
+  expect chosen_joint(tab) == "Add the gold before leave, word 1"
+}
+
 test "going back to look at an earlier heir loses none of the later work" {
   tab = open_tab("/")
   play(tab, ashdowns, solution(ashdowns)[..3])
