@@ -2,8 +2,7 @@
 import json
 import storage
 import ./backups { Backup, backups_in }
-import ./ledger { Ledger }
-import ./stored { Stored, text_for, with_duplicate }
+import ./ledger { Ledger, Stored, text_for }
 
 // While a tab is busy, its storage stays as it was, and other tabs' saves wait in a queue. This
 // lets the browser have turns until three in a row are short, by when the queue is empty. The
@@ -106,7 +105,7 @@ pub helper keeper(key: Str, slot: storage.slot<Ledger>) {
   fn write(ledger: Ledger) {
     // Going by the clock puts this ahead even of a backup that couldn't be read.
     number = max(max(@stored.number, @backup_number) + 1, Clock.now().ms())
-    whole = with_duplicate(ledger, number)
+    whole = ledger.sealed(number)
     (found, text) = (Storage.get(:local, key), text_for(whole))
     is_as_left = not @stored.is_amended() and not @is_unreadable
     is_saved = (not @is_unreadable or Storage.set(:local, "{key}.unread", found))

@@ -1,11 +1,17 @@
-// What's saved, and every way in which it can change. Only the founded families and the work that
-// was done are saved, and a chronicle is worked out from them.
+// What's saved, and every way in which the player can change it. Only the founded families and the
+// work that was done are saved, and a chronicle is worked out from them.
+//
+// The proofs about saving stop at the end of this file. Its two parts need a ledger's fields, and
+// have to keep the claims on its type, but what they do with the work in it is only tested.
+// stored.stet has the form that a ledger is stored in, and merge.stet combines two after a crash.
 import json { Json }
 import ./charter { Charter, Founding }
 import ./chronicle { Chronicle, names_change_no_life }
 import ./families { Family, ashdowns, marrables, penhallows, quills, the_four }
 import ./names { Names }
 import ./ring { Work }
+
+part stored, merge
 
 // What a family's work is saved under. A founded family's is its place in the ledger's list.
 type Key = ashdown | marrable | quill | penhallow | founded(Size)
@@ -342,106 +348,4 @@ pub fn Ledger.keep_draft(edit self, seen: Chronicle, work: Work) -> Bool {
   draft = as_draft(work)
   if @draft_for(seen) != draft { @put_draft(key, seen.works(), draft) }
   true
-}
-
-// A note is kept as a name in `works` that begins so, which no release takes for a family's.
-const note_lead = "note: "
-
-pub fn Ledger.note(self) -> Text? {
-  @works.keys().filter_map(name => name.strip_prefix(note_lead).map(it => Text(it))).first()
-}
-
-// A draft for a seventh heir. An earlier release only removes it along with all of the family's.
-fn seal_of(family: Key) -> SavedDraft {
-  SavedDraft { family, after: List.filled(6, :cut(0, 0)), work: :cut(0, 0) }
-}
-
-// The ledger with a note, and with a seal for each family that has drafts.
-pub fn Ledger.sealed(self, note: Str) -> Ledger {
-  var ledger = copy self
-  ledger.works[note_lead + note] = []
-  for family in Set.of(@drafts.map(it => it.family)) { ledger.drafts.push(seal_of(family)) }
-  ledger
-}
-
-// Takes off the note and the seals, and puts back the drafts that an earlier release has thrown
-// away since this was `written`. If a family's seal has gone, it was begun again or forgotten.
-pub fn Ledger.unsealed(self, written: Ledger) -> Ledger {
-  claim result.family == @family and result.founded == @founded
-
-  sealed = Set.of(@drafts.filter(it => it == seal_of(it.family)).map(it => it.family))
-  var ledger = Ledger { ..self, drafts: written.drafts.filter(it => sealed.has(it.family)) }
-  ledger.works.retain((name, _) => not name.starts_with(note_lead))
-  known = Set.of(ledger.drafts + sealed.keys().map(seal_of))
-  for it in @drafts {
-    if not known.has(it) { ledger.put_draft(it.family, it.after, copy it.work) }
-  }
-
-  ledger
-}
-
-fn begins_with(works: [Work], first: [Work]) -> Bool {
-  first.size <= works.size and works[..first.size] == first
-}
-
-// An earlier release has turned `was` into `now`, without knowing of the saves that turned `was`
-// into this ledger. This adds its changes, as the newer ones. But it may have made some before
-// those saves, which then found the ledger as `seen`, and those changes aren't made again.
-pub fn Ledger.take_in(edit self, was: Ledger, seen: Ledger, now: Ledger) {
-  // Each family's key in `now` and its key here, which differ if both have added families.
-  var keys: List<(Key, Key)> = [Key.ashdown, :marrable, :quill, :penhallow].map(it => (it, it))
-  for place, entry in now.founded {
-    if was.founded.get(place) is some(before) {
-      if entry != before and seen.founded.get(place) is some(it) and it == before {
-        @replace(place, entry)
-      }
-
-      keys.push((:founded(place), :founded(place)))
-    } else if entry is some(founding) {
-      is_seen = seen.founded.get(place) is some(some(it)) and it.solution == founding.solution
-      if not is_seen and not @has(founding.family) { @founded.push(founding) }
-      keys.push((:founded(place), @key_of(founding.family) else continue))
-    }
-  }
-
-  for (key, own) in keys {
-    if own is :founded(place) and @founded.get(place) is not some(some(_)) { continue }
-    if now.family == key and key != was.family and seen.family == was.family { @family = own }
-    @take_in_work(own, was.work_under(key), seen.work_under(key), now.work_under(key))
-  }
-}
-
-// Corrects or forgets the family at this place, unless it's gone or would be another's twin.
-fn Ledger.replace(edit self, place: Size, entry: Founding?) {
-  if @founded.get(place) is not some(some(_)) { return }
-  founding = entry else return @remove(place)
-  if not @has(founding.family) { @founded[place] = founding }
-}
-
-// One family's lives, and its drafts by the run of work before each.
-data FamilyWork { lives: List<Work>, drafts: Map<List<Work>, Work> }
-
-fn Ledger.work_under(self, key: Key) -> FamilyWork {
-  FamilyWork {
-    lives: @works.get(key.text()) else [],
-    drafts: Map.of(@drafts.filter(it => it.family == key), it => (it.after, it.work)),
-  }
-}
-
-fn Ledger.take_in_work(edit self, key: Key, was: FamilyWork, seen: FamilyWork, now: FamilyWork) {
-  own = @work_under(key).lives
-
-  // Lives that have only been given again mustn't cost later ones, and lives that go further than
-  // any that this ledger has had can't cost anything.
-  is_retraced = begins_with(own, now.lives) and begins_with(now.lives, was.lives)
-  goes_further =
-    now.lives != seen.lives and begins_with(now.lives, seen.lives) and begins_with(now.lives, own)
-  if now.lives != was.lives and (goes_further or (seen.lives == was.lives and not is_retraced)) {
-    @works[key.text()] = now.lives
-  }
-
-  for run in was.drafts.keys() + now.drafts.keys() {
-    (before, draft) = (copy was.drafts.get(run), copy now.drafts.get(run))
-    if draft != before and seen.drafts.get(run) == before { @put_draft(key, run, draft) }
-  }
 }

@@ -7,10 +7,9 @@ import ./dealer { deal }
 import ./draft { Draft }
 import ./families { Family, ashdowns, the_four }
 import ./keeper { hear_other_tabs, keeper }
-import ./ledger { Ledger, Obstacle }
+import ./ledger { Ledger, Obstacle, text_for }
 import ./names { Names }
 import ./ring { Work }
-import ./stored { text_for }
 import ./wedding { Wedding }
 import ./words { Word }
 
