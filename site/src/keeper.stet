@@ -2,7 +2,7 @@
 import json
 import storage
 import ./backups { Backup, backups_in }
-import ./ledger { Ledger, Stored, text_for }
+import ./ledger { Ledger, Stored, Versions, text_for }
 
 // While a tab is busy, its storage stays as it was, and other tabs' saves wait in a queue. This
 // lets the browser have turns until three in a row are short, by when the queue is empty. The
@@ -79,7 +79,8 @@ pub helper keeper(key: Str, slot: storage.slot<Ledger>) {
     since = (await backups_in("{key}/found")).filter(it => it.number > stale.number)
     finding = if @is_unreadable { since.last() } else { since.first() }
     found = if finding is some(it) { await Files.read_text(it.file) } else { none }
-    ledger.take_in(stale.written, ledger_in(found) else stale.written, stale.current)
+    overwritten = ledger_in(found) else stale.written
+    ledger.merge(Versions { base: stale.written, overwritten, current: stale.current })
 
     await hear_other_tabs()
     slot.read_again()

@@ -1,68 +1,102 @@
-// Merging an earlier release's changes into a backup, after a crash. This is only tested.
+// After a crash, a backup has saves that the storage has lost. But a tab of an earlier release may
+// have changed what's stored, and knows nothing of the backup. This merges its changes into the
+// backup's ledger, one name, run of lives or draft at a time. Which side wins is only tested.
 part of ledger
+
+// The stored ledger, or one thing in it, at three moments. Only an earlier release can have made
+// them differ.
+pub data Versions<T> {
+  // As this release left it, in the last of its saves that outlasted the crash.
+  base: T,
+  // As it was when the first of the lost saves wrote over it.
+  overwritten: T,
+  // As it's stored now.
+  current: T,
+}
+
+fn Versions.map<T, U>(self, pick: fn(T) -> U) -> Versions<U> {
+  Versions { base: pick(@base), overwritten: pick(@overwritten), current: pick(@current) }
+}
+
+// The earlier release wins where it has made a change that the lost saves can't have known of.
+// If it had changed the same thing before them, there's no telling which came last, and the backup
+// stands.
+fn is_newer<T: Equal>(versions: Versions<T>) -> Bool {
+  versions.current != versions.base and versions.overwritten == versions.base
+}
 
 fn begins_with(works: [Work], first: [Work]) -> Bool {
   first.size <= works.size and works[..first.size] == first
 }
 
-// An earlier release has turned `was` into `now`, without knowing of the saves that turned `was`
-// into this ledger. This adds its changes, as the newer ones. But it may have made some before
-// those saves, which then found the ledger as `seen`, and those changes aren't made again.
-pub fn Ledger.take_in(edit self, was: Ledger, seen: Ledger, now: Ledger) {
-  // Each family's key in `now` and its key here, which differ if both have added families.
-  var keys: List<(Key, Key)> = [Key.ashdown, :marrable, :quill, :penhallow].map(it => (it, it))
-  for place, entry in now.founded {
-    if was.founded.get(place) is some(before) {
-      if entry != before and seen.founded.get(place) is some(it) and it == before {
-        @replace(place, entry)
-      }
+// Whether the earlier release's lives take the place of the backup's. They go by the same rule,
+// except where one side has only added to the other's.
+fn stored_lives_win(lives: Versions<List<Work>>, backed_up: [Work]) -> Bool {
+  Versions { base, overwritten, current } = lives
+  if current == base { return false }
 
+  // It has gone on past all that the lost saves knew of, so nothing of theirs is lost.
+  goes_further = current != overwritten and begins_with(current, overwritten)
+  if goes_further and begins_with(current, backed_up) { return true }
+
+  // It has only given some of the lost lives again, which mustn't cost the later ones.
+  if begins_with(current, base) and begins_with(backed_up, current) { return false }
+
+  is_newer(lives)
+}
+
+// `self` is the backup's ledger.
+pub fn Ledger.merge(edit self, stored: Versions<Ledger>) {
+  bench = stored.map(it => it.family)
+  for (stored_key, key) in @merge_families(stored) {
+    if key is :founded(place) and not @has_family_at(place) { continue }
+    if is_newer(bench) and bench.current == stored_key { @family = key }
+    @merge_lives(key, stored.map(it => it.works.get(stored_key.text()) else []))
+    @merge_drafts(key, stored.map(it => it.drafts_by_run(stored_key)))
+  }
+}
+
+// Repeats the earlier release's foundings, corrections and forgettings. Gives each family's key in
+// what's stored and its key here, which differ if both sides have added families.
+fn Ledger.merge_families(edit self, stored: Versions<Ledger>) -> List<(Key, Key)> {
+  var keys: List<(Key, Key)> = [Key.ashdown, :marrable, :quill, :penhallow].map(it => (it, it))
+  for place, entry in stored.current.founded {
+    entries = stored.map(it => copy it.founded.get(place))
+    if entries.base is not none {
+      if is_newer(entries) { @correct_or_forget(place, entry) }
       keys.push((:founded(place), :founded(place)))
     } else if entry is some(founding) {
-      is_seen = seen.founded.get(place) is some(some(it)) and it.solution == founding.solution
-      if not is_seen and not @has(founding.family) { @founded.push(founding) }
+      // If the lost saves had this family, they may have forgotten it or changed its names.
+      was_known = entries.overwritten is some(some(it)) and it.solution == founding.solution
+      if not was_known and not @has(founding.family) { @founded.push(founding) }
       keys.push((:founded(place), @key_of(founding.family) else continue))
     }
   }
 
-  for (key, own) in keys {
-    if own is :founded(place) and @founded.get(place) is not some(some(_)) { continue }
-    if now.family == key and key != was.family and seen.family == was.family { @family = own }
-    @take_in_work(own, was.work_under(key), seen.work_under(key), now.work_under(key))
-  }
+  keys
 }
 
-// Corrects or forgets the family at this place, unless it's gone or would be another's twin.
-fn Ledger.replace(edit self, place: Size, entry: Founding?) {
-  if @founded.get(place) is not some(some(_)) { return }
+fn Ledger.has_family_at(self, place: Size) -> Bool { @founded.get(place) is some(some(_)) }
+
+// A family that the backup has forgotten stays forgotten, and none is made another's twin.
+fn Ledger.correct_or_forget(edit self, place: Size, entry: Founding?) {
+  if not @has_family_at(place) { return }
   founding = entry else return @remove(place)
   if not @has(founding.family) { @founded[place] = founding }
 }
 
-// One family's lives, and its drafts by the run of work before each.
-data FamilyWork { lives: List<Work>, drafts: Map<List<Work>, Work> }
-
-fn Ledger.work_under(self, key: Key) -> FamilyWork {
-  FamilyWork {
-    lives: @works.get(key.text()) else [],
-    drafts: Map.of(@drafts.filter(it => it.family == key), it => (it.after, it.work)),
-  }
+fn Ledger.merge_lives(edit self, key: Key, lives: Versions<List<Work>>) {
+  if stored_lives_win(lives, @works.get(key.text()) else []) { @works[key.text()] = lives.current }
 }
 
-fn Ledger.take_in_work(edit self, key: Key, was: FamilyWork, seen: FamilyWork, now: FamilyWork) {
-  own = @work_under(key).lives
+// One family's drafts, each under the run of work before it.
+fn Ledger.drafts_by_run(self, key: Key) -> Map<List<Work>, Work> {
+  Map.of(@drafts.filter(it => it.family == key), it => (it.after, it.work))
+}
 
-  // Lives that have only been given again mustn't cost later ones, and lives that go further than
-  // any that this ledger has had can't cost anything.
-  is_retraced = begins_with(own, now.lives) and begins_with(now.lives, was.lives)
-  goes_further =
-    now.lives != seen.lives and begins_with(now.lives, seen.lives) and begins_with(now.lives, own)
-  if now.lives != was.lives and (goes_further or (seen.lives == was.lives and not is_retraced)) {
-    @works[key.text()] = now.lives
-  }
-
-  for run in was.drafts.keys() + now.drafts.keys() {
-    (before, draft) = (copy was.drafts.get(run), copy now.drafts.get(run))
-    if draft != before and seen.drafts.get(run) == before { @put_draft(key, run, draft) }
+fn Ledger.merge_drafts(edit self, key: Key, drafts: Versions<Map<List<Work>, Work>>) {
+  for run in drafts.base.keys() + drafts.current.keys() {
+    draft = drafts.map(it => copy it.get(run))
+    if is_newer(draft) { @put_draft(key, run, draft.current) }
   }
 }
