@@ -6,21 +6,30 @@ import widgets/toasts
 
 pub data Backup { number: Int, file: File }
 
+// Where one kind of backup goes, and how many of the newest stay there. The ledger under each key
+// has two, and keeper.stet says what they're for.
+pub data Folder { path: Text, kept: Size }
+
+pub fn saved_folder(key: Str) -> Folder { Folder { path: "{key}/saved", kept: 1 } }
+
+// This has to reach back as far as a crash can. Its path is the one that browsers already have.
+pub fn overwritten_folder(key: Str) -> Folder { Folder { path: "{key}/found", kept: 20 } }
+
 var has_warned = false
 
 // The oldest is first. There are none if the browser won't keep files.
-pub fn backups_in(folder: Str) -> List<Backup> {
-  files = await Storage.files("{folder}/") else []
+pub fn backups_in(folder: Folder) -> List<Backup> {
+  files = await Storage.files("{folder.path}/") else []
   files
-    .filter_map(((name, file)) => Backup { number: try name[folder.size + 1..].to_int(), file })
+    .filter_map(((name, file)) => Backup { number: try name[folder.path.size + 1..].to_int(), file })
     .sorted_by(backup => backup.number)
 }
 
-// Adds a backup, and then removes all but the newest `kept`.
-pub action back_up(folder: Text, number: Int, text: Text, kept: Size) {
+// Adds a backup, and then removes those that the folder no longer keeps.
+pub action back_up(folder: Folder, number: Int, text: Text) {
   restart if running for folder
 
-  if not await Storage.set_file("{folder}/{number}", File([text], "backup.json")) {
+  if not await Storage.set_file("{folder.path}/{number}", File([text], "backup.json")) {
     if not @has_warned {
       toasts.show("This browser won’t keep a backup, so a crash could take your latest work.")
     }
@@ -30,7 +39,7 @@ pub action back_up(folder: Text, number: Int, text: Text, kept: Size) {
   }
 
   backups = await backups_in(folder)
-  for backup in backups[..max(backups.size - kept, 0)] {
-    _ = await Storage.set_file("{folder}/{backup.number}", none)
+  for backup in backups[..max(backups.size - folder.kept, 0)] {
+    _ = await Storage.set_file("{folder.path}/{backup.number}", none)
   }
 }

@@ -1,7 +1,23 @@
-// Keeps a ledger in the browser, where other tabs may be saving it too, and a crash may undo saves.
+// Keeps a ledger in the browser's storage, where three things could lose work.
+//
+// 1. Another tab may have saved. So before each save, a tab hears the others and reads again.
+//
+// 2. A crash may take the storage back by a minute, though it spares files. So each save has a
+//    number, and its text is copied to a file, which is its *backup* (backups.stet). If the newest
+//    backup has a higher number than what's stored, saves have been lost, and it's restored.
+//
+// 3. A tab may still be running an *earlier release*, from before there were numbers or backups.
+//    The rest is only there for such tabs, except that the duplicate carries the save's number.
+//    - What's stored has a *duplicate* of itself in a *note*, and a *seal* on each family's drafts.
+//      They show what such a tab has changed, and bring back drafts that it drops (stored.stet).
+//    - A save over such a tab's changes also backs up the text that it has *overwritten*. After a
+//      crash, that tells the changes which the lost saves knew of from those that are still to be
+//      merged in (merge.stet).
+//
+// A save over text that can't be read backs that up too, and first sets it aside under another key.
 import json
 import storage
-import ./backups { Backup, backups_in }
+import ./backups { Backup, backups_in, overwritten_folder, saved_folder }
 import ./ledger { Ledger, Stored, Versions, text_for }
 
 // While a tab is busy, its storage stays as it was, and other tabs' saves wait in a queue. This
@@ -31,10 +47,6 @@ pub fn hear_other_tabs() {
 
 fn ledger_in(text: Text?) -> Ledger? { Stored(try json.try_decode<Ledger>(try text)).current }
 
-// Each save is backed up in the folder "saved". If it found text that this release hadn't left
-// there, that goes in "found", which has to reach back as far as a crash can.
-const findings_kept = 20
-
 // `slot` has the ledger that's under `key`.
 pub helper keeper(key: Str, slot: storage.slot<Ledger>) {
   live stored = Stored(slot.value)
@@ -51,6 +63,52 @@ pub helper keeper(key: Str, slot: storage.slot<Ledger>) {
   // The newest backup's, when they were last looked at.
   var backup_number = 0
 
+  pub fn read_again() { slot.read_again() }
+
+  // Edits the ledger as it was last read, and saves it if that has changed anything.
+  pub fn change<R: Owned>(make_change: pure fn(edit Ledger) -> R) -> R {
+    var ledger = copy @value
+    answer = make_change(edit ledger)
+    if ledger != @value { save(ledger) }
+    answer
+  }
+
+  fn save(ledger: Ledger) {
+    number = next_number()
+    sealed = ledger.sealed(number)
+    (text, overwritten) = (text_for(sealed), text_left_by_others())
+    is_stored = set_aside_unreadable() and Storage.set(:local, key, text)
+    if is_stored {
+      if overwritten is some(it) { backups.back_up(overwritten_folder(key), number, it) }
+      backups.back_up(saved_folder(key), number, text)
+    }
+
+    update_slot(sealed, is_stored)
+  }
+
+  // Going by the clock puts a save ahead even of a backup that couldn't be read.
+  fn next_number() -> Int {
+    max(max(@stored.number, @backup_number) + 1, Clock.now().ms())
+  }
+
+  // The stored text, unless it's as this release left it.
+  fn text_left_by_others() -> Text? {
+    if @stored.is_amended() or @is_unreadable { Storage.get(:local, key) } else { none }
+  }
+
+  // Returns false if there's text that can't be read, and no room to keep it.
+  fn set_aside_unreadable() -> Bool {
+    not @is_unreadable or Storage.set(:local, "{key}.unread", Storage.get(:local, key))
+  }
+
+  // Once a slot has saved, a tab of an earlier release refuses any text that it wouldn't have
+  // written itself, and those releases don't agree. So the slot mostly just reads. It's given a
+  // ledger that couldn't be stored, which it holds for this visit, with a notice. It's also given
+  // the next that could, since it won't let go of the first for one that it reads.
+  fn update_slot(sealed: Ledger, is_stored: Bool) {
+    if is_stored and not slot.has_failed { slot.read_again() } else { slot.set(sealed) }
+  }
+
   task recover {
     run while not @is_recovered
     restart on @stored
@@ -61,65 +119,39 @@ pub helper keeper(key: Str, slot: storage.slot<Ledger>) {
   }
 
   fn compare_with_backup() {
-    newest = (await backups_in("{key}/saved")).last()
+    newest = (await backups_in(saved_folder(key))).last()
     @backup_number = newest?.number else 0
     if newest is some(backup) and backup.number > @stored.number {
       await restore(backup)
     } else if @stored.number > @backup_number and Storage.get(:local, key) is some(text) {
       // The tab that saved it was closed before it had made the backup.
-      backups.back_up("{key}/saved", @stored.number, text, 1)
+      backups.back_up(saved_folder(key), @stored.number, text)
     }
   }
 
   fn restore(backup: Backup) {
     stale = @stored
     var ledger = ledger_in(await Files.read_text(backup.file)) else return
-
-    // What the lost saves first found there, if it wasn't as this release had left it.
-    since = (await backups_in("{key}/found")).filter(it => it.number > stale.number)
-    finding = if @is_unreadable { since.last() } else { since.first() }
-    found = if finding is some(it) { await Files.read_text(it.file) } else { none }
-    overwritten = ledger_in(found) else stale.written
-    ledger.merge(Versions { base: stale.written, overwritten, current: stale.current })
+    overwritten = await text_overwritten_since(stale.number)
+    ledger.merge(Versions {
+      base: stale.written,
+      overwritten: ledger_in(overwritten) else stale.written,
+      current: stale.current,
+    })
 
     await hear_other_tabs()
     slot.read_again()
 
     // Text that can't be read is newer than the backup, unless the lost saves had set it aside.
-    is_newly_unreadable = @is_unreadable and Storage.get(:local, key) != found
-    if @stored == stale and not is_newly_unreadable { write(ledger) }
+    is_newly_unreadable = @is_unreadable and Storage.get(:local, key) != overwritten
+    if @stored == stale and not is_newly_unreadable { save(ledger) }
   }
 
-  pub fn read_again() { slot.read_again() }
-
-  // Edits the ledger as it was last read, and saves it if that has changed anything.
-  pub fn change<R: Owned>(make_change: pure fn(edit Ledger) -> R) -> R {
-    var ledger = copy @value
-    answer = make_change(edit ledger)
-    if ledger != @value { write(ledger) }
-    answer
-  }
-
-  // Once a slot has saved, a tab of an earlier release refuses any text that it wouldn't have
-  // written itself, and those releases don't agree. So the slot only gets a ledger that can't be
-  // saved, which it holds for this visit, with a notice.
-  fn write(ledger: Ledger) {
-    // Going by the clock puts this ahead even of a backup that couldn't be read.
-    number = max(max(@stored.number, @backup_number) + 1, Clock.now().ms())
-    whole = ledger.sealed(number)
-    (found, text) = (Storage.get(:local, key), text_for(whole))
-    is_as_left = not @stored.is_amended() and not @is_unreadable
-    is_saved = (not @is_unreadable or Storage.set(:local, "{key}.unread", found))
-      and Storage.set(:local, key, text)
-    if not is_saved { return slot.set(whole) }
-
-    if not is_as_left and found is some(it) {
-      backups.back_up("{key}/found", number, it, findings_kept)
-    }
-
-    backups.back_up("{key}/saved", number, text, 1)
-
-    // A slot that holds a ledger that wasn't saved won't let go of it for one that it reads.
-    if slot.has_failed { slot.set(whole) } else { slot.read_again() }
+  // The first text that was overwritten after the save with this number. Text that can't be read
+  // has no number to count from, so then this gives the last.
+  fn text_overwritten_since(number: Int) -> Text? {
+    since = (await backups_in(overwritten_folder(key))).filter(it => it.number > number)
+    backup = try if @is_unreadable { since.last() } else { since.first() }
+    await Files.read_text(backup.file)
   }
 }
