@@ -19,9 +19,10 @@ var has_warned = false
 
 // The oldest is first. There are none if the browser won't keep files.
 pub fn backups_in(folder: Folder) -> List<Backup> {
-  files = await Storage.files("{folder.path}/") else []
+  lead = "{folder.path}/"
+  files = await Storage.files(lead) else []
   files
-    .filter_map(((name, file)) => Backup { number: try name[folder.path.size + 1..].to_int(), file })
+    .filter_map(((name, file)) => Backup { number: try name[lead.size..].to_int(), file })
     .sorted_by(backup => backup.number)
 }
 

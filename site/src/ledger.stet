@@ -181,8 +181,17 @@ pub fn Ledger.add(edit self, charter: Charter) {
   @family = key
 }
 
-// Removes a founded family, with its chronicle and its drafts.
-pub fn Ledger.forget(edit self, family: Family) {
+// Removes a founded family, with its chronicle and its drafts. One that has gone already is no
+// refusal. But this returns false if their heirs are still here under other names, as when another
+// tab has corrected them, or if they're one of the four.
+pub fn Ledger.forget(edit self, family: Family) -> Bool {
+  claim result
+    == if (old self).has(family) {
+      not the_four.has(family)
+    } else {
+      every other in (old self).families() { other.heirs != family.heirs }
+    }
+
   claim @keeps_others(old self, family)
   claim if (old self).has(family) and not the_four.has(family) {
     not @has(family)
@@ -193,8 +202,10 @@ pub fn Ledger.forget(edit self, family: Family) {
     identical(self, old self)
   }
 
-  some(:founded(place)) = @key_of(family) else return
+  key = @key_of(family) else return @families().all(other => other.heirs != family.heirs)
+  :founded(place) = key else return false
   @remove(place)
+  true
 }
 
 fn Ledger.remove(edit self, place: Size) {

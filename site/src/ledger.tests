@@ -197,7 +197,10 @@ test "whatever two tabs do, the ledger has the families and the work of a plain 
         (at_bench, views[tab]) = (other, (other, records.get_or_insert(other, Record {}).lives))
       }
       :forget(other) => {
-        ledger.forget(founding_for(other).family)
+        is_renamed = not records.has(other)
+          and other is :first | :renamed
+          and (records.has(:first) or records.has(:renamed))
+        expect ledger.forget(founding_for(other).family) == (other != :ashdown and not is_renamed)
         records.retain((it, _) => it != other or it == :ashdown)
         if at_bench == other { at_bench = :ashdown }
       }

@@ -21,6 +21,14 @@ live ledger = keeper("ledger", @ledger_slot)
 live founded = keeper("founded", @founded_slot)
 live is_recovered = @ledger.is_recovered and @founded.is_recovered
 
+// Which ledger has the family. Whatever works for any family goes through `look_up` or `save`.
+fn is_founded(family: Family) -> Bool { not the_four.has(family) }
+
+// Asks something of the ledger that has the family. Returning the ledger would copy it.
+fn look_up<R: Owned>(family: Family, ask: fn(Ledger) -> R) -> R {
+  if is_founded(family) { ask(@founded.value) } else { ask(@ledger.value) }
+}
+
 // Whether there's saved text that isn't a ledger. The next save there sets it aside, as
 // "ledger.unread" or "founded.unread".
 pub live is_ledger_unreadable = @ledger.is_unreadable or @founded.is_unreadable
@@ -28,19 +36,17 @@ pub live is_ledger_unreadable = @ledger.is_unreadable or @founded.is_unreadable
 // Whether the page is still telling the life of the heir who was just given the ring.
 var is_telling = false
 
-// How many times a tool has changed a draft in this tab.
-var touches = 0
+// How many presses in this tab have been saved as drafts. `give_ring` waits its turn behind earlier
+// presses, and tells by this whether they've changed the work that it was shown.
+var presses_drafted = 0
 
 pub live families = @founded.value.families()
 
-// While the founded families' ledger is turned to one of the four, the other says which.
-live ledger_in_use = if the_four.has(@founded.value.at_bench()) {
-  @ledger.value
-} else {
-  @founded.value
-}
+// The founded families' ledger says who's at the bench. If it names one of the four, that only
+// means that no founded family is, and the four's ledger says which.
+live family_at_bench = look_up(@founded.value.at_bench(), it => it.at_bench())
 
-pub live chronicle = chronicle_of(@ledger_in_use.at_bench())
+pub live chronicle = chronicle_of(@family_at_bench)
 
 pub live chapter_being_told = if @is_telling { @chronicle.chapters.last() } else { none }
 
@@ -53,23 +59,11 @@ pub live draft = draft_on(@chronicle)
 
 fn draft_on(seen: Chronicle) -> Draft? {
   var in_hand = Draft(seen.ring(), try seen.next_heir())
-  saved = if the_four.has(seen.family) {
-    @ledger.value.draft_for(seen)
-  } else {
-    @founded.value.draft_for(seen)
-  }
-
-  if saved is some(work) { in_hand.lay_out(work) }
+  if look_up(seen.family, it => it.draft_for(seen)) is some(work) { in_hand.lay_out(work) }
   in_hand
 }
 
-pub fn chronicle_of(family: Family) -> Chronicle {
-  if the_four.has(family) {
-    @ledger.value.chronicle_of(family)
-  } else {
-    @founded.value.chronicle_of(family)
-  }
-}
+pub fn chronicle_of(family: Family) -> Chronicle { look_up(family, it => it.chronicle_of(family)) }
 
 // Gives none for one of the four.
 pub fn founding_of(family: Family) -> Founding? { @founded.value.founding_of(family) }
@@ -85,17 +79,22 @@ fn catch_up() {
   }
 }
 
-// Changes the ledger that has the family, which brings them to the bench.
+// Changes the ledger that has the family. If the change is refused, this says so and returns false.
 fn save(family: Family, change: pure fn(edit Ledger) -> Bool) -> Bool {
-  if not the_four.has(family) { return @founded.change(change) }
+  is_done = if is_founded(family) { @founded.change(change) } else { change_the_four(change) }
+  if not is_done {
+    toasts.show("Another tab has changed this chronicle. Here it is as it now stands.")
+  }
 
-  is_done = @ledger.change(change)
-  _ = @founded.change(it => it.serve(ashdowns))
   is_done
 }
 
-fn explain_catching_up() {
-  toasts.show("Another tab has changed this chronicle. Here it is as it now stands.")
+// Any such change brings its family to the bench, so a founded family has to leave. Their ledger
+// says that none is there by naming the Ashdowns, whichever of the four it really is.
+fn change_the_four(change: pure fn(edit Ledger) -> Bool) -> Bool {
+  is_done = @ledger.change(change)
+  _ = @founded.change(it => it.serve(ashdowns))
+  is_done
 }
 
 // Returns false if another tab has changed the chronicle since the press, which is then ignored.
@@ -106,7 +105,7 @@ fn touch(change: fn(edit Draft)) -> Bool {
   change(edit changed)
   work = changed.work
   is_kept = save(seen.family, it => it.keep_draft(seen, work))
-  if is_kept { @touches += 1 } else { explain_catching_up() }
+  if is_kept { @presses_drafted += 1 }
   is_kept
 }
 
@@ -147,7 +146,7 @@ fn show_new_scene(is_life_told: Bool = false) {
 pub fn serve(family: Family) {
   if family == @chronicle.family { return }
   await catch_up()
-  if not save(family, it => it.serve(family)) { explain_catching_up() }
+  _ = save(family, it => it.serve(family))
   show_new_scene()
 }
 
@@ -162,7 +161,7 @@ pub fn found(wedding: Wedding) { await welcome(deal(wedding, Random.bytes(8).loa
 
 pub fn begin_again(family: Family) {
   await catch_up()
-  if not save(family, it => it.begin_again(family)) { explain_catching_up() }
+  _ = save(family, it => it.begin_again(family))
   show_new_scene()
 }
 
@@ -178,33 +177,26 @@ pub fn correct(family: Family, names: Names) -> Bool {
 
 pub fn forget(family: Family) {
   await catch_up()
-  (was_at_bench, was_corrected) = @founded.change(it => {
-    is_at_bench = it.at_bench() == family
-    listed = it.families()
-    is_corrected = not listed.has(family) and listed.any(other => other.heirs == family.heirs)
-    it.forget(family)
-    (is_at_bench, is_corrected)
-  })
+  was_at_bench = family == @family_at_bench
+  _ = save(family, it => it.forget(family))
+  if not was_at_bench { return }
 
-  if was_corrected { explain_catching_up() }
-  if was_at_bench {
-    _ = @ledger.change(it => it.serve(ashdowns))
-    show_new_scene()
-  }
+  // The Ashdowns take their place. Otherwise it would go to whichever of the four was last served.
+  _ = save(ashdowns, it => it.serve(ashdowns))
+  show_new_scene()
 }
 
 pub action give_ring() {
   skip if running
 
-  (seen, shown, touches_shown) = (@chronicle, @draft, @touches)
+  (seen, shown, drafted_before) = (@chronicle, @draft, @presses_drafted)
   await catch_up()
 
-  // The heir gets the work that was on the bench, unless earlier presses here have changed it
-  // since.
-  finished = (if @touches == touches_shown { shown } else { draft_on(seen) }) else return
+  // The heir gets the work that this tab was showing, and not another tab's draft, unless earlier
+  // presses here have changed it since.
+  finished = (if @presses_drafted == drafted_before { shown } else { draft_on(seen) }) else return
   if finished.refusal() is not none { return }
   is_given = save(seen.family, it => it.give(seen, finished.work))
-  if not is_given { explain_catching_up() }
   show_new_scene(is_life_told: is_given)
 }
 
@@ -217,6 +209,6 @@ pub action take_ring_back() {
   seen = @chronicle
   if seen.chapters.is_empty() { return }
   await catch_up()
-  if not save(seen.family, it => it.take_back(seen)) { explain_catching_up() }
+  _ = save(seen.family, it => it.take_back(seen))
   show_new_scene()
 }
