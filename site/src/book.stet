@@ -18,7 +18,7 @@ pub view Book(chronicle: Chronicle, chapters: Int) {
     <article class="entry">
       <SmallRing ring={family.wedding_ring()}/>
       <div>
-        <p class="eyebrow dateline">"{family.home}, {wedding_year}"</p>
+        <p class="eyebrow dateline">"{family.town}, {wedding_year}"</p>
         <p class="wedding">{wedding_story(family)}</p>
       </div>
     </article>

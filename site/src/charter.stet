@@ -41,7 +41,7 @@ pub fn Charter.granted(founding: Founding) -> Charter? {
   claim if result is some(charter) { charter.founding == founding }
 
   (family, heirs) = (founding.family, founding.family.heirs)
-  names = [family.surname, family.bride, family.groom, family.home] + heirs.map(heir => heir.name)
+  names = [family.surname, family.bride, family.groom, family.town] + heirs.map(heir => heir.name)
   if names.any(name => name != unicode.trim(name) or fault_in(name) is not none) { return none }
   if parse(family.motto) is none { return none }
   if family.girth != max(family.motto.sum(word => word.width()), 34) { return none }

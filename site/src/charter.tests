@@ -77,7 +77,7 @@ test "a charter is refused for a name that the form wouldn't give" {
     0 => founding.family.surname = name
     1 => founding.family.bride = name
     2 => founding.family.groom = name
-    3 => founding.family.home = name
+    3 => founding.family.town = name
     else => founding.family.heirs[5].name = name
   }
 

@@ -22,7 +22,7 @@ pub fn deal(wedding: Wedding, seed: u64) -> Charter {
   require wedding.is_in_order()
   claim {
     family = result.founding.family
-    (family.surname, family.home) == (wedding.names.trimmed(:surname), wedding.names.trimmed(:town))
+    (family.surname, family.town) == (wedding.names.trimmed(:surname), wedding.names.trimmed(:town))
       and (family.bride, family.groom)
         == (wedding.names.trimmed(:bride), wedding.names.trimmed(:groom))
       and family.motto == wedding.motto
@@ -45,17 +45,7 @@ fn try_dealing(wedding: Wedding, edit rng: Rng) -> Founding? {
     ring = turn.ring
   }
 
-  family = Family {
-    surname: wedding.names.trimmed(:surname),
-    bride: wedding.names.trimmed(:bride),
-    groom: wedding.names.trimmed(:groom),
-    home: wedding.names.trimmed(:town),
-    girth: wedding.girth(),
-    motto: wedding.motto,
-    heirs,
-  }
-
-  Founding { family, solution }
+  Founding { family: Family(wedding.names, wedding.girth(), wedding.motto, heirs), solution }
 }
 
 // Three steps down and three up, in any order that stays within the sizes that a ring can have.

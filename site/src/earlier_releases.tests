@@ -214,7 +214,7 @@ test "a busy tab of an earlier release undoes nothing, and what it saves is kept
     "hint" => old_tab.draft(:engrave(0, [:wait]))
     "correct" => old_tab.founded[0] = Founding {
       ..joneses,
-      family: Family { ..joneses.family, home: "Rhyl" },
+      family: Family { ..joneses.family, town: "Rhyl" },
     }
     else => (old_tab.founded[0], old_tab.family) = (none, :ashdown)
   })

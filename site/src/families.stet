@@ -1,4 +1,6 @@
 // The families whose rings come to the shop.
+import bytes { Bytes }
+import json { Json }
 import unicode
 import ./names { Names }
 import ./reading { Temperament }
@@ -15,11 +17,14 @@ pub data Family {
   surname: Text,
   bride: Text,
   groom: Text,
-  home: Text,
+  town: Text,
   girth: Girth,
   motto: List<Word>,
   heirs: List<Heir>,
 } where motto.sum(word => word.width()) <= girth and is_line_of_heirs(girth, heirs)
+
+// Saves and links have the town under the name that it had at first.
+Family is Json, Bytes { town as "home" }
 
 // Six generations in turn, each with a size that's 6 to 13 mm from the ring before, and with a best
 // course in each matter.
@@ -72,6 +77,19 @@ pub fn Heir.their(self) -> Text {
   if @is_woman() { "her" } else { "his" }
 }
 
+// A family with the names that were typed for it, trimmed.
+pub fn Family.new(names: Names, girth: Girth, motto: [Word], heirs: [Heir]) -> Family {
+  Family {
+    surname: names.trimmed(:surname),
+    bride: names.trimmed(:bride),
+    groom: names.trimmed(:groom),
+    town: names.trimmed(:town),
+    girth,
+    motto,
+    heirs,
+  }
+}
+
 pub fn Family.wedding_ring(self) -> Ring {
   claim result.girth == @girth and result.inscription.map(it => it.word) == @motto
 
@@ -79,12 +97,12 @@ pub fn Family.wedding_ring(self) -> Ring {
 }
 
 pub fn Family.names(self) -> Names {
-  Names { surname: @surname, bride: @bride, groom: @groom, town: @home }
+  Names { surname: @surname, bride: @bride, groom: @groom, town: @town }
 }
 
 // Whether each of the four names is 1 to 30 characters, and at most 500 code points.
 pub spec fn Family.is_well_named(self) -> Bool {
-  every name in [@surname, @bride, @groom, @home] {
+  every name in [@surname, @bride, @groom, @town] {
     not name.is_empty() and unicode.grapheme_count(name) <= 30 and name.char_count() <= 500
   }
 }
@@ -96,17 +114,11 @@ pub spec fn Family.is_same_line_as(self, other: Family) -> Bool {
 
 pub fn Family.renamed(self, names: Names) -> Family {
   claim result.is_same_line_as(self)
-  claim (result.surname, result.home) == (unicode.trim(names.surname), unicode.trim(names.town))
+  claim (result.surname, result.town) == (unicode.trim(names.surname), unicode.trim(names.town))
   claim (result.bride, result.groom) == (unicode.trim(names.bride), unicode.trim(names.groom))
   claim result.is_well_named() == names.are_in_order()
 
-  Family {
-    ..self,
-    surname: names.trimmed(:surname),
-    bride: names.trimmed(:bride),
-    groom: names.trimmed(:groom),
-    home: names.trimmed(:town),
-  }
+  Family(names, @girth, @motto, @heirs)
 }
 
 // The surname in the plural.
@@ -124,7 +136,7 @@ pub const ashdowns = Family {
   surname: "Ashdown",
   bride: "Hester",
   groom: "Tom",
-  home: "Rye",
+  town: "Rye",
   girth: 42,
   motto: words_of("trust love never leave home keep gold"),
   heirs: [
@@ -141,7 +153,7 @@ pub const marrables = Family {
   surname: "Marrable",
   bride: "Susannah",
   groom: "Ned",
-  home: "Ludlow",
+  town: "Ludlow",
   girth: 41,
   motto: words_of("keep family and love never follow luck"),
   heirs: [
@@ -158,7 +170,7 @@ pub const quills = Family {
   surname: "Quill",
   bride: "Bridget",
   groom: "Con",
-  home: "Kinsale",
+  town: "Kinsale",
   girth: 46,
   motto: words_of("fear not love travel but never spend gold"),
   heirs: [
@@ -175,7 +187,7 @@ pub const penhallows = Family {
   surname: "Penhallow",
   bride: "Jenifer",
   groom: "Digory",
-  home: "Fowey",
+  town: "Fowey",
   girth: 38,
   motto: words_of("love never lies seek home not gold"),
   heirs: [

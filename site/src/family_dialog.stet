@@ -72,7 +72,7 @@ fn progress(chronicle: Chronicle) -> Text {
 
 view FamilyRow(place: Size, chronicle: Chronicle, on.choose, on.correct) {
   live family = chronicle.family
-  live title = "The {@family.plural()} of {@family.home}"
+  live title = "The {@family.plural()} of {@family.town}"
   live founding = shop.founding_of(@family)
 
   action serve() {

@@ -9,7 +9,7 @@ const sent = "family=gUpSgmhONFZmwmr5A2LAxuzACJDCldsGA8Jq-QViwLeywGs1wmr5AWHAmJD
 
 test "a link that's already been sent has the same family" {
   family = charter_in(sent)?.founding.family else panic("it can't be read")
-  expect "{family.groom} {family.surname}, {family.bride}, {family.home}"
+  expect "{family.groom} {family.surname}, {family.bride}, {family.town}"
     == "Owen Jones, Mair, Tenby"
   expect family.motto.map(word => word.text).join(" ") == "love never fades seek home before gold"
   expect family.heirs.map(it => {

@@ -91,7 +91,7 @@ view Invitation(charter: Charter, on.answer: Bool) {
     on.close={on.answer(false)}
   >
     <p class="eyebrow">"A ring has come to the shop"</p>
-    <h2 id="invitation-title">"The {family.plural()} of {family.home}"</h2>
+    <h2 id="invitation-title">"The {family.plural()} of {family.town}"</h2>
     <SmallRing ring={family.wedding_ring()}/>
     <i>{motto_of(family)}</i>
     <p class="how couple">"So says the wedding ring of {family.bride} and {family.groom}."</p>

@@ -156,7 +156,7 @@ test "the longest names and motto fit a phone, from the form to the ending" {
 test "a link whose town or heir has 50,000 accents can't be read, and changes nothing" {
   var founding = charter_for("go").founding
   name = "e" + "\u{301}".repeat(50_000)
-  if each(true, false) { founding.family.home = name } else { founding.family.heirs[5].name = name }
+  if each(true, false) { founding.family.town = name } else { founding.family.heirs[5].name = name }
   tab = open_tab("/#" + fragment_for(founding))
   expect tab.texts(role(:alert)) == [notice] and all_saved(tab) == [none, none]
 }

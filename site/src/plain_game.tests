@@ -57,7 +57,7 @@ fn random_work(edit rng: Rng, words: [Word], old_girth: Int, girth: Int) -> Work
 
 pub fn random_game(family: Family, seed: u64) -> List<Turn> {
   var rng = random.new(seed), turns = List<Turn>()
-  var words = family.motto, girth = family.girth, town: Text = family.home
+  var words = family.motto, girth = family.girth, town: Text = family.town
   var elder = "{family.bride} and {family.groom}", is_child = true
   for i, heir in family.heirs {
     // Most work makes nonsense, so it has a few tries at leaving a sentence.

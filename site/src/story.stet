@@ -19,7 +19,7 @@ pub data Origin { town: Text, kinship: Text }
 // back to a niece or a nephew in the town where they grew up.
 pub fn origin_of(heir: Heir, chronicle: Chronicle) -> Origin {
   family = chronicle.family
-  var town: Text = family.home, elder = "{family.bride} and {family.groom}", is_child = true
+  var town: Text = family.town, elder = "{family.bride} and {family.groom}", is_child = true
   for chapter in chronicle.chapters[..heir.generation - 1] {
     life = chapter.life
     elder = life.heir.name
@@ -47,7 +47,7 @@ pub fn motto_of(family: Family) -> Text {
 }
 
 pub fn wedding_story(family: Family) -> Text {
-  "{family.groom} {family.surname} marries {family.bride} at {family.home}, with a ring that has "
+  "{family.groom} {family.surname} marries {family.bride} at {family.town}, with a ring that has "
     + "these words inside it: “{motto_of(family)}” The goldsmith forgets to mark where they begin."
 }
 

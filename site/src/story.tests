@@ -193,15 +193,15 @@ test "the copy of a chronicle follows the family to its new town" {
 }
 
 test "an heir of Edinburgh is asked to Durham, and that's where her son grows up" {
-  family = Family { ..ashdowns, home: "EDINBURGH" }
+  family = Family { ..ashdowns, town: "EDINBURGH" }
   chronicle = Chronicle(family, [:cut(2, 1)])
-  expect offer_to(family.heirs[0], :home, family.home)
+  expect offer_to(family.heirs[0], :home, family.town)
     == "There is fever in EDINBURGH, and a cousin writes of a spare room in Durham."
   expect origin_of(family.heirs[1], chronicle).town == "Durham"
 }
 
 test "only the town where an heir lives now is ruled out" {
-  family = Family { ..penhallows, home: "Halifax" }
+  family = Family { ..penhallows, town: "Halifax" }
   expect transcript(Chronicle(family, solution(penhallows)))
     .contains("The last works in Edinburgh has shut, and a ship for Halifax needs a clerk.")
 }
