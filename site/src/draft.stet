@@ -52,7 +52,17 @@ pub fn Draft.lay_out(edit self, work: Work) {
 
 pub fn Draft.clear(edit self) { @work = Draft(@ring, @heir).work }
 
-pub fn Draft.is_untouched(self) -> Bool { @work is :cut(_, 0) | :engrave(_, []) }
+// How far the work on a bench has got. A joint that's been chosen shows on the ring, so it has to
+// be saved, though there's no word yet for "Clear" to undo.
+pub type Stage = empty | joint_chosen | words_changed
+
+pub fn stage_of(work: Work) -> Stage {
+  match work {
+    :cut(_, 0) | :engrave(0, []) => :empty
+    :engrave(_, []) => :joint_chosen
+    else => :words_changed
+  }
+}
 
 // Whether the word at this position is in the stretch that's to be cut.
 pub fn Draft.is_sawn(self, position: Size) -> Bool {

@@ -48,3 +48,12 @@ test "new words move with the gold, and can be rubbed out one at a time" {
   draft.rub_out(0)
   expect draft.work == :engrave(4, [:but, :go]) and draft.room() == 4
 }
+
+test stage_of {
+  :cut(0, 0)         => :empty
+  :cut(4, 0)         => :empty
+  :engrave(0, [])    => :empty
+  :engrave(2, [])    => :joint_chosen
+  :cut(0, 1)         => :words_changed
+  :engrave(0, [:go]) => :words_changed
+}

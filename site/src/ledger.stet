@@ -7,6 +7,7 @@
 import json { Json }
 import ./charter { Charter, Founding }
 import ./chronicle { Chronicle, names_change_no_life }
+import ./draft { stage_of }
 import ./families { Family, ashdowns, marrables, penhallows, quills, the_four }
 import ./names { Names }
 import ./ring { Work }
@@ -340,23 +341,26 @@ pub fn Ledger.take_back(edit self, seen: Chronicle) -> Bool {
   true
 }
 
-// A bench that has been cleared has no draft, and so takes up none of the heir's 50.
-fn as_draft(work: Work) -> Work? {
-  if work is :cut(_, 0) | :engrave(0, []) { none } else { work }
-}
-
-// Saves the work in hand for the next heir, unless the chronicle has changed since it was seen.
+// Saves the work in hand for the next heir, unless the chronicle has changed since it was seen. An
+// empty bench has no draft, and so takes up none of the heir's 50.
 pub fn Ledger.keep_draft(edit self, seen: Chronicle, work: Work) -> Bool {
   claim @has_turned_to(old self, seen.family) and @works == old @works
   claim result
     == (@has(seen.family) and (old self).chronicle_of(seen.family).works() == seen.works())
-  claim if result { @draft_for(seen) == as_draft(work) } else { @drafts == old @drafts }
+  claim if not result {
+    @drafts == old @drafts
+  } else if stage_of(work) == :empty {
+    @draft_for(seen) is none
+  } else {
+    @draft_for(seen) == work
+  }
+
   claim @keeps_other_drafts(old self, @key_of(seen.family), seen.works())
 
   key = @key_of(seen.family) else return false
   @family = key
   if not @is_as_seen(seen) { return false }
-  draft = as_draft(work)
+  draft = if stage_of(work) == :empty { none } else { some(copy work) }
   if @draft_for(seen) != draft { @put_draft(key, seen.works(), draft) }
   true
 }
