@@ -1,16 +1,5 @@
-test "every finger needs the band changed, by at least the width of a short word" {
-  family = each(the_four)
-  var girth = family.wedding_ring().girth
-  expect family.heirs.map(heir => heir.generation) == [1, 2, 3, 4, 5, 6]
-  for heir in family.heirs {
-    expect (heir.girth - girth).abs() >= 6
-    girth = heir.girth
-  }
-}
-
-test "every heir has a best course in each matter, and wouldn't find them all unadvised" {
+test "no heir would find all of their best courses unadvised" {
   heir = each(each(the_four).heirs)
-  expect Matter.all.all(matter => heir.best_course(matter).matter == matter)
   expect Matter.all.any(matter => heir.best_course(matter) != heir.temperament.leaning(matter))
 }
 

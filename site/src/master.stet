@@ -6,7 +6,7 @@ import ./ring { Work }
 import ./words { Matter, Word }
 
 // Every run of words that takes no more than `room` millimetres, including the empty one. Their
-// number doubles with each millimetre or so, and a test keeps the families' rings within bounds.
+// number doubles with each millimetre or so, but Family's `where` keeps the added gold to 13 mm.
 fn runs_within(room: Int) -> List<List<Word>> {
   claim every words: List<Word> { words.sum(word => word.width()) > room or result.has(words) }
   decreases room

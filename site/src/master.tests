@@ -56,12 +56,7 @@ test "he doesn't blame an earlier resizing for a ring that can still go wholly w
   expect suggestion_for(Draft(Chronicle(ashdowns, works).ring(), walter))?.blessings == 3
 }
 
-// The page waits while he thinks.
+// The page waits while he thinks. Family's `where` allows just these steps in size.
 test "no heir's added gold gives him more than 2,500 runs of words to try" {
-  family = each(the_four)
-  var girth = family.girth
-  for heir in family.heirs {
-    expect runs_within(heir.girth - girth).size <= 2500
-    girth = heir.girth
-  }
+  expect runs_within(each(6..=13)).size <= 2500
 }

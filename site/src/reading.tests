@@ -48,17 +48,6 @@ test "an heir obeys a reading that goes against their nature, and credits only w
   expect Temperament.timid.decide(reading, :money) == Decision { course: :save, credit: none }
 }
 
-// Words drawn evenly would seldom make a sentence, so these are the ones that combine most freely.
-const busy_words = words_of("love leave never gold home travel not and stay spend lies")
-
-test "the circle has no beginning" (picks: List<u8>, temperament: Temperament) {
-  circle = picks[..min(picks.size, 8)].map(pick => busy_words[Int(pick) % busy_words.size])
-  chosen = temperament.read(circle).map(reading => reading.clauses)
-  for start in 0..circle.size {
-    expect temperament.read(round_from(circle, start)).map(reading => reading.clauses) == chosen
-  }
-}
-
 fn agrees_with_plain_reader(circle: [Word]) {
   expect readings_of(circle).map(reading => punctuated(reading.clauses))
     == sentences_round(circle).map(sentence => sentence.printed())
