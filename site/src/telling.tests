@@ -1,6 +1,6 @@
 import test_tabs { css, open_tab }
 import ./families { ashdowns }
-import ./steps { engraved_words, play, styled, text_of }
+import ./steps { engraved_words, icons_in, play, styled, text_of }
 
 with test_tabs
 
@@ -37,6 +37,21 @@ test "Ada's timidity isn't said to choose the advice that she dreads" {
     == "The ring is taken in from 42 mm to 36 mm, and loses “never”. Though she is timid, every reading tells her to leave home. She starts at “leave”."
   expect text_of(tab, "blockquote") == "Leave home; keep gold; trust love."
   expect text_of(tab, ".verdict") == "well / well / well"
+}
+
+test "Ada's life goes as README.md shows" {
+  tab = open_tab("/")
+  expect text_of(tab, ".advice") == "Never leave home; keep gold; trust love."
+  tab.click("Cut never, word 3")
+  expect text_of(tab, ".advice") == "Leave home; keep gold; trust love."
+  expect icons_in(tab, ".forecast") == ["tick", "tick", "tick"]
+  tab.click("Give it to Ada")
+  for words in ["A ferryman", "She marries him", "her purse shut", "Edinburgh", "the night coach"] {
+    expect tab.has_text(css(".telling"), words)
+  }
+
+  tab.click("Pass it on to Jasper")
+  expect text_of(tab, ".tools h2") == "Let it out to 48 mm"
 }
 
 test "a life goes into the book once, when the ring is passed on" {
