@@ -69,7 +69,11 @@ pub view Bench(draft: Draft, origin: Origin) {
         <button class="primary" disabled={draft.refusal() is not none} on.click={shop.give_ring()}>
           "Give it to {draft.heir.name}"
         </button>
-        <button class="ghost" disabled={stage_of(draft.work) != :words_changed} on.click={shop.clear_draft()}>
+        <button
+          class="ghost"
+          disabled={stage_of(draft.work) != :words_changed}
+          on.click={shop.clear_draft()}
+        >
           "Clear"
         </button>
         <button class="ghost" on.click={ask_master(draft)}>"Hint"</button>
